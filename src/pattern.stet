@@ -1,0 +1,119 @@
+// What a designer asks for, and what it means for stitch counts to meet it.
+//
+// A garment is a chain of stages, each of which gets one stitch count. A straight section is one
+// stage. A section that's shaped in wedges is two: where it starts, and where it ends.
+
+// The largest number in a pattern, and the most stitches in a row. It keeps the arithmetic exact.
+pub const max_number = 1_000_000
+
+// Inches and gauges are in thousandths, so their product is in millionths of a stitch.
+pub const millionths = 1_000_000
+
+pub type Count = Int where 0 <= it <= max_number
+pub type Positive = Int where 1 <= it <= max_number
+pub type Thousandths = Decimal(3)
+pub type Inches = Thousandths where 0 <= it <= 1_000_000
+pub type Gauge = Thousandths where 0.001 <= it <= 1_000_000  // Stitches per inch.
+
+// "Elevens plus three" has a length of 11, and 3 extra stitches. Plain knitting has the defaults.
+pub data Motif { length: Positive = 1, extra: Count = 0 }
+
+pub type Change = decrease | increase
+
+// Each shaping row makes one change in each wedge, and there are at most `rows` such rows.
+pub data Wedges { count: Positive, change: Change, rows: Positive }
+
+// How a stage's count is reached from the one before it. An adjustment takes a single row.
+pub type Join = adjust(most: Count) | wedges(Wedges)
+
+pub data Stage {
+  name: Text,
+  width: Inches,
+  tolerance: Inches,
+  gauge: Gauge,
+  motif: Motif = Motif {},
+  join: Join = :adjust(0),  // The first stage is cast on, so its join is ignored.
+  rows: Count = 0,          // The rows that are worked straight after the join.
+} where is_countable(width, tolerance, gauge)
+
+// Whether the widest row that a measurement allows has at most `max_number` stitches.
+pub fn is_countable(width: Inches, tolerance: Inches, gauge: Gauge) -> Bool {
+  (width.units + tolerance.units) * gauge.units <= max_number * millionths
+}
+
+// The rules, as the claims state them. The code that follows them is further down.
+
+pub spec fn is_within_tolerance(stage: Stage, count: Int) -> Bool {
+  error = count * millionths - stage.width.units * stage.gauge.units
+  allowed = stage.tolerance.units * stage.gauge.units
+  -allowed <= error <= allowed
+}
+
+pub spec fn holds_whole_motifs(motif: Motif, count: Int) -> Bool {
+  count - motif.extra >= motif.length and (count - motif.extra) % motif.length == 0
+}
+
+pub spec fn suits(stage: Stage, count: Int) -> Bool {
+  is_within_tolerance(stage, count) and holds_whole_motifs(stage.motif, count)
+}
+
+pub spec fn can_join(join: Join, before: Int, after: Int) -> Bool {
+  match join {
+    // One row can at most halve or double its stitches.
+    :adjust(most) => -most <= after - before <= most and before <= 2 * after and after <= 2 * before
+    :wedges(wedges) => {
+      changed = if wedges.change is :decrease { before - after } else { after - before }
+      0 <= changed <= wedges.count * wedges.rows
+    }
+  }
+}
+
+pub spec fn is_solution(stages: [Stage], counts: [Count]) -> Bool {
+  counts.size == stages.size
+    and every at in 0..stages.size { suits(stages[at], counts[at]) }
+    and every at in 1..stages.size { can_join(stages[at].join, counts[at - 1], counts[at]) }
+}
+
+// The fewest stitches that are within tolerance.
+pub fn Stage.fewest(self) -> Count {
+  max((@width.units - @tolerance.units) * @gauge.units, 0).ceil_div(millionths)
+}
+
+// The most stitches that are within tolerance.
+pub fn Stage.most(self) -> Count {
+  (@width.units + @tolerance.units) * @gauge.units / millionths
+}
+
+pub fn Motif.fills(self, count: Count) -> Bool {
+  count >= @length + @extra and (count - @extra) % @length == 0
+}
+
+pub fn Stage.allows(self, count: Count) -> Bool {
+  claim result == suits(self, count)
+
+  @fewest() <= count <= @most() and @motif.fills(count)
+}
+
+// The fewest stitches that the join can leave. It never falls as `before` rises.
+pub fn Join.fewest_after(self, before: Count) -> Int {
+  match self {
+    :adjust(most) => max(before - most, before.ceil_div(2))
+    :wedges(Wedges { change: :decrease, count, rows }) => before - count * rows
+    :wedges(Wedges { change: :increase, .. }) => before
+  }
+}
+
+// The most stitches that the join can leave. It never falls as `before` rises.
+pub fn Join.most_after(self, before: Count) -> Int {
+  match self {
+    :adjust(most) => min(before + most, before * 2)
+    :wedges(Wedges { change: :decrease, .. }) => before
+    :wedges(Wedges { change: :increase, count, rows }) => before + count * rows
+  }
+}
+
+pub fn Join.allows(self, before: Count, after: Count) -> Bool {
+  claim result == can_join(self, before, after)
+
+  @fewest_after(before) <= after <= @most_after(before)
+}
