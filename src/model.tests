@@ -1,0 +1,102 @@
+// Small generated patterns, and a slow model that solves them by trying every count. The model is
+// written from the spec's words, and calls none of the program's code.
+import ./pattern { Change, Count, Join, Motif, Stage, Thousandths, Wedges }
+
+// Numbers this small often only just fit, or only just don't.
+type UpTo3 = Int where 0 <= it <= 3
+type UpTo12 = Int where 0 <= it <= 12
+
+pub data Sketch {
+  inches: UpTo12,
+  half_inches_of_tolerance: UpTo12,
+  quarter_stitches_of_extra_gauge: UpTo3,
+  motif_length: UpTo3,
+  motif_extra: UpTo3,
+  leeway: UpTo12,
+  wedge_change: Change?,
+}
+
+pub type Sketches = List<Sketch> where it.size <= 3
+
+const most_stitches = 32  // (12 + 6 inches) at 1.75 stitches per inch.
+
+pub fn stages_of(sketches: [Sketch]) -> List<Stage> {
+  var stages = List<Stage>()
+  for sketch in sketches {
+    var stage = Stage {
+      name: "",
+      width: Thousandths.units(sketch.inches * 1000),
+      tolerance: Thousandths.units(sketch.half_inches_of_tolerance * 500),
+      gauge: Thousandths.units(1000 + sketch.quarter_stitches_of_extra_gauge * 250),
+      motif: Motif { length: sketch.motif_length + 1, extra: sketch.motif_extra },
+      join: :adjust(sketch.leeway),
+      rows: 2,
+    }
+
+    if sketch.wedge_change is some(change) and not stages.is_empty() {
+      stage.motif = stages[stages.size - 1].motif
+      stage.join = :wedges(Wedges { count: stage.motif.length, change, rows: sketch.leeway + 1 })
+    }
+
+    stages.push(stage)
+  }
+
+  stages
+}
+
+fn is_acceptable(stage: Stage, count: Int) -> Bool {
+  narrowest = (stage.width.units - stage.tolerance.units) * stage.gauge.units
+  widest = (stage.width.units + stage.tolerance.units) * stage.gauge.units
+  if count * 1_000_000 < narrowest or count * 1_000_000 > widest { return false }
+
+  for motifs in 1..=count {
+    if motifs * stage.motif.length + stage.motif.extra == count { return true }
+  }
+
+  false
+}
+
+fn is_reachable(join: Join, before: Int, after: Int) -> Bool {
+  match join {
+    :adjust(most) => (after - before).abs() <= min(most, min(before, after))
+    :wedges(wedges) => {
+      step = if wedges.change is :decrease { -wedges.count } else { wedges.count }
+      for rows in 0..=wedges.rows {
+        if before + rows * step == after { return true }
+      }
+
+      false
+    }
+  }
+}
+
+pub fn every_solution(stages: [Stage]) -> List<List<Count>> {
+  var solutions: List<List<Count>> = [[]]
+  for stage in stages {
+    var longer = List<List<Count>>()
+    for count in 1..=most_stitches {
+      if not is_acceptable(stage, count) { continue }
+      for counts in solutions {
+        if counts.last() is some(before) and not is_reachable(stage.join, before, count) {
+          continue
+        }
+
+        var extended = copy counts
+        extended.push(count)
+        longer.push(extended)
+      }
+    }
+
+    solutions = longer
+  }
+
+  solutions
+}
+
+pub fn is_nowhere_wider(counts: [Count], other: [Count]) -> Bool {
+  for at, count in counts {
+    if count > other[at] { return false }
+  }
+
+  true
+}

@@ -1,0 +1,47 @@
+// Decides whether a size can be knitted, by finding its narrowest solution.
+//
+// Every rule that links two counts says "if that one is this large, this one has to be too". So a
+// count that's too small now is too small in every solution, and raising such counts one by one
+// either reaches the solution that's narrowest everywhere, or shows that there's none.
+import ./pattern { Count, Stage, is_solution }
+
+pub spec fn is_no_wider(counts: [Count], other: [Count]) -> Bool {
+  counts.size == other.size and every at in 0..counts.size { counts[at] <= other[at] }
+}
+
+// Returns the narrowest counts that meet the stages and are nowhere below `floor`.
+pub fn solve(stages: [Stage], floor: [Count]) -> List<Count>? {
+  require floor.size == stages.size
+  claim if result is some(counts) { is_solution(stages, counts) and is_no_wider(floor, counts) }
+
+  // If there's any solution then one is found, and it's no wider than any other.
+  claim every other: List<Count> {
+    if is_solution(stages, other) and is_no_wider(floor, other) {
+      result is some(counts) and is_no_wider(counts, other)
+    }
+  }
+
+  var counts = copy floor, at = 0
+  while at < stages.size {
+    invariant 0 <= at <= stages.size and is_no_wider(floor, counts)
+    invariant is_solution(stages[..at], counts[..at])
+    invariant every other: List<Count> {
+      if is_solution(stages, other) and is_no_wider(floor, other) { is_no_wider(counts, other) }
+    }
+
+    stage = stages[at]
+    if not stage.allows(counts[at])
+        or (at > 0 and counts[at] < stage.join.fewest_after(counts[at - 1])) {
+      if counts[at] >= stage.most() { return none }
+      counts[at] = max(counts[at] + 1, stage.fewest())
+    } else if at > 0 and counts[at] > stage.join.most_after(counts[at - 1]) {
+      at -= 1  // The stage before is too narrow to reach this one.
+      if counts[at] >= stages[at].most() { return none }
+      counts[at] += 1
+    } else {
+      at += 1
+    }
+  }
+
+  counts
+}
