@@ -100,3 +100,21 @@ pub fn is_nowhere_wider(counts: [Count], other: [Count]) -> Bool {
 
   true
 }
+
+// The first of the solutions whose squared errors add up to the least.
+pub fn closest_of(stages: [Stage], solutions: [List<Count>]) -> List<Count>? {
+  var best: List<Count>? = none, least = 0
+  for counts in solutions {
+    var total = 0
+    for at, stage in stages {
+      total += (counts[at] * 1_000_000 - stage.width.units * stage.gauge.units).pow(2)
+    }
+
+    if best is none or total < least {
+      best = counts
+      least = total
+    }
+  }
+
+  best
+}
