@@ -41,6 +41,13 @@ pub fn is_countable(width: Inches, tolerance: Inches, gauge: Gauge) -> Bool {
   (width.units + tolerance.units) * gauge.units <= max_number * millionths
 }
 
+// One size of the pattern.
+pub data Garment { size: Text, stages: List<Stage> }
+
+// The garments go from the smallest size to the largest, and all have the same sections.
+pub data Pattern { title: Text?, garments: List<Garment> }
+  where every garment in garments { garment.stages.size == garments[0].stages.size }
+
 // The rules, as the claims state them. The code that follows them is further down.
 
 pub spec fn is_within_tolerance(stage: Stage, count: Int) -> Bool {

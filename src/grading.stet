@@ -1,0 +1,100 @@
+// Solves all of a pattern's sizes together, so that none is narrower than a smaller one.
+import ./closest
+import ./narrowest { is_no_wider }
+import ./pattern { Count, Pattern, is_solution }
+
+// For each size, the count of each stage, or none if the size is impossible.
+pub type Grading = List<List<Count>?>
+
+// Every size that has counts meets its own stages, and is no wider than any larger size.
+pub spec fn is_sound(design: Pattern, grading: [List<Count>?]) -> Bool {
+  grading.size <= design.garments.size
+    and every size in 0..grading.size {
+      if grading[size] is some(counts) { is_solution(design.garments[size].stages, counts) }
+    }
+    and every larger in 0..grading.size {
+      every smaller in 0..larger {
+        if grading[smaller] is some(small) and grading[larger] is some(large) {
+          is_no_wider(small, large)
+        }
+      }
+    }
+}
+
+// Whether `rival` solves each of the first `sizes` sizes that `grading` does.
+pub spec fn keeps_up(rival: [List<Count>?], grading: [List<Count>?], sizes: Int) -> Bool {
+  0 <= sizes <= min(rival.size, grading.size) and every size in 0..sizes {
+    if grading[size] is not none { rival[size] is not none }
+  }
+}
+
+// No other counts could solve an impossible size, except by giving up a smaller size.
+pub spec fn gives_up_only_when_forced(design: Pattern, grading: [List<Count>?]) -> Bool {
+  every rival: Grading {
+    every size in 0..min(rival.size, grading.size) {
+      if grading[size] is none and is_sound(design, rival) and keeps_up(rival, grading, size) {
+        rival[size] is none
+      }
+    }
+  }
+}
+
+// Makes each size as narrow as it can be, which leaves the most room for the larger ones.
+fn narrowest_grading(design: Pattern) -> Grading {
+  claim result.size == design.garments.size and is_sound(design, result)
+  claim gives_up_only_when_forced(design, result)
+
+  smallest = design.garments.first() else return []
+  var grading: Grading = [], floor = List.filled(smallest.stages.size, Count(0))
+  for size, garment in design.garments {
+    invariant grading.size == size and floor.size == smallest.stages.size
+    invariant is_sound(design, grading) and gives_up_only_when_forced(design, grading)
+    invariant every smaller in 0..size {
+      if grading[smaller] is some(counts) { is_no_wider(counts, floor) }
+    }
+
+    invariant every rival: Grading {
+      every larger in size..rival.size {
+        if is_sound(design, rival)
+            and keeps_up(rival, grading, size)
+            and rival[larger] is some(counts) {
+          is_no_wider(floor, counts)
+        }
+      }
+    }
+
+    found = narrowest.solve(garment.stages, floor)
+    if found is some(counts) { floor = counts }
+    grading.push(found)
+  }
+
+  grading
+}
+
+pub fn grade(design: Pattern) -> Grading {
+  claim result.size == design.garments.size and is_sound(design, result)
+  claim gives_up_only_when_forced(design, result)
+
+  var grading = narrowest_grading(design)
+  spec start = grading
+
+  // From the largest size down, each widens toward its measurements, as far as the one above
+  // allows.
+  smallest = design.garments.first() else return grading
+  var ceiling = List.filled(smallest.stages.size, Count(pattern.max_number))
+  for size, garment in reverse design.garments {
+    invariant grading.size == start.size and ceiling.size == smallest.stages.size
+    invariant is_sound(design, grading)
+    invariant every other in 0..start.size { (grading[other] is none) == (start[other] is none) }
+    invariant every larger in size..grading.size {
+      if grading[larger] is some(counts) { is_no_wider(ceiling, counts) }
+    }
+
+    floor = grading[size] else continue
+    ceiling = closest.solve(garment.stages, floor, ceiling)
+      else panic("the narrowest solution lies between the floor and the ceiling")
+    grading[size] = ceiling
+  }
+
+  grading
+}

@@ -1,0 +1,68 @@
+import ./model
+import ./pattern { Garment, Inches, Motif, Positive, Stage, Wedges }
+
+fn graded(sizes: [List<Stage>]) -> Grading {
+  grade(Pattern { title: none, garments: sizes.map(stages => Garment { size: "", stages }) })
+}
+
+fn ribbing(width: Inches) -> List<Stage> {
+  [Stage { name: "", width, tolerance: 2, gauge: 1, motif: Motif { length: 4 } }]
+}
+
+// A yoke in four wedges, whose start may be far from its measurement.
+fn yoke(rows: Positive) -> List<Stage> {
+  start = Stage { name: "", width: 40, tolerance: 20, gauge: 1, motif: Motif { length: 4 } }
+  join: pattern.Join = :wedges(Wedges { count: 4, change: :decrease, rows })
+  [start, Stage { ..start, width: 20, tolerance: 0, join }]
+}
+
+test "each size gets its closest counts, and two sizes may be the same" {
+  expect graded([ribbing(31), ribbing(33), ribbing(39)]) == [[32], [32], [40]]
+}
+
+test "a smaller size gives way when a larger one can't be as wide" {
+  expect graded([yoke(5)]) == [[40, 20]]
+  expect graded([yoke(5), yoke(3)]) == [[32, 20], [32, 20]]
+}
+
+test "a size that would have to be narrower is impossible, and the sizes after it are still solved" {
+  expect graded([ribbing(40), ribbing(32), ribbing(36), ribbing(44)]) == [[40], none, none, [44]]
+}
+
+test "an impossible size puts no limit on the others" {
+  expect graded([[Stage { ..ribbing(42)[0], tolerance: 1 }], ribbing(32)]) == [none, [32]]
+}
+
+type SizeSketches = List<(model.Sketch, model.Sketch)> where it.size <= 4
+
+test "agrees with trying every count" (sketches: SizeSketches) {
+  sizes = sketches.map(((first, second)) => model.stages_of([first, second]))
+  grading = graded(sizes)
+
+  // `last_kept` has every way to knit the last possible size, together with those before it.
+  var last_kept: List<List<Count>> = [[0, 0]], previous: List<Count> = [0, 0]
+  for size, stages in sizes {
+    ways = model.every_solution(stages)
+      .filter(counts => last_kept.any(smaller => model.is_nowhere_wider(smaller, counts)))
+    expect (grading[size] is none) == ways.is_empty()
+    if grading[size] is some(counts) {
+      expect ways.has(counts) and model.is_nowhere_wider(previous, counts)
+      previous = counts
+      last_kept = ways
+    }
+  }
+}
+
+test "sizes that don't get in each other's way are as close as they'd be alone" (
+  sketches: SizeSketches,
+) {
+  sizes = sketches.map(((first, second)) => model.stages_of([first, second]))
+  var alone = sizes.filter_map(stages => {
+    model.closest_of(stages, model.every_solution(stages)).map(counts => (counts, stages))
+  })
+
+  alone.sort_by(((counts, _)) => (counts[0], counts[1]))
+  if alone.map(((counts, _)) => counts[1]).is_sorted() {
+    expect graded(alone.map(((_, stages)) => stages)) == alone.map(((counts, _)) => some(counts))
+  }
+}
