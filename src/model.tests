@@ -34,6 +34,7 @@ pub fn stages_of(sketches: [Sketch]) -> List<Stage> {
     }
 
     if sketch.wedge_change is some(change) and not stages.is_empty() {
+      stages[stages.size - 1].motif.extra = 0
       stage.motif = stages[stages.size - 1].motif
       stage.join = :wedges(Wedges { count: stage.motif.length, change, rows: sketch.leeway + 1 })
     }

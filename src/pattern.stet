@@ -43,6 +43,15 @@ pub fn is_countable(width: Inches, tolerance: Inches, gauge: Gauge) -> Bool {
 
 // One size of the pattern.
 pub data Garment { size: Text, stages: List<Stage> }
+  where stages.first() is some(first) and first.join is :adjust(_),
+    every at in 1..stages.size { has_wedge_motif(stages[at - 1], stages[at]) }
+
+// Wedges are equal because the stages at both of their ends hold a whole number of stitches in
+// each.
+pub fn has_wedge_motif(before: Stage, after: Stage) -> Bool {
+  :wedges(wedges) = after.join else return true
+  before.motif == Motif { length: wedges.count } and after.motif == before.motif
+}
 
 // The garments go from the smallest size to the largest, and all have the same sections.
 pub data Pattern { title: Text?, garments: List<Garment> }

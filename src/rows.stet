@@ -1,0 +1,139 @@
+// Turns a size's stitch counts into the rows that are knitted.
+import ./pattern { Change, Count, Garment, Motif, Positive, Stage, Wedges, can_join, is_solution }
+import ./spread { is_even, marks_in }
+
+// A decrease (k2tog) uses two stitches and leaves one. An increase (kfb) uses one and leaves two.
+pub type Row =
+  | straight(motif: Motif, times: Count)
+  | adjusting(change: Change, places: List<Bool>)  // A place is a change, or else a plain stitch.
+  // Each wedge is `plain`, then a change.
+  | shaping(change: Change, wedges: Positive, plain: Count)
+
+pub spec fn stitches_used(row: Row) -> Int {
+  match row {
+    :straight(motif, times) => motif.length * times + motif.extra
+    :adjusting(:decrease, places) => places.size + marks_in(places)
+    :adjusting(:increase, places) => places.size
+    :shaping(:decrease, wedges, plain) => wedges * (plain + 2)
+    :shaping(:increase, wedges, plain) => wedges * (plain + 1)
+  }
+}
+
+pub spec fn stitches_left(row: Row) -> Int {
+  match row {
+    :straight(motif, times) => motif.length * times + motif.extra
+    :adjusting(:decrease, places) => places.size
+    :adjusting(:increase, places) => places.size + marks_in(places)
+    :shaping(:decrease, wedges, plain) => wedges * (plain + 1)
+    :shaping(:increase, wedges, plain) => wedges * (plain + 2)
+  }
+}
+
+// The rows go from `before` stitches to `after`, and each uses exactly what the previous one left.
+pub spec fn leads(before: Int, rows: [Row], after: Int) -> Bool {
+  if rows.is_empty() { return before == after }
+
+  stitches_used(rows[0]) == before
+    and stitches_left(rows[rows.size - 1]) == after
+    and every at in 1..rows.size { stitches_used(rows[at]) == stitches_left(rows[at - 1]) }
+}
+
+// A stage ends with its straight rows, which hold whole motifs.
+pub spec fn ends_with_motifs(stage: Stage, rows: [Row]) -> Bool {
+  stage.rows <= rows.size and every at in rows.size - stage.rows..rows.size {
+    rows[at] is :straight(motif, times) and motif == stage.motif and times >= 1
+  }
+}
+
+// An adjustment is spread evenly along its row, and a yoke's shaping evenly among its rows.
+pub spec fn is_shaped_evenly(stage: Stage, rows: [Row]) -> Bool {
+  match stage.join {
+    :adjust(_) => every row in rows {
+      if row is :adjusting(_, places) { is_even(places) }
+    }
+    :wedges(wedges) => wedges.rows <= rows.size
+      and is_even(rows[..wedges.rows].map(row => row is :shaping(_, _, _)))
+      and every row in rows { is_in_wedges(row, wedges) }
+  }
+}
+
+pub spec fn is_in_wedges(row: Row, wedges: Wedges) -> Bool {
+  match row {
+    :straight(_, _) => true
+    :adjusting(_, _) => false
+    :shaping(change, count, _) => change == wedges.change and count == wedges.count
+  }
+}
+
+fn adjusting_row(before: Positive, after: Positive) -> Row {
+  require before <= 2 * after, after <= 2 * before
+  claim stitches_used(result) == before and stitches_left(result) == after
+  claim result is :adjusting(_, places) and is_even(places)
+
+  change: Change = if after < before { :decrease } else { :increase }
+  :adjusting(change, spread.evenly((after - before).abs(), min(before, after)))
+}
+
+// Works all of a yoke's rows, from `first` stitches in each wedge to `last`.
+fn wedge_rows(wedges: Wedges, first: Positive, last: Positive) -> List<Row> {
+  require 0 <= (if wedges.change is :decrease { first - last } else { last - first }) <= wedges.rows
+  claim result.size == wedges.rows and leads(first * wedges.count, result, last * wedges.count)
+  claim is_even(result.map(row => row is :shaping(_, _, _)))
+  claim every row in result { is_in_wedges(row, wedges) }
+
+  step = if wedges.change is :decrease { -1 } else { 1 }
+  schedule = spread.evenly((last - first).abs(), wedges.rows)
+  var rows = List<Row>(), width: Int = first
+  for at, is_shaping in schedule {
+    invariant width == first + step * marks_in(schedule[..at])
+    invariant rows.map(row => row is :shaping(_, _, _)) == schedule[..at]
+    invariant leads(first * wedges.count, rows, width * wedges.count)
+
+    if is_shaping {
+      rows.push(:shaping(wedges.change, wedges.count, min(width, width + step) - 1))
+      width += step
+    } else {
+      rows.push(:straight(Motif {}, width * wedges.count))
+    }
+  }
+
+  rows
+}
+
+// Works a stage's join, and then its straight rows.
+fn stage_rows(stage: Stage, before: Positive, after: Positive) -> List<Row> {
+  proved require pattern.holds_whole_motifs(stage.motif, after)
+  proved require before == after or can_join(stage.join, before, after)
+  proved require if stage.join is :wedges(wedges) {
+    before % wedges.count == 0 and after % wedges.count == 0
+  }
+
+  claim leads(before, result, after)
+  claim ends_with_motifs(stage, result) and is_shaped_evenly(stage, result)
+
+  var rows: List<Row> = match stage.join {
+    :adjust(_) if before == after => []
+    :adjust(_) => [adjusting_row(before, after)]
+    :wedges(wedges) => wedge_rows(wedges, before / wedges.count, after / wedges.count)
+  }
+
+  rows.grow_by(stage.rows, :straight(stage.motif, (after - stage.motif.extra) / stage.motif.length))
+  rows
+}
+
+// Returns the rows of each stage. The first stage's count is cast on.
+pub fn plan(garment: Garment, counts: [Count]) -> List<List<Row>> {
+  proved require is_solution(garment.stages, counts)
+  claim result.size == counts.size
+  claim every at in 0..counts.size { leads(counts[max(at - 1, 0)], result[at], counts[at]) }
+  claim every at, stage in garment.stages {
+    ends_with_motifs(stage, result[at]) and is_shaped_evenly(stage, result[at])
+  }
+
+  var planned = List<List<Row>>()
+  for at, stage in garment.stages {
+    planned.push(stage_rows(stage, counts[max(at - 1, 0)], counts[at]))
+  }
+
+  planned
+}
