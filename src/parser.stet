@@ -1,0 +1,216 @@
+// Reads a pattern file. README.md describes the format.
+import printf
+import ./pattern { Change, Count, Garment, Gauge, Inches, Motif, Pattern, Positive, Stage, Wedges }
+
+// `line` is none if the mistake is something that the whole file lacks.
+pub data Mistake { line: Int?, message: Text }
+
+// The word that a line starts with, and whether it may come before the first section, or in one.
+table Keyword | suits_top: Bool | suits_section: Bool {
+  title       | true            | false
+  sizes       | true            | false
+  gauge       | true            | true
+  tolerance   | true            | true
+  adjust      | true            | true
+  section     | false           | false
+  width       | false           | true
+  rows        | false           | true
+  repeat      | false           | true
+  wedges      | false           | true
+  shrink      | false           | true
+  grow        | false           | true
+}
+
+data Line { number: Int, keyword: Keyword, words: List<Text> }
+
+// A section's lines, or those at the top of the file, which have no heading.
+data Block { heading: Line?, lines: Map<Keyword, Line> = Map() }
+
+fn Line.mistake(self, message: Str) -> Mistake { Mistake { line: @number, message } }
+
+fn Line.text(self) -> Text { @words.join(" ") }
+
+// Returns none for a blank line or a comment.
+fn read_line(number: Int, text: Str) -> Line? {
+  var words = text.words().map(word => printf.replace_control_chars(word))
+  if words.find_where(word => word == "#") is some(comment) { words.truncate(comment) }
+  if (try words.first()).starts_with("#") { return none }
+
+  first = words.remove(0)
+  keyword = Keyword.from_name(first) else {
+    known = Keyword.all.map(each => "{each.name}").join(", ")
+    fail Mistake { line: number, message: "a line can't start with '{first}', only with {known}" }
+  }
+
+  line = Line { number, keyword, words }
+  if line.words.is_empty() { fail line.mistake("'{first}' needs something after it") }
+  line
+}
+
+fn Block.add(edit self, line: Line) {
+  name = line.keyword.name
+  if @heading is none and not line.keyword.suits_top {
+    fail line.mistake("'{name}' belongs in a section")
+  }
+
+  if @heading is not none and not line.keyword.suits_section {
+    fail line.mistake("'{name}' belongs before the first section")
+  }
+
+  if @lines.get(line.keyword) is some(earlier) {
+    fail line.mistake("'{name}' was already given on line {earlier.number}")
+  }
+
+  @lines[line.keyword] = line
+}
+
+// Returns the top of the file, and then each section.
+fn read_blocks(text: Str) -> List<Block> {
+  var blocks: List<Block> = [Block { heading: none }]
+  for index, line_text in text.lines() {
+    line = read_line(index + 1, line_text) else continue
+    if line.keyword is :section {
+      blocks.push(Block { heading: line })
+    } else {
+      blocks[blocks.size - 1].add(line)
+    }
+  }
+
+  blocks
+}
+
+fn Block.required(self, keyword: Keyword) -> Line {
+  @lines.get(keyword) else {
+    heading = @heading else fail Mistake { line: none, message: "there's no '{keyword.name}' line" }
+    fail heading.mistake("{heading.text()} needs a '{keyword.name}' line")
+  }
+}
+
+// A line has one value for all the sizes, or one for each.
+fn Line.word_for(self, size: Int, size_count: Int) -> Str {
+  if @words.size == 1 { return @words[0] }
+  if @words.size != size_count {
+    sizes = size_count.with_noun("size", "sizes")
+    fail @mistake("'{@keyword.name}' has {@words.size} values for {sizes}")
+  }
+
+  @words[size]
+}
+
+fn Line.whole_number(self, word: Str, least: Count) -> Count {
+  if word.parse_digits(10) is some(number) and least <= number <= pattern.max_number {
+    return number
+  }
+
+  fail @mistake("'{word}' isn't a whole number from {least} to 1,000,000")
+}
+
+fn Line.decimal(self, word: Str, least: Inches) -> Inches {
+  if pattern.Thousandths.read(word) is some(number) and least <= number <= 1_000_000 {
+    return number
+  }
+
+  shown = least.text().without_trailing_zeros()
+  fail @mistake("'{word}' isn't a number from {shown} to 1,000,000 with at most 3 decimal places")
+}
+
+// Reads "4", or "11 + 3".
+fn Line.motif(self) -> Motif {
+  text = @text()
+  (length, extra) = text.cut('+')
+  Motif {
+    length: @whole_number(length.trim(), 1),
+    extra: if extra is some(word) { @whole_number(word.trim(), 0) } else { 0 },
+  }
+}
+
+// Fills in the defaults from the top of the file.
+fn Block.inherit(edit self, top: Block) {
+  for keyword, line in top.lines {
+    if keyword.suits_section and not @lines.has(keyword) { @lines[keyword] = line }
+  }
+}
+
+// A section's stage at the width that `widths` gives, in plain knitting and with no rows yet.
+fn Block.stage(self, name: Str, widths: Line, size: Int, size_count: Int) -> Stage {
+  gauges = @required(:gauge)
+  tolerances = @required(:tolerance)
+  width = widths.decimal(widths.word_for(size, size_count), 0.001)
+  gauge: Gauge = gauges.decimal(gauges.text(), 0.001)
+  tolerance = tolerances.decimal(tolerances.word_for(size, size_count), 0)
+  if not pattern.is_countable(width, tolerance, gauge) {
+    fail widths.mistake("with its tolerance, this width is over 1,000,000 stitches")
+  }
+
+  most = if @lines.get(:adjust) is some(line) {
+    line.whole_number(line.word_for(size, size_count), 0)
+  } else {
+    0
+  }
+
+  Stage { name, width, tolerance, gauge, join: :adjust(most) }
+}
+
+// Returns which way a section is shaped, and the line with its final widths. None if it's straight.
+fn Block.shaping(self) -> (Change, Line)? {
+  if @lines.has(:shrink) and @lines.get(:grow) is some(line) {
+    fail line.mistake("a section can't both shrink and grow")
+  }
+
+  line = @lines.get(:shrink) else @lines.get(:grow) else {
+    wedges = try @lines.get(:wedges)
+    fail wedges.mistake("wedges need a 'shrink to' or a 'grow to' line")
+  }
+
+  if line.words.size < 2 or line.words[0] != "to" {
+    fail line.mistake("expected '{line.keyword.name} to' and then the widths")
+  }
+
+  if @lines.get(:repeat) is some(repeat) {
+    fail repeat.mistake("a section with wedges can't have a repeat, since each wedge is one")
+  }
+
+  change: Change = if line.keyword is :shrink { :decrease } else { :increase }
+  (change, Line { ..line, words: copy line.words[1..] })
+}
+
+fn Block.stages(self, size: Int, size_count: Int) -> List<Stage> {
+  name = (@heading else panic("only the top of the file has no heading")).text()
+  start = @stage(name, @required(:width), size, size_count)
+  row_counts = @required(:rows)
+  rows: Positive = row_counts.whole_number(row_counts.word_for(size, size_count), 1)
+
+  (change, final_widths) = @shaping() else {
+    motif = if @lines.get(:repeat) is some(line) { line.motif() } else { Motif {} }
+    return [Stage { ..start, motif, rows }]
+  }
+
+  wedge_counts = @required(:wedges)
+  count: Positive = wedge_counts.whole_number(wedge_counts.text(), 1)
+  motif = Motif { length: count }
+  end = @stage("{name} (end)", final_widths, size, size_count)
+  [Stage { ..start, motif }, Stage { ..end, motif, join: :wedges(Wedges { count, change, rows }) }]
+}
+
+pub fn parse(text: Str) -> Pattern {
+  var sections = read_blocks(text)
+  top = sections.remove(0)
+  sizes = top.required(:sizes)
+  if sections.is_empty() {
+    fail Mistake { line: none, message: "there's no 'section' line" }
+  }
+
+  for edit section in sections { section.inherit(top) }
+
+  var garments = List<Garment>(), named = Set<Text>()
+  for index, size in sizes.words {
+    if named.has(size) { fail sizes.mistake("two sizes are called {size}") }
+    named.add(size)
+
+    var stages = List<Stage>()
+    for section in sections { stages.append(section.stages(index, sizes.words.size)) }
+    garments.push(Garment { size, stages })
+  }
+
+  Pattern { title: top.lines.get(:title)?.text(), garments }
+}

@@ -1,0 +1,89 @@
+const top = "sizes S M\ngauge 5\ntolerance 1\n"
+const hem = "section Hem\nwidth 30 34\nrows 2\n"  // Lines 4 to 6.
+
+test "reads each kind of line, with a section's values in place of the defaults" {
+  text = """
+    #A comment.
+    title Sweater #2  # Another.
+    sizes S M
+    gauge 5.5
+    tolerance 1
+    adjust 4
+
+    section Fern lace
+      width 30 34.125
+      gauge 5
+      tolerance 0.5 0.75
+      adjust 0
+      repeat 11+3
+      rows 20
+    section Yoke
+      width 40
+      wedges 8
+      shrink to 18 19
+      rows 40 44
+    """
+
+  design = parse(text)
+  expect design.title == "Sweater #2"
+  expect design.garments.map(garment => garment.size) == ["S", "M"]
+
+  lace = Stage { name: "Fern lace", width: 34.125, tolerance: 0.75, gauge: 5, rows: 20 }
+  yoke = Stage { name: "Yoke", width: 40, tolerance: 1, gauge: 5.5, motif: Motif { length: 8 } }
+  wedges = Wedges { count: 8, change: :decrease, rows: 44 }
+  expect design.garments[1].stages == [
+    Stage { ..lace, motif: Motif { length: 11, extra: 3 } },
+    Stage { ..yoke, join: :adjust(4) },
+    Stage { ..yoke, name: "Yoke (end)", width: 19, join: :wedges(wedges) },
+  ]
+}
+
+test "reads a growing yoke, from a file with Windows line endings" {
+  text = "\u{feff}{top}{hem}wedges 6\ngrow to 50".replace("\n", "\r\n")
+  expect parse(text).garments[0].stages[1].join
+    == :wedges(Wedges { count: 6, change: :increase, rows: 2 })
+}
+
+test "a name can't send control characters to the terminal" {
+  expect parse("title a\u{1b}[2J\n{top}{hem}").title == "a\u{fffd}[2J"
+}
+
+fn complaint(text: Str) -> Text {
+  _ = parse(text) catch mistake { return "{mistake.line else 0}: {mistake.message}" }
+  "accepted"
+}
+
+test "a misplaced or missing line is named" {
+  expect complaint("") == "0: there's no 'sizes' line"
+  expect complaint(top) == "0: there's no 'section' line"
+  expect complaint("guage 5").starts_with("1: a line can't start with 'guage', only with title, ")
+  expect complaint("{top}section") == "4: 'section' needs something after it"
+  expect complaint("{top}width 3") == "4: 'width' belongs in a section"
+  expect complaint("{top}{hem}sizes L") == "7: 'sizes' belongs before the first section"
+  expect complaint("{top}{hem}rows 3") == "7: 'rows' was already given on line 6"
+  expect complaint("{top}section Hem\nwidth 3") == "4: Hem needs a 'rows' line"
+  expect complaint("sizes S M\n{hem}") == "2: Hem needs a 'gauge' line"
+  expect complaint("sizes S S\ngauge 5\ntolerance 1\n{hem}") == "1: two sizes are called S"
+}
+
+test "a bad value is named" {
+  expect complaint("{top}{hem}adjust 1 2 3") == "7: 'adjust' has 3 values for 2 sizes"
+  expect complaint("{top}{hem}adjust -1") == "7: '-1' isn't a whole number from 0 to 1,000,000"
+  expect complaint("{top}{hem}repeat 0") == "7: '0' isn't a whole number from 1 to 1,000,000"
+  expect complaint("{top}{hem}repeat 4 2") == "7: '4 2' isn't a whole number from 1 to 1,000,000"
+  expect complaint("{top}{hem}repeat 1000001").starts_with("7: '1000001' isn't")
+  expect complaint("{top}{hem}gauge 0")
+    == "7: '0' isn't a number from 0.001 to 1,000,000 with at most 3 decimal places"
+  expect complaint("{top}{hem}tolerance 0.0625").starts_with("7: '0.0625' isn't a number from 0 to")
+  expect complaint("{top}{hem}gauge 1000000\ntolerance 1000000")
+    == "5: with its tolerance, this width is over 1,000,000 stitches"
+}
+
+test "wedges that don't make sense are refused" {
+  expect complaint("{top}{hem}wedges 8") == "7: wedges need a 'shrink to' or a 'grow to' line"
+  expect complaint("{top}{hem}shrink to 9") == "4: Hem needs a 'wedges' line"
+  expect complaint("{top}{hem}shrink 9 10") == "7: expected 'shrink to' and then the widths"
+  expect complaint("{top}{hem}shrink to 9\ngrow to 50") == "8: a section can't both shrink and grow"
+  expect complaint("{top}{hem}wedges 8\nshrink to 9\nrepeat 4")
+    == "9: a section with wedges can't have a repeat, since each wedge is one"
+}
