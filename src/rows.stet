@@ -65,6 +65,18 @@ pub spec fn is_in_wedges(row: Row, wedges: Wedges) -> Bool {
   }
 }
 
+// The stitches on the needle once the row is done.
+pub fn Row.stitch_count(self) -> Int {
+  claim result == stitches_left(self)
+
+  match self {
+    :straight(motif, times) => motif.length * times + motif.extra
+    :adjusting(:decrease, places) => places.size
+    :adjusting(:increase, places) => places.size + places.count(is_change => is_change)
+    :shaping(change, wedges, plain) => wedges * (plain + if change is :decrease { 1 } else { 2 })
+  }
+}
+
 fn adjusting_row(before: Positive, after: Positive) -> Row {
   require before <= 2 * after, after <= 2 * before
   claim stitches_used(result) == before and stitches_left(result) == after

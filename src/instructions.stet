@@ -1,0 +1,84 @@
+// Words a row as a knitting instruction, such as "k3, k2tog, (k5, k2tog) 4 times, k2".
+import ./pattern { Change, Motif }
+import ./rows { Row }
+import ./wording
+
+pub const abbreviations =
+  "k = knit, k2tog = knit two together, kfb = knit into the front and the back of one stitch"
+
+// A bracket that holds more steps than this is too hard to follow while knitting.
+const longest_bracket = 8
+
+fn step(plain: Int, change: Change) -> Text {
+  name = if change is :decrease { "k2tog" } else { "kfb" }
+  if plain == 0 { name } else { "k{plain}, {name}" }
+}
+
+fn repeated(steps: Str, times: Int) -> Text {
+  if times == 1 { return steps }
+  if steps.has('(') { "[{steps}] {times} times" } else { "({steps}) {times} times" }
+}
+
+// How many times in a row `steps` begins with its first `length` steps.
+fn leading_repeats(steps: [Text], length: Int) -> Int {
+  var times = 1
+  while (times + 1) * length <= steps.size
+      and steps[times * length..(times + 1) * length] == steps[..length] {
+    times += 1
+  }
+
+  times
+}
+
+// Brackets each run of up to `longest` steps that repeats, taking the one that reaches furthest.
+fn bracket_repeats(steps: [Text], longest: Int) -> List<Text> {
+  var folded = List<Text>(), at = 0
+  while at < steps.size {
+    var length = 1, times = 1
+    for tried in 1..=longest {
+      found = leading_repeats(steps[at..], tried)
+      if found > 1 and tried * found > length * times {
+        length = tried
+        times = found
+      }
+    }
+
+    folded.push(repeated(steps[at..at + length].join(", "), times))
+    at += length * times
+  }
+
+  folded
+}
+
+fn adjustment(change: Change, places: [Bool]) -> Text {
+  var steps = List<Text>(), plain = 0
+  for is_change in places {
+    if is_change {
+      steps.push(step(plain, change))
+      plain = 0
+    } else {
+      plain += 1
+    }
+  }
+
+  if plain > 0 { steps.push("k{plain}") }
+
+  // Two passes give two levels of brackets, which is as deep as patterns go.
+  bracket_repeats(bracket_repeats(steps, 1), longest_bracket).join(", ")
+}
+
+fn motifs(motif: Motif, times: Int) -> Text {
+  if motif.length == 1 { return "k{times + motif.extra}" }
+
+  how_often = if times == 1 { "once" } else { "{times} times" }
+  extra = if motif.extra == 0 { "" } else { ", then {wording.stitches(motif.extra)} more" }
+  "work the {motif.length}-st repeat {how_often}{extra}"
+}
+
+pub fn for_row(row: Row) -> Text {
+  match row {
+    :straight(motif, times) => motifs(motif, times)
+    :adjusting(change, places) => adjustment(change, places)
+    :shaping(change, wedges, plain) => repeated(step(plain, change), wedges)
+  }
+}

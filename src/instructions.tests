@@ -1,0 +1,28 @@
+import ./knitter
+import ./spread
+
+test for_row {
+  :straight(Motif {}, 40)                       => "k40"
+  :straight(Motif { length: 4 }, 43)            => "work the 4-st repeat 43 times"
+  :straight(Motif { length: 11, extra: 3 }, 16) => "work the 11-st repeat 16 times, then 3 sts more"
+  :straight(Motif { length: 11, extra: 1 }, 1)  => "work the 11-st repeat once, then 1 st more"
+  :shaping(:decrease, 8, 20)                    => "(k20, k2tog) 8 times"
+  :shaping(:increase, 8, 0)                     => "(kfb) 8 times"
+  :shaping(:decrease, 1, 5)                     => "k5, k2tog"
+}
+
+test "an adjustment's repeats are bracketed" {
+  expect adjustment(:decrease, spread.evenly(4, 20)) == "k2, k2tog, (k4, k2tog) 3 times, k2"
+  expect adjustment(:increase, spread.evenly(9, 30))
+    == "k1, kfb, k2, kfb, [k3, kfb, (k2, kfb) 2 times] 2 times, k3, kfb, k1"
+}
+
+test "an adjustment reads back stitch for stitch" {
+  for size in 1..=60 {
+    for changes in 1..=size {
+      places = spread.evenly(changes, size)
+      expect knitter.follow(adjustment(:decrease, places))
+        == places.map(is_change => if is_change { "d" } else { "k" }).join("")
+    }
+  }
+}

@@ -1,0 +1,98 @@
+import ./knitter
+import ./parser
+
+fn printed(text: Str) -> Text {
+  design = parser.parse(text)
+  write(design, grading.grade(design))
+}
+
+test "a whole small pattern" {
+  text = """
+    sizes Doll
+    gauge 4
+    tolerance 0.5
+    adjust 3
+    section Brim
+      width 4
+      repeat 4
+      rows 3
+    section Crown
+      width 4.5
+      wedges 6
+      shrink to 1.5
+      rows 4
+    """
+
+  expect printed(text) == """
+    Stitches     Doll
+    Brim         16 (4 in)
+    Crown        18 (4.5 in)
+    Crown (end)  6 (1.5 in)
+
+    Size Doll
+      Cast on 16 sts.
+      Brim
+        Rows 1-3: work the 4-st repeat 4 times. (16 sts)
+      Crown
+        Row 4: k3, kfb, k7, kfb, k4. (18 sts)
+        Row 5: (k1, k2tog) 6 times. (12 sts)
+        Row 6: k12. (12 sts)
+        Row 7: (k2tog) 6 times. (6 sts)
+        Row 8: k6. (6 sts)
+      Bind off 6 sts.
+
+    k = knit, k2tog = knit two together, kfb = knit into the front and the back of one stitch
+
+    """
+}
+
+type Small = Int where 1 <= it <= 12
+type Inches = Int where 1 <= it <= 40
+type Body = motif(length: Small, extra: Small) | wedges(count: Small, final_width: Inches)
+data Section { width: Inches, growth: Small, adjust: Inches, rows: Inches, body: Body }
+type Sections = List<Section> where 1 <= it.size <= 4
+
+// Sizes after the first are wider by `growth` inches, except for the last, which may be narrower.
+fn widths(first: Int, growth: Int) -> List<Int> { [first, first + growth, first + 6] }
+
+fn pattern_text(gauge: Int, tolerance: Int, sections: [Section]) -> Text {
+  var text = "sizes S M L\ngauge {gauge}\ntolerance {tolerance}\n"
+  for section in sections {
+    text.add("section Part\nadjust {section.adjust}\nrows {section.rows}\n")
+    text.add("width {widths(section.width, section.growth).map(each => "{each}").join(" ")}\n")
+    text.add(match section.body {
+      :motif(length, extra) => "repeat {length} + {extra - 1}\n"
+      :wedges(count, final_width) => {
+        direction = if final_width < section.width { "shrink" } else { "grow" }
+        "wedges {count}\n{direction} to {final_width}\n"
+      }
+    })
+  }
+
+  text
+}
+
+test "what's printed can be knitted, and comes out as the pattern file asked" (
+  gauge: Small,
+  tolerance: Inches,
+  sections: Sections,
+) {
+  var smaller = List.filled(sections.size, 0)
+  for paragraph in printed(pattern_text(gauge, tolerance, sections)).split_text("\n\n") {
+    size = ["Size S", "Size M", "Size L"].find(paragraph.lines()[0]) else continue
+    counts = knitter.knit(paragraph)
+    expect counts.size == sections.size
+    for at, section in sections {
+      (width, length, extra) = match section.body {
+        :motif(length, extra) => (widths(section.width, section.growth)[size], length, extra - 1)
+        :wedges(count, final_width) => (final_width, count, 0)
+      }
+
+      expect (counts[at] - width * gauge).abs() <= tolerance * gauge
+      expect counts[at] > extra and (counts[at] - extra) % length == 0
+      expect counts[at] >= smaller[at]
+    }
+
+    smaller = counts
+  }
+}
