@@ -44,10 +44,9 @@ fn narrowest_grading(design: Pattern) -> Grading {
   claim result.size == design.garments.size and is_sound(design, result)
   claim gives_up_only_when_forced(design, result)
 
-  smallest = design.garments.first() else return []
-  var grading: Grading = [], floor = List.filled(smallest.stages.size, Count(0))
+  var grading: Grading = [], floor = List.filled(design.stage_count(), Count(0))
   for size, garment in design.garments {
-    invariant grading.size == size and floor.size == smallest.stages.size
+    invariant grading.size == size and floor.size == design.stage_count()
     invariant is_sound(design, grading) and gives_up_only_when_forced(design, grading)
     invariant every smaller in 0..size {
       if grading[smaller] is some(counts) { is_no_wider(counts, floor) }
@@ -80,10 +79,9 @@ pub fn grade(design: Pattern) -> Grading {
 
   // From the largest size down, each widens toward its measurements, as far as the one above
   // allows.
-  smallest = design.garments.first() else return grading
-  var ceiling = List.filled(smallest.stages.size, Count(pattern.max_number))
+  var ceiling = List.filled(design.stage_count(), Count(pattern.max_number))
   for size, garment in reverse design.garments {
-    invariant grading.size == start.size and ceiling.size == smallest.stages.size
+    invariant grading.size == start.size and ceiling.size == design.stage_count()
     invariant is_sound(design, grading)
     invariant every other in 0..start.size { (grading[other] is none) == (start[other] is none) }
     invariant every larger in size..grading.size {

@@ -33,7 +33,7 @@ test "an impossible size puts no limit on the others" {
   expect graded([[Stage { ..ribbing(42)[0], tolerance: 1 }], ribbing(32)]) == [none, [32]]
 }
 
-type SizeSketches = List<(model.Sketch, model.Sketch)> where it.size <= 4
+type SizeSketches = List<(model.Sketch, model.Sketch)> where 1 <= it.size <= 4
 
 test "agrees with trying every count" (sketches: SizeSketches) {
   sizes = sketches.map(((first, second)) => model.stages_of([first, second]))
@@ -62,7 +62,7 @@ test "sizes that don't get in each other's way are as close as they'd be alone" 
   })
 
   alone.sort_by(((counts, _)) => (counts[0], counts[1]))
-  if alone.map(((counts, _)) => counts[1]).is_sorted() {
+  if not alone.is_empty() and alone.map(((counts, _)) => counts[1]).is_sorted() {
     expect graded(alone.map(((_, stages)) => stages)) == alone.map(((counts, _)) => some(counts))
   }
 }

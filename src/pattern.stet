@@ -55,7 +55,10 @@ pub fn has_wedge_motif(before: Stage, after: Stage) -> Bool {
 
 // The garments go from the smallest size to the largest, and all have the same sections.
 pub data Pattern { title: Text?, garments: List<Garment> }
-  where every garment in garments { garment.stages.size == garments[0].stages.size }
+  where not garments.is_empty(),
+    every garment in garments { garment.stages.size == garments[0].stages.size }
+
+pub fn Pattern.stage_count(self) -> Size { @garments[0].stages.size }
 
 // The rules, as the claims state them. The code that follows them is further down.
 
