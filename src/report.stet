@@ -2,6 +2,7 @@
 import unicode
 import ./grading { Grading }
 import ./instructions
+import ./obstacle
 import ./pattern { Count, Garment, Pattern }
 import ./rows
 import ./wording
@@ -63,8 +64,16 @@ pub fn write(design: Pattern, graded: Grading) -> Text {
 
   var text = if design.title is some(title) { "{title}\n\n" } else { "" }
   text.add(count_table(design, graded))
+
+  var last_solved: Str? = none
   for size, garment in design.garments {
-    if graded[size] is some(counts) { text.add("\n{directions(garment, counts)}") }
+    if graded[size] is some(counts) {
+      text.add("\n{directions(garment, counts)}")
+      last_solved = garment.size
+    } else {
+      text.add("\nSize {garment.size} is impossible.\n")
+      for line in obstacle.explain(garment.stages, last_solved) { text.add("  {line}\n") }
+    }
   }
 
   if graded.any(counts => counts is not none) { text.add("\n{instructions.abbreviations}\n") }

@@ -46,6 +46,18 @@ test "a whole small pattern" {
     """
 }
 
+test "each impossible size says why" {
+  text = "sizes S M L\ngauge 1\ntolerance 1\nsection Hem\nwidth 12 14 8\nrepeat 4\nrows 1"
+  expect printed(text).split_text("\n\n").list()[2..4] == [
+    """
+      Size M is impossible.
+        Hem has no count that comes out even within 1 in of 14 in.
+        The nearest are 12 sts (12 in) and 16 sts (16 in).
+      """,
+    "Size L is impossible.\n  It could only be knitted narrower than size S.",
+  ]
+}
+
 type Small = Int where 1 <= it <= 12
 type Inches = Int where 1 <= it <= 40
 type Body = motif(length: Small, extra: Small) | wedges(count: Small, final_width: Inches)
