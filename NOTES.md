@@ -13,3 +13,18 @@
 4. A larger size is never narrower than a smaller one.
 5. A size is only called impossible when there's no way to knit it.
 6. Increases and decreases are spread as evenly as possible.
+
+## Other rules
+- "Closest" means the least sum of squared errors, in stitches. A tie goes to the narrower count.
+- If two sizes' closest counts would cross, the larger size keeps its own and the smaller narrows, as
+  far as its tolerance lets it. Two sizes may come out the same.
+- Sizes are compared at each section's count, and at both ends of a yoke, but not row by row.
+- A width exactly at the edge of its tolerance is accepted. Printed widths are rounded to 0.01 in.
+- A section holds at least one whole repeat, besides its extra stitches.
+- An adjustment is one row in addition to the section's `rows`, and is left out if the count doesn't
+  change. It can at most halve or double the stitches. The first section is cast on, with none.
+- A shaping row changes each wedge by one stitch, so a yoke with too few rows is impossible. A yoke
+  may end on the count that it started with. It has no `repeat`, and no stitches outside its wedges.
+- Numbers go up to 1,000,000, and so do the stitches that a width plus its tolerance comes to. Inches
+  and gauges have at most three decimal places. Anything else is refused, and never rounded.
+- Two sizes can't have the same name. Control characters in a name are printed as U+FFFD.

@@ -1,4 +1,103 @@
 # stitches
 
 A command that solves a knitting pattern's stitch counts for every size, so that ribbing, motifs and
-shaping rows all come out even.
+shaping rows all come out even. It prints the counts, and then the rows to knit for each size.
+
+    stet build
+    tmp/main examples/fern.knit
+
+Give `-` in place of a file to read standard input. The exit code is 0 if every size was solved, 1 if
+any is impossible, 2 if the pattern can't be read, and 3 if the output couldn't be written.
+
+## A pattern
+
+    sizes S M L
+    gauge 5.5
+    tolerance 0.75
+    adjust 3
+
+    section Ribbing
+      width 35 40 44
+      repeat 4
+      rows 12
+
+    section Lace
+      width 35 40 45.5
+      repeat 11 + 3
+      rows 80 84 88
+
+    section Yoke
+      width 35 40 45
+      wedges 8
+      shrink to 19 20 21
+      rows 36 40 44
+
+| Line | Meaning |
+|-|-|
+| `title Fern` | An optional heading. |
+| `sizes S M L` | The sizes' names, smallest first. |
+| `gauge 5.5` | Stitches per inch. |
+| `tolerance 0.75` | How many inches a width may be off, either way. |
+| `adjust 3` | The most stitches that may be added or removed on the way into a section. 0 if it's left out. |
+| `section Lace` | Starts a section. Sections are knitted in order. |
+| `width 35 40 44` | The section's width in inches, which is its circumference if it's knitted in the round. |
+| `rows 12` | How many rows the section has. |
+| `repeat 11 + 3` | A multiple of 11 stitches, and 3 more. Without it, the section is plain. |
+| `wedges 8` | Shapes the section in 8 equal wedges, from its `width` to the width on the next line. |
+| `shrink to 19 20 21` | Where the wedges end. For a yoke that's knitted from the neck down, write `grow to`. |
+
+`gauge`, `tolerance` and `adjust` may go at the top, and a section may give its own. Widths, `rows`,
+`tolerance` and `adjust` take one value for all the sizes, or one for each. A `#` at the start of a
+line, or by itself after a line's words, begins a comment.
+
+## What it prints
+
+For that pattern, in part:
+
+    Stitches    S               M               L
+    Ribbing     192 (34.91 in)  220 (40 in)     impossible
+    Lace        190 (34.55 in)  223 (40.55 in)  impossible
+    Yoke        192 (34.91 in)  224 (40.73 in)  impossible
+    Yoke (end)  104 (18.91 in)  112 (20.36 in)  impossible
+
+    Size S
+      Cast on 192 sts.
+      Ribbing
+        Rows 1-12: work the 4-st repeat 48 times. (192 sts)
+      Lace
+        Row 13: k47, k2tog, k94, k2tog, k47. (190 sts)
+        Rows 14-93: work the 11-st repeat 17 times, then 3 sts more. (190 sts)
+      Yoke
+        Row 94: k47, kfb, k94, kfb, k47. (192 sts)
+        Row 95: k192. (192 sts)
+        Row 96: (k22, k2tog) 8 times. (184 sts)
+        Rows 97-98: k184. (184 sts)
+        ...
+
+    Size L is impossible.
+      Lace has no count that comes out even within 0.75 in of 45.5 in.
+      The nearest are 245 sts (44.55 in) and 256 sts (46.55 in).
+
+Where several sets of counts would do, it takes the one that's closest to the measurements. The rows
+are written for the right side, as in the round. On a wrong-side row of flat knitting, purl instead.
+
+## What's proved, and what's tested
+
+These are proved for every pattern, once it has been read:
+
+- Each section holds whole motifs and is within its tolerance. No adjustment is larger than allowed.
+- A larger size never has fewer stitches than a smaller one, at the start or the end of any section.
+- A size is called impossible only if no counts could solve it along with the smaller sizes that were
+  solved. The sections that are blamed really can't be knitted together.
+- Every planned row uses exactly the stitches that the previous row left, and each section's rows end
+  on its count. A shaping row is made of the number of equal wedges that was asked for.
+- Every stretch of an adjusting row has its exact share of the increases or decreases, rounded up or
+  down. So does every run of a yoke's rows, of the shaping rows.
+
+These are only tested:
+
+- Reading the pattern file, and putting the counts, rows and explanations into words. A simulated
+  knitter follows the printed rows of generated patterns, stitch by stitch.
+- That the counts are the closest to the measurements, which is compared with trying every count on
+  small patterns.
+- That the program finishes, and doesn't crash.
