@@ -17,7 +17,7 @@
 ## Other rules
 - "Closest" means the least sum of squared errors, in stitches. A tie goes to the narrower count.
 - If two sizes' closest counts would cross, the larger size keeps its own and the smaller narrows, as
-  far as its tolerance lets it. Two sizes may come out the same.
+  far as its rules let it. Past that, the larger widens. Two sizes may come out the same.
 - Sizes are compared at each section's count, and at both ends of a yoke, but not row by row.
 - A width exactly at the edge of its tolerance is accepted. Printed widths are rounded to 0.01 in.
 - A section holds at least one whole repeat, besides its extra stitches.

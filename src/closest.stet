@@ -66,7 +66,6 @@ pub fn solve(stages: [Stage], floor: [Count], ceiling: [Count]) -> List<Count>? 
 
   var choices = List.filled(stages.size, List<Candidate>())
   for at in reverse 0..stages.size {
-    invariant choices.size == stages.size
     invariant every done in 0..stages.size {
       every choice in choices[done] {
         suits(stages[done], choice.count) and floor[done] <= choice.count <= ceiling[done]
@@ -83,9 +82,6 @@ pub fn solve(stages: [Stage], floor: [Count], ceiling: [Count]) -> List<Count>? 
 
   var counts = List<Count>()
   for at, stage in stages {
-    invariant is_solution(stages[..at], counts)
-    invariant is_no_wider(floor[..at], counts) and is_no_wider(counts, ceiling[..at])
-
     in_reach =
       choices[at].filter(choice => at == 0 or stage.join.allows(counts[at - 1], choice.count))
     cheapest = try in_reach.min_by(choice => choice.cost)

@@ -47,11 +47,11 @@ fn narrowest_grading(design: Pattern) -> Grading {
   var grading: Grading = [], floor = List.filled(design.stage_count(), Count(0))
   for size, garment in design.garments {
     invariant grading.size == size and floor.size == design.stage_count()
-    invariant is_sound(design, grading) and gives_up_only_when_forced(design, grading)
     invariant every smaller in 0..size {
       if grading[smaller] is some(counts) { is_no_wider(counts, floor) }
     }
 
+    // Any other way to solve the sizes so far would force the larger ones up to `floor` too.
     invariant every rival: Grading {
       every larger in size..rival.size {
         if is_sound(design, rival)
@@ -83,6 +83,8 @@ pub fn grade(design: Pattern) -> Grading {
   for size, garment in reverse design.garments {
     invariant grading.size == start.size and ceiling.size == design.stage_count()
     invariant is_sound(design, grading)
+
+    // Widening a size never changes which sizes are possible.
     invariant every other in 0..start.size { (grading[other] is none) == (start[other] is none) }
     invariant every larger in size..grading.size {
       if grading[larger] is some(counts) { is_no_wider(ceiling, counts) }

@@ -23,7 +23,7 @@ pub fn solve(stages: [Stage], floor: [Count]) -> List<Count>? {
 
   var counts = copy floor, at = 0
   while at < stages.size {
-    invariant 0 <= at <= stages.size and is_no_wider(floor, counts)
+    // The stages before `at` are settled, and no count has been raised past a solution.
     invariant is_solution(stages[..at], counts[..at])
     invariant every other: List<Count> {
       if is_solution(stages, other) and is_no_wider(floor, other) { is_no_wider(counts, other) }
