@@ -38,6 +38,16 @@ pub spec fn leads(before: Int, rows: [Row], after: Int) -> Bool {
     and every at in 1..rows.size { stitches_used(rows[at]) == stitches_left(rows[at - 1]) }
 }
 
+// Before its straight rows, a stage has the rows of its join and no others. That's one adjusting
+// row if the count changes, or a yoke's rows.
+pub spec fn starts_with_join(stage: Stage, before: Int, rows: [Row], after: Int) -> Bool {
+  match stage.join {
+    :adjust(_) if before == after => rows.size == stage.rows
+    :adjust(_) => rows.size == 1 + stage.rows and rows[0] is :adjusting(_, _)
+    :wedges(wedges) => rows.size == wedges.rows + stage.rows
+  }
+}
+
 // A stage ends with its straight rows, which hold whole motifs.
 pub spec fn ends_with_motifs(stage: Stage, rows: [Row]) -> Bool {
   stage.rows <= rows.size and every at in rows.size - stage.rows..rows.size {
@@ -53,13 +63,13 @@ pub spec fn is_shaped_evenly(stage: Stage, rows: [Row]) -> Bool {
     }
     :wedges(wedges) => wedges.rows <= rows.size
       and is_even(rows[..wedges.rows].map(row => row is :shaping(_, _, _)))
-      and every row in rows { is_in_wedges(row, wedges) }
+      and every row in rows[..wedges.rows] { is_in_wedges(row, wedges) }
   }
 }
 
 pub spec fn is_in_wedges(row: Row, wedges: Wedges) -> Bool {
   match row {
-    :straight(_, _) => true
+    :straight(motif, _) => motif == Motif {}
     :adjusting(_, _) => false
     :shaping(change, count, _) => change == wedges.change and count == wedges.count
   }
@@ -120,7 +130,7 @@ fn stage_rows(stage: Stage, before: Positive, after: Positive) -> List<Row> {
     before % wedges.count == 0 and after % wedges.count == 0
   }
 
-  claim leads(before, result, after)
+  claim leads(before, result, after) and starts_with_join(stage, before, result, after)
   claim ends_with_motifs(stage, result) and is_shaped_evenly(stage, result)
 
   var rows: List<Row> = match stage.join {
@@ -139,7 +149,16 @@ pub fn plan(garment: Garment, counts: [Count]) -> List<List<Row>> {
   claim result.size == counts.size
   claim every at in 0..counts.size { leads(counts[max(at - 1, 0)], result[at], counts[at]) }
   claim every at, stage in garment.stages {
-    ends_with_motifs(stage, result[at]) and is_shaped_evenly(stage, result[at])
+    starts_with_join(stage, counts[max(at - 1, 0)], result[at], counts[at])
+      and ends_with_motifs(stage, result[at])
+      and is_shaped_evenly(stage, result[at])
+  }
+
+  // Outside a yoke's wedges, no row adds or removes more stitches than the designer allowed.
+  claim every at, stage in garment.stages {
+    if stage.join is :adjust(most) {
+      every row in result[at] { -most <= stitches_left(row) - stitches_used(row) <= most }
+    }
   }
 
   var planned = List<List<Row>>()
