@@ -36,33 +36,47 @@ pub fn follow(instruction: Str) -> Text {
   done
 }
 
-// Knits one size's printed directions, and returns the stitches on the needle at the end of each
-// section. Panics if a row doesn't use just what's on the needle, or misstates what it leaves.
-pub fn knit(directions: Str) -> List<Int> {
-  var needle = 0, worked = 0, section_ends = List<Int>()
-  for line in directions.lines()[1..] {
+// One row as it was knitted. `done` has the letters that `follow` gives.
+pub data Row { instruction: Text, done: Text }
+
+pub fn Row.used(self) -> Int { @done.size + @done.count("d") }
+
+pub fn Row.left(self) -> Int { @done.size + @done.count("i") }
+
+// The rows under one heading.
+pub data Section { heading: Text, rows: List<Row> = [] }
+
+// Knits one size's printed directions, and returns what was done in each section. Panics if a row
+// doesn't use just what's on the needle, or misstates what it leaves.
+pub fn knit(directions: Str) -> List<Section> {
+  var needle = 0, worked = 0, sections = List<Section>()
+  for at, line in directions.lines()[1..] {
     match line.words().list() {
-      ["Cast", "on", count, _] => needle = number(count)
+      ["Cast", "on", count, _] => {
+        if at > 0 { panic("'{line}' comes after the start") }
+        needle = number(count)
+      }
       ["Bind", "off", count, _] => {
         if number(count) != needle { panic("'{line}' finds {needle} stitches") }
-        return section_ends
+        if line != directions.lines().last() { panic("there's more after '{line}'") }
+        return sections
       }
       ["Row" | "Rows", ..] => {
         (label, some(rest)) = line.trim().cut_text(": ") else panic("'{line}' has no colon")
         (instruction, some(stated)) = rest.cut_text(". (") else panic("'{line}' has no count")
         (first, last) = label.words().list()[1].cut('-')
-        done = follow(instruction)
-        for row in number(first)..=number(last else first) {
-          if row != worked + 1 { panic("'{line}' comes after row {worked}") }
-          if done.size + done.count("d") != needle { panic("'{line}' finds {needle} stitches") }
-          needle = done.size + done.count("i")
-          worked = row
+        row = Row { instruction, done: follow(instruction) }
+        for row_number in number(first)..=number(last else first) {
+          if row_number != worked + 1 { panic("'{line}' comes after row {worked}") }
+          if row.used() != needle { panic("'{line}' finds {needle} stitches") }
+          needle = row.left()
+          worked = row_number
+          sections[sections.size - 1].rows.push(row)
         }
 
         if number(stated.cut(' ').0) != needle { panic("'{line}' leaves {needle} stitches") }
-        section_ends[section_ends.size - 1] = needle
       }
-      else => section_ends.push(needle)
+      else => sections.push(Section { heading: line.trim() })
     }
   }
 

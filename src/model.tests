@@ -45,7 +45,7 @@ pub fn stages_of(sketches: [Sketch]) -> List<Stage> {
   stages
 }
 
-fn is_acceptable(stage: Stage, count: Int) -> Bool {
+pub fn is_acceptable(stage: Stage, count: Int) -> Bool {
   narrowest = (stage.width.units - stage.tolerance.units) * stage.gauge.units
   widest = (stage.width.units + stage.tolerance.units) * stage.gauge.units
   if count * 1_000_000 < narrowest or count * 1_000_000 > widest { return false }
@@ -118,4 +118,17 @@ pub fn closest_of(stages: [Stage], solutions: [List<Count>]) -> List<Count>? {
   }
 
   best
+}
+
+// Writes a number of thousandths as a person would, such as "5.25".
+pub fn decimal(thousandths: Int) -> Text {
+  var text = "{thousandths / 1000}.{(thousandths % 1000).zero_pad(3)}"
+  while text.ends_with("0") { _ = text.pop() }
+  text.trim_suffix(".")
+}
+
+// The inches that `count` stitches measure, to the nearest hundredth. A half is rounded up.
+pub fn finished_width(stage: Stage, count: Int) -> Text {
+  half_hundredths = count * 200_000 / stage.gauge.units
+  "{decimal((half_hundredths + 1) / 2 * 10)} in"
 }

@@ -1,5 +1,6 @@
 import ./knitter
 import ./parser
+import ./proofreader
 
 fn printed(text: Str) -> Text {
   design = parser.parse(text)
@@ -89,10 +90,14 @@ test "what's printed can be knitted, and comes out as the pattern file asked" (
   tolerance: Inches,
   sections: Sections,
 ) {
+  text = pattern_text(gauge, tolerance, sections)
+  output = printed(text)
+  proofreader.check(parser.parse(text), output)
+
   var smaller = List.filled(sections.size, 0)
-  for paragraph in printed(pattern_text(gauge, tolerance, sections)).split_text("\n\n") {
+  for paragraph in output.split_text("\n\n") {
     size = ["Size S", "Size M", "Size L"].find(paragraph.lines()[0]) else continue
-    counts = knitter.knit(paragraph)
+    counts = knitter.knit(paragraph).map(section => section.rows[section.rows.size - 1].left())
     expect counts.size == sections.size
     for at, section in sections {
       (width, length, extra) = match section.body {

@@ -1,0 +1,134 @@
+// Checks what was printed against what the designer asked for, as a technical editor would. It has
+// the knitter work each size, and calls none of the program's code.
+import ./knitter { Row }
+import ./model
+import ./pattern { Count, Motif, Pattern, Stage, Wedges }
+
+// Whether, all the way around, no gap between two marks is more than one longer than another.
+fn has_even_gaps(marks: [Bool]) -> Bool {
+  var positions = List<Int>()
+  for at, is_marked in marks {
+    if is_marked { positions.push(at) }
+  }
+
+  first = positions.first() else return true
+  positions.push(first + marks.size)
+  gaps = List.filled_by(positions.size - 1, at => positions[at + 1] - positions[at]).sorted()
+  gaps[gaps.size - 1] - gaps[0] <= 1
+}
+
+fn is_plain(row: Row) -> Bool { row.done == "k".repeat(row.done.size) }
+
+fn check_adjustment(row: Row, most: Int) {
+  changes = row.done.count("d") + row.done.count("i")
+  expect 1 <= changes <= most
+  expect changes == (row.left() - row.used()).abs()  // It doesn't both add and remove stitches.
+  expect has_even_gaps(row.done.bytes.map(letter => letter != 'k'))
+}
+
+fn check_straight_rows(rows: [Row], motif: Motif) {
+  for row in rows {
+    expect is_plain(row)
+    if motif.length == 1 { continue }
+
+    (repeats, extra) = row.instruction.cut_text(", then ")
+    expect repeats.starts_with("work the {motif.length}-st repeat ")
+    expect (extra else "0").cut(' ').0 == "{motif.extra}"
+  }
+}
+
+fn check_yoke_rows(rows: [Row], wedges: Wedges) {
+  change = if wedges.change is :decrease { "d" } else { "i" }
+  for row in rows {
+    if is_plain(row) { continue }
+    expect row.done == ("k".repeat(row.done.size / wedges.count - 1) + change).repeat(wedges.count)
+  }
+
+  expect has_even_gaps(rows.map(row => not is_plain(row)))
+}
+
+// Knits one size, and returns the stitches that were on the needle at each stage.
+fn check_directions(stages: [Stage], directions: Str) -> List<Count> {
+  sections = knitter.knit(directions)
+  expect sections.map(section => section.heading)
+    == stages.filter(stage => stage.join is :adjust(_)).map(stage => stage.name)
+
+  var counts = List<Count>()
+  for section in sections {
+    stage = stages[counts.size]
+    :adjust(most) = stage.join else panic("a section starts with the end of a yoke")
+    yoke: Wedges? = if stages.get(counts.size + 1)?.join is some(:wedges(wedges)) {
+      wedges
+    } else {
+      none
+    }
+
+    // One adjusting row may come before the rows that were asked for, except after the cast-on.
+    asked = yoke?.rows else stage.rows
+    if not counts.is_empty() and section.rows.size == asked + 1 {
+      check_adjustment(section.rows[0], most)
+    } else {
+      expect section.rows.size == asked
+    }
+
+    rows = section.rows.last_items(asked)
+    counts.push(rows[0].used())
+    if yoke is some(wedges) {
+      check_yoke_rows(rows, wedges)
+      counts.push(rows[asked - 1].left())
+    } else {
+      check_straight_rows(rows, stage.motif)
+    }
+  }
+
+  for at, stage in stages { expect model.is_acceptable(stage, counts[at]) }
+  counts
+}
+
+fn cells(line: Str) -> List<Str> {
+  line.split_text("  ").map(cell => cell.trim()).filter(cell => not cell.is_empty())
+}
+
+// `knitted` has what came out on the needles for each size, or none if it was called impossible.
+fn check_table(design: Pattern, table: Str, knitted: [List<Count>?]) {
+  var expected: List<List<Text>> = [["Stitches"]]
+  for stage in design.garments[0].stages { expected.push([stage.name]) }
+  for size, garment in design.garments {
+    expected[0].push(garment.size)
+    for at, stage in garment.stages {
+      expected[at + 1].push(match knitted[size] {
+        some(counts) => "{counts[at]} ({model.finished_width(stage, counts[at])})"
+        none => "impossible"
+      })
+    }
+  }
+
+  expect table.lines().map(line => cells(line).join("|")) == expected.map(line => line.join("|"))
+}
+
+pub fn check(design: Pattern, output: Str) {
+  var paragraphs = output.trim_end().split_text("\n\n")
+  if design.title is some(title) { expect paragraphs.remove(0) == title }
+  table = paragraphs.remove(0)
+
+  var knitted = List<List<Count>?>(), smaller = List.filled(design.stage_count(), Count(0))
+  for garment in design.garments {
+    paragraph = paragraphs.remove(0)
+    if paragraph.lines()[0] == "Size {garment.size} is impossible." {
+      knitted.push(none)
+      continue
+    }
+
+    expect paragraph.lines()[0] == "Size {garment.size}"
+    counts = check_directions(garment.stages, paragraph)
+    expect model.is_nowhere_wider(smaller, counts)
+    knitted.push(counts)
+    smaller = counts
+  }
+
+  check_table(design, table, knitted)
+
+  // All that's left is the key to the abbreviations, if any rows were printed.
+  has_rows = knitted.any(counts => counts is not none)
+  expect paragraphs.map(rest => rest.starts_with("k = knit")) == List.filled(Int(has_rows), true)
+}
