@@ -1,3 +1,5 @@
+import ./draft
+
 const top = "sizes S M\ngauge 5\ntolerance 1\n"
 const hem = "section Hem\nwidth 30 34\nrows 2\n"  // Lines 4 to 6.
 
@@ -36,6 +38,11 @@ test "reads each kind of line, with a section's values in place of the defaults"
     Stage { ..yoke, join: :adjust(4) },
     Stage { ..yoke, name: "Yoke (end)", width: 19, join: :wedges(wedges) },
   ]
+}
+
+test "reads a generated pattern as it was meant" (seed: u64) {
+  written = draft.generate(seed)
+  expect parse(written.text) == written.design
 }
 
 test "reads a growing yoke, from a file with Windows line endings" {

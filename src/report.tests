@@ -1,3 +1,4 @@
+import ./draft
 import ./knitter
 import ./parser
 import ./proofreader
@@ -112,4 +113,41 @@ test "what's printed can be knitted, and comes out as the pattern file asked" (
 
     smaller = counts
   }
+}
+
+test "a pattern with fractions, and its own values for each size and section, is printed right" (
+  seed: u64,
+) {
+  written = draft.generate(seed)
+  proofreader.check(written.design, printed(written.text))
+}
+
+// If few generated sizes were possible, the test above would pass without checking any rows.
+test "the generated patterns reach each kind of row and of explanation" {
+  outputs = List.filled_by(400, seed => {
+    written = draft.generate(u64(seed))
+    output = printed(written.text)
+    proofreader.check(written.design, output)
+    output
+  })
+
+  for words in [
+    "Size 2XL\n",
+    "sts more",
+    "k2tog) ",
+    "kfb) ",
+    "[",
+    "The nearest is",
+    "The nearest are",
+    "in steps of",
+    "no adjustment is allowed",
+    "one row may adjust",
+    "the wedges can shrink",
+    "the wedges can grow",
+    "narrower than size",
+  ] {
+    expect outputs.any(output => output.contains(words))
+  }
+
+  expect outputs.count(output => output.contains("Cast on")) > outputs.size / 2
 }
