@@ -45,16 +45,24 @@ pub fn stages_of(sketches: [Sketch]) -> List<Stage> {
   stages
 }
 
-pub fn is_acceptable(stage: Stage, count: Int) -> Bool {
-  narrowest = (stage.width.units - stage.tolerance.units) * stage.gauge.units
-  widest = (stage.width.units + stage.tolerance.units) * stage.gauge.units
-  if count * 1_000_000 < narrowest or count * 1_000_000 > widest { return false }
-
+pub fn is_whole(motif: Motif, count: Int) -> Bool {
   for motifs in 1..=count {
-    if motifs * stage.motif.length + stage.motif.extra == count { return true }
+    if motifs * motif.length + motif.extra == count { return true }
   }
 
   false
+}
+
+pub fn is_acceptable(stage: Stage, count: Int) -> Bool {
+  narrowest = (stage.width.units - stage.tolerance.units) * stage.gauge.units
+  widest = (stage.width.units + stage.tolerance.units) * stage.gauge.units
+  narrowest <= count * 1_000_000 <= widest and is_whole(stage.motif, count)
+}
+
+// In rising order.
+pub fn acceptable_counts(stage: Stage) -> List<Int> {
+  widest = (stage.width.units + stage.tolerance.units) * stage.gauge.units / 1_000_000
+  List.filled_by(widest + 1, count => count).filter(count => is_acceptable(stage, count))
 }
 
 fn is_reachable(join: Join, before: Int, after: Int) -> Bool {
@@ -69,6 +77,19 @@ fn is_reachable(join: Join, before: Int, after: Int) -> Bool {
       false
     }
   }
+}
+
+// Follows every count that can be reached, from stage to stage. Unlike `every_solution`, it's quick
+// enough for a real sweater.
+pub fn can_be_knitted(stages: [Stage]) -> Bool {
+  var reached = List<Int>()
+  for at, stage in stages {
+    reached = acceptable_counts(stage)
+      .filter(count => at == 0 or reached.any(before => is_reachable(stage.join, before, count)))
+    if reached.is_empty() { return false }
+  }
+
+  true
 }
 
 pub fn every_solution(stages: [Stage]) -> List<List<Count>> {

@@ -1,5 +1,6 @@
 import ./model
 import ./pattern { Wedges }
+import ./proofreader
 
 const hem = Stage { name: "Hem", width: 36, tolerance: 1, gauge: 5, motif: Motif { length: 4 } }
 const lace = Stage { ..hem, name: "Lace", motif: Motif { length: 11, extra: 3 } }
@@ -48,4 +49,32 @@ test "leaving out either end of a conflict resolves it" (sketches: model.Sketche
   expect model.every_solution(stages[start..end]).is_empty()
   expect not model.every_solution(stages[start + 1..end]).is_empty()
   expect not model.every_solution(stages[start..end - 1]).is_empty()
+}
+
+test "an explanation's numbers agree with trying every count" (sketches: model.Sketches) {
+  stages = model.stages_of(sketches)
+  expect explain(stages, "S") == proofreader.explanation(stages, "S")
+}
+
+test "every small stage is explained right, alone and next to one that it can't join" {
+  out_of_reach = Stage { name: "Far", width: 90, tolerance: 0, gauge: 1 }
+  for length in 1..=4 {
+    for extra in 0..=5 {
+      for quarter_inches in 1..=32 {
+        for tolerance in [pattern.Inches(0), 0.25, 1, 4.5] {
+          width = pattern.Thousandths.units(quarter_inches * 250)
+          stage = Stage {
+            name: "Hem",
+            width,
+            tolerance,
+            gauge: 1.6,
+            motif: Motif { length, extra },
+          }
+
+          expect explain([stage, out_of_reach], none)
+            == proofreader.explanation([stage, out_of_reach], none)
+        }
+      }
+    }
+  }
 }

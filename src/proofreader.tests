@@ -2,7 +2,7 @@
 // the knitter work each size, and calls none of the program's code.
 import ./knitter { Row }
 import ./model
-import ./pattern { Count, Motif, Pattern, Stage, Wedges }
+import ./pattern { Count, Join, Motif, Pattern, Stage, Wedges }
 
 // Whether, all the way around, no gap between two marks is more than one longer than another.
 fn has_even_gaps(marks: [Bool]) -> Bool {
@@ -85,6 +85,78 @@ fn check_directions(stages: [Stage], directions: Str) -> List<Count> {
   counts
 }
 
+fn stitches(count: Int) -> Text { count.with_noun("st", "sts") }
+
+// What should be said of a stage that has no acceptable count.
+fn no_count_lines(stage: Stage) -> List<Text> {
+  target = stage.width.units * stage.gauge.units
+  var narrower: Int? = none, count = 0
+  while not (model.is_whole(stage.motif, count) and count * 1_000_000 > target) {
+    if model.is_whole(stage.motif, count) { narrower = count }
+    count += 1
+  }
+
+  wider = "{stitches(count)} ({model.finished_width(stage, count)})"
+  limits = "{model.decimal(stage.tolerance.units)} in of {model.decimal(stage.width.units)} in"
+  [
+    "{stage.name} has no count that comes out even within {limits}.",
+    if narrower is some(below) {
+      "The nearest are {stitches(below)} ({model.finished_width(stage, below)}) and {wider}."
+    } else {
+      "The nearest is {wider}."
+    },
+  ]
+}
+
+fn needs_line(stage: Stage) -> Text {
+  needed = match model.acceptable_counts(stage) {
+    [] => panic("{stage.name} is in a longer conflict, though it has no count of its own")
+    [only] => stitches(only)
+    [first, second] => "{first} or {second} sts"
+    [first, second, .., last] if second == first + 1 => "{first} to {last} sts"
+    [first, second, .., last] => "{first} to {last} sts, in steps of {second - first}"
+  }
+
+  "  {stage.name} needs {needed}"
+}
+
+fn join_line(join: Join) -> Text {
+  match join {
+    :adjust(0) => "    then no adjustment is allowed"
+    :adjust(most) => "    then one row may adjust by {stitches(most)}, and at most halve or double"
+    :wedges(Wedges { count, change, rows }) => {
+      verb = if change is :decrease { "shrink" } else { "grow" }
+      amount = "{stitches(count * rows)} in {rows.with_noun("row", "rows")}"
+      "    then the wedges can {verb} by up to {amount}"
+    }
+  }
+}
+
+// The shortest of the runs of stages that end first and can't be knitted.
+fn first_conflict(stages: [Stage]) -> [Stage]? {
+  for end in 1..=stages.size {
+    for start in reverse 0..end {
+      if not model.can_be_knitted(stages[start..end]) { return stages[start..end] }
+    }
+  }
+
+  none
+}
+
+// What should be said of an impossible size. Every number in it is found by trying each count.
+pub fn explanation(stages: [Stage], last_solved: Str?) -> List<Text> {
+  conflict = first_conflict(stages) else {
+    size = last_solved else panic("a size can be knitted, and no smaller one is in its way")
+    return ["It could only be knitted narrower than size {size}."]
+  }
+
+  if conflict is [stage] { return no_count_lines(stage) }
+
+  var lines: List<Text> = ["These counts can't be joined:", needs_line(conflict[0])]
+  for stage in conflict[1..] { lines.append([join_line(stage.join), needs_line(stage)]) }
+  lines
+}
+
 fn cells(line: Str) -> List<Str> {
   line.split_text("  ").map(cell => cell.trim()).filter(cell => not cell.is_empty())
 }
@@ -112,9 +184,12 @@ pub fn check(design: Pattern, output: Str) {
   table = paragraphs.remove(0)
 
   var knitted = List<List<Count>?>(), smaller = List.filled(design.stage_count(), Count(0))
+  var last_solved: Str? = none
   for garment in design.garments {
     paragraph = paragraphs.remove(0)
     if paragraph.lines()[0] == "Size {garment.size} is impossible." {
+      expect paragraph.split_text("\n  ")[1..].join("\n")
+        == explanation(garment.stages, last_solved).join("\n")
       knitted.push(none)
       continue
     }
@@ -124,6 +199,7 @@ pub fn check(design: Pattern, output: Str) {
     expect model.is_nowhere_wider(smaller, counts)
     knitted.push(counts)
     smaller = counts
+    last_solved = garment.size
   }
 
   check_table(design, table, knitted)
