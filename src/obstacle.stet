@@ -1,14 +1,43 @@
 // Explains why a size is impossible, so that the designer knows what to loosen.
 import ./narrowest
-import ./pattern { Count, Join, Motif, Stage, is_solution }
+import ./pattern { Count, Join, Motif, Positive, Stage, holds_whole_motifs, is_solution, suits }
 import ./wording
 
 // Either the stages from `start` up to `end` conflict, or the size only conflicts with smaller
 // ones.
 type Obstacle = conflict(start: Size, end: Size) | smaller_sizes
 
+// The counts on either side of a stage's width that hold whole motifs. There's no narrower one if
+// a single motif is already too wide.
+data Misses { narrower: Int?, wider: Int }
+
+// The counts from `first` to `last`, both included, that are `step` apart.
+data Steps { first: Int, last: Int, step: Positive }
+
+spec fn has_solution(stages: [Stage]) -> Bool {
+  any counts: List<Count> { is_solution(stages, counts) }
+}
+
+spec fn has_count(stage: Stage) -> Bool {
+  any count: Count { suits(stage, count) }
+}
+
+// How far `count` stitches are over the stage's width, in millionths of a stitch.
+spec fn excess(stage: Stage, count: Int) -> Int {
+  count * pattern.millionths - stage.width.units * stage.gauge.units
+}
+
+proof fn part_has_solution(stages: [Stage], start: Int, end: Int) {
+  require 0 <= start <= end <= stages.size, has_solution(stages)
+  claim has_solution(stages[start..end])
+
+  prove every counts: List<Count> {
+    if is_solution(stages, counts) { is_solution(stages[start..end], counts[start..end]) }
+  }
+}
+
 fn is_solvable(stages: [Stage]) -> Bool {
-  claim result == any counts: List<Count> { is_solution(stages, counts) }
+  claim result == has_solution(stages)
 
   narrowest.solve(stages, List.filled(stages.size, 0)) is not none
 }
@@ -16,9 +45,15 @@ fn is_solvable(stages: [Stage]) -> Bool {
 // Finds the first conflict, without the stages before it that play no part.
 fn find(stages: [Stage]) -> Obstacle {
   claim match result {
-    :conflict(start, end) => start < end <= stages.size
-      and every counts: List<Count> { not is_solution(stages[start..end], counts) }
-    :smaller_sizes => any counts: List<Count> { is_solution(stages, counts) }
+    :conflict(start, end) => start < end <= stages.size and not has_solution(stages[start..end])
+    :smaller_sizes => has_solution(stages)
+  }
+
+  // There's no earlier conflict, and this one would be gone without its first stage or its last.
+  claim if result is :conflict(start, end) {
+    has_solution(stages[..end - 1])
+      and has_solution(stages[start + 1..end])
+      and has_solution(stages[start..end - 1])
   }
 
   if is_solvable(stages) { return :smaller_sizes }
@@ -26,32 +61,65 @@ fn find(stages: [Stage]) -> Obstacle {
   var start = 0, end = stages.size
   while not is_solvable(stages[start..end - 1]) { end -= 1 }
   while not is_solvable(stages[start + 1..end]) { start += 1 }
+  proof part_has_solution(stages[..end - 1], start, end - 1)
   :conflict(start, end)
 }
 
 // The fewest stitches that hold whole motifs and aren't too narrow. They may be too wide.
 fn first_wide_enough(stage: Stage) -> Int {
+  claim holds_whole_motifs(stage.motif, result) and result >= stage.fewest()
+  claim every count: Int {
+    if holds_whole_motifs(stage.motif, count) and count >= stage.fewest() { count >= result }
+  }
+
   Motif { length, extra } = stage.motif
   max((stage.fewest() - extra).ceil_div(length), 1) * length + extra
 }
 
-fn nearest_misses(stage: Stage) -> Text {
-  above = first_wide_enough(stage)
-  below = above - stage.motif.length
-  wider = "{wording.stitches(above)} ({wording.finished_width(stage, above)})"
-  if below == stage.motif.extra { return "The nearest is {wider}." }
+fn nearest_misses(stage: Stage) -> Misses {
+  proved require not has_count(stage)
+  claim holds_whole_motifs(stage.motif, result.wider) and excess(stage, result.wider) > 0
+  claim if result.narrower is some(count) {
+    holds_whole_motifs(stage.motif, count) and excess(stage, count) < 0
+  }
 
+  // No count that holds whole motifs is any nearer.
+  claim every count: Int {
+    if holds_whole_motifs(stage.motif, count) and count < result.wider {
+      result.narrower is some(narrower) and count <= narrower
+    }
+  }
+
+  wider = first_wide_enough(stage)
+  below = wider - stage.motif.length
+  Misses { narrower: if below == stage.motif.extra { none } else { below }, wider }
+}
+
+fn allowed_counts(stage: Stage) -> Steps {
+  proved require has_count(stage)
+  claim suits(stage, result.first) and suits(stage, result.last)
+  claim every count: Int {
+    suits(stage, count)
+      == (result.first <= count <= result.last and (count - result.first) % result.step == 0)
+  }
+
+  step = stage.motif.length
+  first = first_wide_enough(stage)
+  Steps { first, last: first + (stage.most() - first) / step * step, step }
+}
+
+fn Misses.describe(self, stage: Stage) -> Text {
+  wider = "{wording.stitches(@wider)} ({wording.finished_width(stage, @wider)})"
+  below = @narrower else return "The nearest is {wider}."
   "The nearest are {wording.stitches(below)} ({wording.finished_width(stage, below)}) and {wider}."
 }
 
-fn allowed_counts(stage: Stage) -> Text {
-  step = stage.motif.length
-  first = first_wide_enough(stage)
-  last = first + (stage.most() - first) / step * step
-  if last == first { return wording.stitches(first) }
-  if last == first + step { return "{first} or {last} sts" }
+fn Steps.describe(self) -> Text {
+  if @last == @first { return wording.stitches(@first) }
+  if @last == @first + @step { return "{@first} or {@last} sts" }
 
-  if step == 1 { "{first} to {last} sts" } else { "{first} to {last} sts, in steps of {step}" }
+  range = "{@first} to {@last} sts"
+  if @step == 1 { range } else { "{range}, in steps of {@step}" }
 }
 
 fn join_limit(join: Join) -> Text {
@@ -74,14 +142,22 @@ pub fn explain(stages: [Stage], smaller: Str?) -> List<Text> {
   }
 
   if stages[start..end] is [stage] {
+    // Any count that suited the stage would be a solution by itself.
+    prove every count: Count {
+      if suits(stage, count) { is_solution(stages[start..end], [count]) }
+    }
+
     target = "{wording.inches(stage.tolerance)} of {wording.inches(stage.width)}"
-    return ["{stage.name} has no count that comes out even within {target}.", nearest_misses(stage)]
+    return [
+      "{stage.name} has no count that comes out even within {target}.",
+      nearest_misses(stage).describe(stage),
+    ]
   }
 
   var lines: List<Text> = ["These counts can't be joined:"]
   for at, stage in stages[start..end] {
     if at > 0 { lines.push("    then {join_limit(stage.join)}") }
-    lines.push("  {stage.name} needs {allowed_counts(stage)}")
+    lines.push("  {stage.name} needs {allowed_counts(stage).describe()}")
   }
 
   lines
