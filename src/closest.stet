@@ -3,12 +3,51 @@
 // That's the one with the least sum of squared errors, in stitches. A tie goes to the solution
 // that's narrower where they first differ.
 import ./narrowest { is_no_wider }
-import ./pattern { Count, Join, Stage, is_solution, suits }
+import ./pattern { Count, Join, Stage, can_join, is_solution, suits }
 
 // A count for one stage, and the least cost of that stage and all those after it.
 data Candidate { count: Count, cost: i128 }
 
+spec fn stage_cost(stage: Stage, count: Int) -> Int {
+  error = count * pattern.millionths - stage.width.units * stage.gauge.units
+  error * error
+}
+
+// The sum of the squared errors of the stages from `start` on, as far as there are counts.
+pub spec fn cost_from(stages: [Stage], counts: [Count], start: Int) -> Int {
+  decreases stages.size - start
+
+  if start < 0 or start >= min(stages.size, counts.size) { return 0 }
+  stage_cost(stages[start], counts[start]) + cost_from(stages, counts, start + 1)
+}
+
+proof fn cost_of_one_more(stages: [Stage], counts: [Count], count: Count, start: Int) {
+  require 0 <= start <= counts.size < stages.size
+  claim cost_from(stages, counts + [count], start)
+    == cost_from(stages, counts, start) + stage_cost(stages[counts.size], count)
+  decreases counts.size - start
+
+  if start < counts.size { cost_of_one_more(stages, counts, count, start + 1) }
+}
+
+pub spec fn is_solution_between(
+  stages: [Stage],
+  counts: [Count],
+  floor: [Count],
+  ceiling: [Count],
+) -> Bool {
+  is_solution(stages, counts) and is_no_wider(floor, counts) and is_no_wider(counts, ceiling)
+}
+
+spec fn is_rising(choices: [Candidate]) -> Bool {
+  every later in 0..choices.size {
+    every earlier in 0..later { choices[earlier].count < choices[later].count }
+  }
+}
+
 fn squared_error(stage: Stage, count: Count) -> i128 {
+  claim result == stage_cost(stage, count)
+
   error: i128 = count * pattern.millionths - stage.width.units * stage.gauge.units
   error * error
 }
@@ -16,7 +55,16 @@ fn squared_error(stage: Stage, count: Count) -> i128 {
 // The counts that one stage allows by itself, in rising order.
 fn candidates(stage: Stage, floor: Count, ceiling: Count) -> List<Candidate> {
   claim every found in result {
-    suits(stage, found.count) and floor <= found.count <= ceiling
+    suits(stage, found.count)
+      and floor <= found.count <= ceiling
+      and found.cost == stage_cost(stage, found.count)
+  }
+
+  claim is_rising(result)
+  claim every count in floor..=ceiling {
+    if suits(stage, count) {
+      any found in result { found.count == count }
+    }
   }
 
   var found = List<Candidate>()
@@ -29,23 +77,92 @@ fn candidates(stage: Stage, floor: Count, ceiling: Count) -> List<Candidate> {
   found
 }
 
+// `kept` is one of `own`, with the cost added of one of `next` that it can join.
+spec fn is_extended(kept: Candidate, own: [Candidate], join: Join, next: [Candidate]) -> Bool {
+  any given in own {
+    given.count == kept.count and any after in next {
+      can_join(join, given.count, after.count) and kept.cost == given.cost + after.cost
+    }
+  }
+}
+
+// If `given` can join any of `next`, it's among `kept`, and no way on from it is cheaper.
+spec fn is_covered(given: Candidate, join: Join, next: [Candidate], kept: [Candidate]) -> Bool {
+  every after in next {
+    if can_join(join, given.count, after.count) {
+      any each in kept {
+        each.count == given.count and each.cost <= given.cost + after.cost
+      }
+    }
+  }
+}
+
+// The window has some of `seen`, in rising order of both count and cost. Any that has at least
+// `low` stitches is there, unless a later one is as cheap.
+spec fn is_window(window: [Candidate], seen: [Candidate], low: Int) -> Bool {
+  every later in 0..window.size {
+    every earlier in 0..later {
+      window[earlier].count < window[later].count and window[earlier].cost < window[later].cost
+    }
+  }
+    and every held in window { seen.has(held) }
+    and every each in seen {
+      if each.count >= low {
+        any held in window { held.count >= each.count and held.cost <= each.cost }
+      }
+    }
+}
+
 // Adds to each candidate the cheapest of `next` that it can join, and drops it if there's none.
 fn with_cheapest_next(own: [Candidate], join: Join, next: [Candidate]) -> List<Candidate> {
-  claim every kept in result {
-    any given in own { given.count == kept.count }
-  }
+  proved require is_rising(own) and is_rising(next)
+  claim is_rising(result)
+  claim every kept in result { is_extended(kept, own, join, next) }
+  claim every given in own { is_covered(given, join, next, result) }
 
   // The counts in reach only move up, so they're kept in a sliding window, with the cheapest first.
   var kept = List<Candidate>(), window = Deque<Candidate>(), unseen = 0
-  for candidate in own {
+  spec var low = 0, high = 0
+  for at, candidate in own {
+    invariant 0 <= unseen <= next.size
+    invariant every later in at..own.size {
+      low <= max(join.fewest_after(own[later].count), 0)
+        and high <= join.most_after(own[later].count)
+    }
+
+    invariant is_window(window.items(), next[..unseen], low)
+    invariant every seen in next[..unseen] { seen.count <= high }
+    invariant is_rising(kept)
+    invariant every each in kept {
+      every later in at..own.size { each.count < own[later].count }
+    }
+
+    invariant every each in kept { is_extended(each, own, join, next) }
+    invariant every given in own[..at] { is_covered(given, join, next, kept) }
+
+    spec high = join.most_after(candidate.count)
     while next.get(unseen) is some(entering)
         and entering.count <= join.most_after(candidate.count) {
-      while window.last() is some(last) and last.cost >= entering.cost { _ = window.pop_back() }
+      invariant 0 <= unseen <= next.size
+      invariant is_window(window.items(), next[..unseen], low)
+      invariant every seen in next[..unseen] { seen.count <= high }
+
+      spec before = window.items()
+      while window.last() is some(last) and last.cost >= entering.cost {
+        invariant window.size <= before.size and window.items() == before[..window.size]
+        invariant every gone in window.size..before.size { before[gone].cost >= entering.cost }
+
+        _ = window.pop_back()
+      }
+
       window.push_back(entering)
       unseen += 1
     }
 
+    spec low = max(join.fewest_after(candidate.count), 0)
     while window.first() is some(first) and first.count < join.fewest_after(candidate.count) {
+      invariant is_window(window.items(), next[..unseen], low)
+
       _ = window.pop_front()
     }
 
@@ -57,18 +174,48 @@ fn with_cheapest_next(own: [Candidate], join: Join, next: [Candidate]) -> List<C
   kept
 }
 
+// The cost of `choice`, at stage `at`, is that of some way on to the end.
+spec fn leads_on(stages: [Stage], choices: [List<Candidate>], at: Int, choice: Candidate) -> Bool {
+  if at < 0 or at >= stages.size or choices.size != stages.size { return false }
+  own = stage_cost(stages[at], choice.count)
+  if at + 1 == stages.size { return choice.cost == own }
+
+  any after in choices[at + 1] {
+    can_join(stages[at + 1].join, choice.count, after.count) and choice.cost == own + after.cost
+  }
+}
+
 // Returns the closest solution that lies between `floor` and `ceiling`, if there is one.
 pub fn solve(stages: [Stage], floor: [Count], ceiling: [Count]) -> List<Count>? {
   require floor.size == stages.size, ceiling.size == stages.size
-  claim if result is some(counts) {
-    is_solution(stages, counts) and is_no_wider(floor, counts) and is_no_wider(counts, ceiling)
+  claim if result is some(counts) { is_solution_between(stages, counts, floor, ceiling) }
+
+  // If there's any solution then one is found, and no other is closer.
+  claim every other: List<Count> {
+    if is_solution_between(stages, other, floor, ceiling) {
+      result is some(counts) and cost_from(stages, counts, 0) <= cost_from(stages, other, 0)
+    }
   }
 
   var choices = List.filled(stages.size, List<Candidate>())
   for at in reverse 0..stages.size {
+    invariant choices.size == stages.size
     invariant every done in 0..stages.size {
       every choice in choices[done] {
         suits(stages[done], choice.count) and floor[done] <= choice.count <= ceiling[done]
+      }
+    }
+
+    invariant if at < stages.size { is_rising(choices[at]) }
+    invariant every done in at..stages.size {
+      every choice in choices[done] { leads_on(stages, choices, done, choice) }
+    }
+
+    invariant every other: List<Count> {
+      if at < stages.size and is_solution_between(stages, other, floor, ceiling) {
+        any choice in choices[at] {
+          choice.count == other[at] and choice.cost <= cost_from(stages, other, at)
+        }
       }
     }
 
@@ -82,9 +229,26 @@ pub fn solve(stages: [Stage], floor: [Count], ceiling: [Count]) -> List<Count>? 
 
   var counts = List<Count>()
   for at, stage in stages {
+    invariant counts.size == at
+    invariant is_solution_between(stages[..at], counts, floor[..at], ceiling[..at])
+    invariant every other: List<Count> {
+      if is_solution_between(stages, other, floor, ceiling) {
+        if at == stages.size {
+          cost_from(stages, counts, 0) <= cost_from(stages, other, 0)
+        } else {
+          any choice in choices[at] {
+            (at == 0 or can_join(stages[at].join, counts[at - 1], choice.count))
+              and cost_from(stages, counts, 0) + choice.cost <= cost_from(stages, other, 0)
+          }
+        }
+      }
+    }
+
     in_reach =
       choices[at].filter(choice => at == 0 or stage.join.allows(counts[at - 1], choice.count))
     cheapest = try in_reach.min_by(choice => choice.cost)
+    prove leads_on(stages, choices, at, cheapest)
+    proof cost_of_one_more(stages, counts, cheapest.count, 0)
     counts.push(cheapest.count)
   }
 
