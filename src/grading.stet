@@ -1,5 +1,5 @@
 // Solves all of a pattern's sizes together, so that none is narrower than a smaller one.
-import ./closest
+import ./closest { cost_from }
 import ./narrowest { is_no_wider }
 import ./pattern { Count, Pattern, is_solution }
 
@@ -39,10 +39,54 @@ pub spec fn gives_up_only_when_forced(design: Pattern, grading: [List<Count>?]) 
   }
 }
 
+// Whether `rival` has counts for `size` that leave room for the smaller sizes that `grading`
+// solves.
+pub spec fn leaves_room(
+  design: Pattern,
+  rival: [List<Count>?],
+  grading: [List<Count>?],
+  size: Int,
+) -> Bool {
+  0 <= size < min(rival.size, grading.size)
+    and is_sound(design, rival)
+    and keeps_up(rival, grading, size)
+}
+
+// No other counts for `size` are closer to its measurements, except by giving up a smaller size or
+// being wider than a larger one.
+pub spec fn is_closest(design: Pattern, grading: [List<Count>?], size: Int) -> Bool {
+  every rival: Grading {
+    if leaves_room(design, rival, grading, size)
+        and grading[size] is some(counts)
+        and rival[size] is some(other)
+        and fits_under(other, grading[size + 1..]) {
+      cost_from(design.garments[size].stages, counts, 0)
+        <= cost_from(design.garments[size].stages, other, 0)
+    }
+  }
+}
+
+pub spec fn fits_under(counts: [Count], larger: [List<Count>?]) -> Bool {
+  every solved in larger {
+    if solved is some(large) { is_no_wider(counts, large) }
+  }
+}
+
+spec fn is_narrowest(design: Pattern, grading: [List<Count>?], size: Int) -> Bool {
+  every rival: Grading {
+    if leaves_room(design, rival, grading, size)
+        and grading[size] is some(counts)
+        and rival[size] is some(other) {
+      is_no_wider(counts, other)
+    }
+  }
+}
+
 // Makes each size as narrow as it can be, which leaves the most room for the larger ones.
 fn narrowest_grading(design: Pattern) -> Grading {
   claim result.size == design.garments.size and is_sound(design, result)
   claim gives_up_only_when_forced(design, result)
+  claim every size in 0..result.size { is_narrowest(design, result, size) }
 
   var grading: Grading = [], floor = List.filled(design.stage_count(), Count(0))
   for size, garment in design.garments {
@@ -50,6 +94,8 @@ fn narrowest_grading(design: Pattern) -> Grading {
     invariant every smaller in 0..size {
       if grading[smaller] is some(counts) { is_no_wider(counts, floor) }
     }
+
+    invariant every smaller in 0..size { is_narrowest(design, grading, smaller) }
 
     // Any other way to solve the sizes so far would force the larger ones up to `floor` too.
     invariant every rival: Grading {
@@ -73,6 +119,7 @@ fn narrowest_grading(design: Pattern) -> Grading {
 pub fn grade(design: Pattern) -> Grading {
   claim result.size == design.garments.size and is_sound(design, result)
   claim gives_up_only_when_forced(design, result)
+  claim every size in 0..result.size { is_closest(design, result, size) }
 
   var grading = narrowest_grading(design)
   spec start = grading
@@ -89,6 +136,16 @@ pub fn grade(design: Pattern) -> Grading {
     invariant every larger in size..grading.size {
       if grading[larger] is some(counts) { is_no_wider(ceiling, counts) }
     }
+
+    // The smaller sizes are still at their narrowest, and the larger ones alone set the ceiling.
+    invariant grading[..size] == start[..size]
+    invariant every counts: List<Count> {
+      if counts.size == ceiling.size and fits_under(counts, grading[size..]) {
+        is_no_wider(counts, ceiling)
+      }
+    }
+
+    invariant every larger in size..grading.size { is_closest(design, grading, larger) }
 
     floor = grading[size] else continue
     ceiling = closest.solve(garment.stages, floor, ceiling)

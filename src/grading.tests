@@ -66,3 +66,26 @@ test "sizes that don't get in each other's way are as close as they'd be alone" 
     expect graded(alone.map(((_, stages)) => stages)) == alone.map(((counts, _)) => some(counts))
   }
 }
+
+test "from the largest size down, each is the closest that the others leave room for" (
+  sketches: SizeSketches,
+) {
+  sizes = sketches.map(((first, second)) => model.stages_of([first, second]))
+
+  // Every way to knit each size, together with the possible sizes before it.
+  var ways = List<List<List<Count>>>(), last_kept: List<List<Count>> = [[0, 0]]
+  for stages in sizes {
+    found = model.every_solution(stages)
+      .filter(counts => last_kept.any(smaller => model.is_nowhere_wider(smaller, counts)))
+    if not found.is_empty() { last_kept = found }
+    ways.push(found)
+  }
+
+  grading = graded(sizes)
+  var larger: List<Count> = [pattern.max_number, pattern.max_number]
+  for size, stages in reverse sizes {
+    fitting = ways[size].filter(counts => model.is_nowhere_wider(counts, larger))
+    expect grading[size] == model.closest_of(stages, fitting)
+    if grading[size] is some(counts) { larger = counts }
+  }
+}
