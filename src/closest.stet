@@ -52,6 +52,9 @@ fn squared_error(stage: Stage, count: Count) -> i128 {
   error * error
 }
 
+// A stage costs at most 10^24, so it would take over 10^14 of them to overflow the total.
+pub fn too_many_stages() -> never { panic("the sum of the squared errors is too large") }
+
 // The counts that one stage allows by itself, in rising order.
 fn candidates(stage: Stage, floor: Count, ceiling: Count) -> List<Candidate> {
   claim every found in result {
@@ -167,7 +170,8 @@ fn with_cheapest_next(own: [Candidate], join: Join, next: [Candidate]) -> List<C
     }
 
     if window.first() is some(cheapest) {
-      kept.push(Candidate { ..candidate, cost: candidate.cost + cheapest.cost })
+      cost = candidate.cost.checked_add(cheapest.cost) else too_many_stages()
+      kept.push(Candidate { ..candidate, cost })
     }
   }
 

@@ -82,6 +82,19 @@ spec fn is_narrowest(design: Pattern, grading: [List<Count>?], size: Int) -> Boo
   }
 }
 
+// Until some size has been solved, there's nothing to hold one back but its own stages.
+pub proof fn first_is_unsolvable(design: Pattern, grading: [List<Count>?], size: Int) {
+  require 0 <= size < grading.size == design.garments.size,
+    gives_up_only_when_forced(design, grading)
+  require every smaller in 0..=size { grading[smaller] is none }
+  claim every counts: List<Count> { not is_solution(design.garments[size].stages, counts) } by {
+    spec rival = grading[..size] + [some(counts)]
+    prove if is_solution(design.garments[size].stages, counts) {
+      is_sound(design, rival) and keeps_up(rival, grading, size) and rival[size] is not none
+    }
+  }
+}
+
 // Makes each size as narrow as it can be, which leaves the most room for the larger ones.
 fn narrowest_grading(design: Pattern) -> Grading {
   claim result.size == design.garments.size and is_sound(design, result)
@@ -120,6 +133,8 @@ pub fn grade(design: Pattern) -> Grading {
   claim result.size == design.garments.size and is_sound(design, result)
   claim gives_up_only_when_forced(design, result)
   claim every size in 0..result.size { is_closest(design, result, size) }
+  claim never panics except [closest.too_many_stages]
+  claim terminates
 
   var grading = narrowest_grading(design)
   spec start = grading
@@ -143,6 +158,10 @@ pub fn grade(design: Pattern) -> Grading {
       if counts.size == ceiling.size and fits_under(counts, grading[size..]) {
         is_no_wider(counts, ceiling)
       }
+    }
+
+    invariant every smaller in 0..size {
+      if grading[smaller] is some(counts) { is_no_wider(counts, ceiling) }
     }
 
     invariant every larger in size..grading.size { is_closest(design, grading, larger) }

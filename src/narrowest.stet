@@ -29,6 +29,9 @@ pub fn solve(stages: [Stage], floor: [Count]) -> List<Count>? {
       if is_solution(stages, other) and is_no_wider(floor, other) { is_no_wider(counts, other) }
     }
 
+    // Each step raises a count, or else moves on to the next stage.
+    decreases (counts.sum(count => pattern.max_number - count), stages.size - at)
+
     stage = stages[at]
     if not stage.allows(counts[at])
         or (at > 0 and counts[at] < stage.join.fewest_after(counts[at - 1])) {

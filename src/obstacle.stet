@@ -14,7 +14,7 @@ data Misses { narrower: Int?, wider: Int }
 // The counts from `first` to `last`, both included, that are `step` apart.
 data Steps { first: Int, last: Int, step: Positive }
 
-spec fn has_solution(stages: [Stage]) -> Bool {
+pub spec fn has_solution(stages: [Stage]) -> Bool {
   any counts: List<Count> { is_solution(stages, counts) }
 }
 
@@ -136,6 +136,9 @@ fn join_limit(join: Join) -> Text {
 
 // Returns the lines to print for an impossible size. `smaller` is the last size that was solved.
 pub fn explain(stages: [Stage], smaller: Str?) -> List<Text> {
+  proved require smaller is not none or not has_solution(stages)
+  claim never panics
+
   :conflict(start, end) = find(stages) else {
     size = smaller else panic("a size that can be solved alone was held back by a smaller one")
     return ["It could only be knitted narrower than size {size}."]

@@ -21,7 +21,7 @@ table Keyword | suits_top: Bool | suits_section: Bool {
   grow        | false           | true
 }
 
-data Line { number: Int, keyword: Keyword, words: List<Text> }
+data Line { number: Int, keyword: Keyword, words: List<Text> } where not words.is_empty()
 
 // A section's lines, or those at the top of the file, which have no heading.
 data Block { heading: Line?, lines: Map<Keyword, Line> = Map() }
@@ -42,9 +42,11 @@ fn read_line(number: Int, text: Str) -> Line? {
     fail Mistake { line: number, message: "a line can't start with '{first}', only with {known}" }
   }
 
-  line = Line { number, keyword, words }
-  if line.words.is_empty() { fail line.mistake("'{first}' needs something after it") }
-  line
+  if words.is_empty() {
+    fail Mistake { line: number, message: "'{first}' needs something after it" }
+  }
+
+  Line { number, keyword, words }
 }
 
 fn Block.add(edit self, line: Line) {
@@ -66,6 +68,10 @@ fn Block.add(edit self, line: Line) {
 
 // Returns the top of the file, and then each section.
 fn read_blocks(text: Str) -> List<Block> {
+  claim if succeeds {
+    result.size >= 1 and every at in 1..result.size { result[at].heading is not none }
+  }
+
   var blocks: List<Block> = [Block { heading: none }]
   for index, line_text in text.lines() {
     line = read_line(index + 1, line_text) else continue
@@ -174,7 +180,19 @@ fn Block.shaping(self) -> (Change, Line)? {
   (change, Line { ..line, words: copy line.words[1..] })
 }
 
+spec fn Block.stage_count(self) -> Int {
+  if @lines.has(:shrink) or @lines.has(:grow) { 2 } else { 1 }
+}
+
 fn Block.stages(self, size: Int, size_count: Int) -> List<Stage> {
+  require @heading is not none, 0 <= size < size_count
+  claim never panics
+  claim if succeeds {
+    result.size == @stage_count()
+      and result[0].join is :adjust(_)
+      and (result.size == 1 or pattern.has_wedge_motif(result[0], result[1]))
+  }
+
   name = (@heading else panic("only the top of the file has no heading")).text()
   start = @stage(name, @required(:width), size, size_count)
   row_counts = @required(:rows)
@@ -193,6 +211,9 @@ fn Block.stages(self, size: Int, size_count: Int) -> List<Stage> {
 }
 
 pub fn parse(text: Str) -> Pattern {
+  claim never panics
+  claim terminates
+
   var sections = read_blocks(text)
   top = sections.remove(0)
   sizes = top.required(:sizes)
@@ -201,14 +222,29 @@ pub fn parse(text: Str) -> Pattern {
   }
 
   for edit section in sections { section.inherit(top) }
+  prove every section in sections { section.heading is not none }
 
   var garments = List<Garment>(), named = Set<Text>()
   for index, size in sizes.words {
+    invariant garments.size == index
+    invariant every garment in garments {
+      garment.stages.size == sections.sum(each => each.stage_count())
+    }
+
     if named.has(size) { fail sizes.mistake("two sizes are called {size}") }
     named.add(size)
 
     var stages = List<Stage>()
-    for section in sections { stages.append(section.stages(index, sizes.words.size)) }
+    for at, section in sections {
+      invariant stages.size == sections[..at].sum(done => done.stage_count()) and stages.size >= at
+      invariant stages.is_empty() or stages[0].join is :adjust(_)
+      invariant every end in 1..stages.size {
+        pattern.has_wedge_motif(stages[end - 1], stages[end])
+      }
+
+      stages.append(section.stages(index, sizes.words.size))
+    }
+
     garments.push(Garment { size, stages })
   }
 

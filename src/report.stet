@@ -61,17 +61,24 @@ fn directions(garment: Garment, counts: [Count]) -> Text {
 
 pub fn write(design: Pattern, graded: Grading) -> Text {
   proved require grading.is_sound(design, graded) and graded.size == design.garments.size
+  proved require grading.gives_up_only_when_forced(design, graded)
+  claim terminates
 
   var text = if design.title is some(title) { "{title}\n\n" } else { "" }
   text.add(count_table(design, graded))
 
   var last_solved: Str? = none
   for size, garment in design.garments {
+    invariant if last_solved is none {
+      every smaller in 0..size { graded[smaller] is none }
+    }
+
     if graded[size] is some(counts) {
       text.add("\n{directions(garment, counts)}")
       last_solved = garment.size
     } else {
       text.add("\nSize {garment.size} is impossible.\n")
+      proof if last_solved is none { grading.first_is_unsolvable(design, graded, size) }
       for line in obstacle.explain(garment.stages, last_solved) { text.add("  {line}\n") }
     }
   }

@@ -146,6 +146,7 @@ fn stage_rows(stage: Stage, before: Positive, after: Positive) -> List<Row> {
 // Returns the rows of each stage. The first stage's count is cast on.
 pub fn plan(garment: Garment, counts: [Count]) -> List<List<Row>> {
   proved require is_solution(garment.stages, counts)
+  claim never panics
   claim result.size == counts.size
   claim every at in 0..counts.size { leads(counts[max(at - 1, 0)], result[at], counts[at]) }
   claim every at, stage in garment.stages {
