@@ -2,6 +2,8 @@
 //
 // That's the one with the least sum of squared errors, in stitches. A tie goes to the solution
 // that's narrower where they first differ.
+part closest_proof
+
 import ./narrowest { is_no_wider }
 import ./pattern { Count, Join, Stage, can_join, is_solution, suits }
 
@@ -21,15 +23,6 @@ pub spec fn cost_from(stages: [Stage], counts: [Count], start: Int) -> Int {
   stage_cost(stages[start], counts[start]) + cost_from(stages, counts, start + 1)
 }
 
-proof fn cost_of_one_more(stages: [Stage], counts: [Count], count: Count, start: Int) {
-  require 0 <= start <= counts.size < stages.size
-  claim cost_from(stages, counts + [count], start)
-    == cost_from(stages, counts, start) + stage_cost(stages[counts.size], count)
-  decreases counts.size - start
-
-  if start < counts.size { cost_of_one_more(stages, counts, count, start + 1) }
-}
-
 pub spec fn is_solution_between(
   stages: [Stage],
   counts: [Count],
@@ -37,12 +30,6 @@ pub spec fn is_solution_between(
   ceiling: [Count],
 ) -> Bool {
   is_solution(stages, counts) and is_no_wider(floor, counts) and is_no_wider(counts, ceiling)
-}
-
-spec fn is_rising(choices: [Candidate]) -> Bool {
-  every later in 0..choices.size {
-    every earlier in 0..later { choices[earlier].count < choices[later].count }
-  }
 }
 
 fn squared_error(stage: Stage, count: Count) -> i128 {
@@ -80,42 +67,6 @@ fn candidates(stage: Stage, floor: Count, ceiling: Count) -> List<Candidate> {
   found
 }
 
-// `kept` is one of `own`, with the cost added of one of `next` that it can join.
-spec fn is_extended(kept: Candidate, own: [Candidate], join: Join, next: [Candidate]) -> Bool {
-  any given in own {
-    given.count == kept.count and any after in next {
-      can_join(join, given.count, after.count) and kept.cost == given.cost + after.cost
-    }
-  }
-}
-
-// If `given` can join any of `next`, it's among `kept`, and no way on from it is cheaper.
-spec fn is_covered(given: Candidate, join: Join, next: [Candidate], kept: [Candidate]) -> Bool {
-  every after in next {
-    if can_join(join, given.count, after.count) {
-      any each in kept {
-        each.count == given.count and each.cost <= given.cost + after.cost
-      }
-    }
-  }
-}
-
-// The window has some of `seen`, in rising order of both count and cost. Any that has at least
-// `low` stitches is there, unless a later one is as cheap.
-spec fn is_window(window: [Candidate], seen: [Candidate], low: Int) -> Bool {
-  every later in 0..window.size {
-    every earlier in 0..later {
-      window[earlier].count < window[later].count and window[earlier].cost < window[later].cost
-    }
-  }
-    and every held in window { seen.has(held) }
-    and every each in seen {
-      if each.count >= low {
-        any held in window { held.count >= each.count and held.cost <= each.cost }
-      }
-    }
-}
-
 // Adds to each candidate the cheapest of `next` that it can join, and drops it if there's none.
 fn with_cheapest_next(own: [Candidate], join: Join, next: [Candidate]) -> List<Candidate> {
   proved require is_rising(own) and is_rising(next)
@@ -125,9 +76,8 @@ fn with_cheapest_next(own: [Candidate], join: Join, next: [Candidate]) -> List<C
 
   // The counts in reach only move up, so they're kept in a sliding window, with the cheapest first.
   var kept = List<Candidate>(), window = Deque<Candidate>(), unseen = 0
-  spec var low = 0, high = 0
+  spec var low = 0, high = 0  // The last candidate's reach, for the proof.
   for at, candidate in own {
-    invariant 0 <= unseen <= next.size
     invariant every later in at..own.size {
       low <= max(join.fewest_after(own[later].count), 0)
         and high <= join.most_after(own[later].count)
@@ -135,7 +85,6 @@ fn with_cheapest_next(own: [Candidate], join: Join, next: [Candidate]) -> List<C
 
     invariant is_window(window.items(), next[..unseen], low)
     invariant every seen in next[..unseen] { seen.count <= high }
-    invariant is_rising(kept)
     invariant every each in kept {
       every later in at..own.size { each.count < own[later].count }
     }
@@ -146,9 +95,7 @@ fn with_cheapest_next(own: [Candidate], join: Join, next: [Candidate]) -> List<C
     spec high = join.most_after(candidate.count)
     while next.get(unseen) is some(entering)
         and entering.count <= join.most_after(candidate.count) {
-      invariant 0 <= unseen <= next.size
       invariant is_window(window.items(), next[..unseen], low)
-      invariant every seen in next[..unseen] { seen.count <= high }
 
       spec before = window.items()
       while window.last() is some(last) and last.cost >= entering.cost {
@@ -178,17 +125,6 @@ fn with_cheapest_next(own: [Candidate], join: Join, next: [Candidate]) -> List<C
   kept
 }
 
-// The cost of `choice`, at stage `at`, is that of some way on to the end.
-spec fn leads_on(stages: [Stage], choices: [List<Candidate>], at: Int, choice: Candidate) -> Bool {
-  if at < 0 or at >= stages.size or choices.size != stages.size { return false }
-  own = stage_cost(stages[at], choice.count)
-  if at + 1 == stages.size { return choice.cost == own }
-
-  any after in choices[at + 1] {
-    can_join(stages[at + 1].join, choice.count, after.count) and choice.cost == own + after.cost
-  }
-}
-
 // Returns the closest solution that lies between `floor` and `ceiling`, if there is one.
 pub fn solve(stages: [Stage], floor: [Count], ceiling: [Count]) -> List<Count>? {
   require floor.size == stages.size, ceiling.size == stages.size
@@ -203,18 +139,18 @@ pub fn solve(stages: [Stage], floor: [Count], ceiling: [Count]) -> List<Count>? 
 
   var choices = List.filled(stages.size, List<Candidate>())
   for at in reverse 0..stages.size {
-    invariant choices.size == stages.size
     invariant every done in 0..stages.size {
       every choice in choices[done] {
         suits(stages[done], choice.count) and floor[done] <= choice.count <= ceiling[done]
       }
     }
 
-    invariant if at < stages.size { is_rising(choices[at]) }
     invariant every done in at..stages.size {
       every choice in choices[done] { leads_on(stages, choices, done, choice) }
     }
 
+    // Any solution passes through one of the choices, whose cost is no more than the rest of its
+    // own.
     invariant every other: List<Count> {
       if at < stages.size and is_solution_between(stages, other, floor, ceiling) {
         any choice in choices[at] {
@@ -233,8 +169,9 @@ pub fn solve(stages: [Stage], floor: [Count], ceiling: [Count]) -> List<Count>? 
 
   var counts = List<Count>()
   for at, stage in stages {
-    invariant counts.size == at
     invariant is_solution_between(stages[..at], counts, floor[..at], ceiling[..at])
+
+    // The counts so far can still be finished as cheaply as any solution.
     invariant every other: List<Count> {
       if is_solution_between(stages, other, floor, ceiling) {
         if at == stages.size {

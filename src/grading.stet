@@ -160,6 +160,7 @@ pub fn grade(design: Pattern) -> Grading {
       }
     }
 
+    // So each smaller size still has a solution under the ceiling.
     invariant every smaller in 0..size {
       if grading[smaller] is some(counts) { is_no_wider(counts, ceiling) }
     }

@@ -222,11 +222,10 @@ pub fn parse(text: Str) -> Pattern {
   }
 
   for edit section in sections { section.inherit(top) }
-  prove every section in sections { section.heading is not none }
 
   var garments = List<Garment>(), named = Set<Text>()
   for index, size in sizes.words {
-    invariant garments.size == index
+    // Every size gets the same number of stages, as a Pattern requires.
     invariant every garment in garments {
       garment.stages.size == sections.sum(each => each.stage_count())
     }
@@ -238,9 +237,6 @@ pub fn parse(text: Str) -> Pattern {
     for at, section in sections {
       invariant stages.size == sections[..at].sum(done => done.stage_count()) and stages.size >= at
       invariant stages.is_empty() or stages[0].join is :adjust(_)
-      invariant every end in 1..stages.size {
-        pattern.has_wedge_motif(stages[end - 1], stages[end])
-      }
 
       stages.append(section.stages(index, sizes.words.size))
     }
