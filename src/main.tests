@@ -1,5 +1,7 @@
 // These tests run the real main on a simulated machine.
 import server/scenarios { CommandResult, run_command }
+import ./draft
+import ./proofreader
 
 const fern: [u8] = embed "../examples/fern.knit"
 
@@ -32,6 +34,18 @@ test "an impossible size gives exit code 1, and the others are still solved" wit
     result = run_command("-", input: input)
     expect result.exit_code == 1
     expect result.stdout.lines()[1] == "Hem       impossible  12 (12 in)"
+  })
+}
+
+test "the exit code is 1 just when some size is impossible, whichever it is" with scenarios {
+  with_tool(() => {
+    for seed in 0..40 {
+      written = draft.generate(u64(seed))
+      result = run_command("-", input: written.text)
+      proofreader.check(written.design, result.stdout)
+      expect result.exit_code == if result.stdout.contains(" is impossible.") { 1 } else { 0 }
+      expect result.stderr == ""
+    }
   })
 }
 
