@@ -130,6 +130,23 @@ fn Line.motif(self) -> Motif {
   }
 }
 
+fn Line.gauge(self) -> Gauge { @decimal(@text(), 0.001) }
+
+fn Line.tolerance(self, size: Int, size_count: Int) -> Inches {
+  @decimal(@word_for(size, size_count), 0)
+}
+
+fn Line.adjustment(self, size: Int, size_count: Int) -> Count {
+  @whole_number(@word_for(size, size_count), 0)
+}
+
+// A bad default is refused even if every section gives its own value.
+fn Block.check_defaults(self, size: Int, size_count: Int) {
+  if @lines.get(:gauge) is some(line) { _ = line.gauge() }
+  if @lines.get(:tolerance) is some(line) { _ = line.tolerance(size, size_count) }
+  if @lines.get(:adjust) is some(line) { _ = line.adjustment(size, size_count) }
+}
+
 // Fills in the defaults from the top of the file.
 fn Block.inherit(edit self, top: Block) {
   for keyword, line in top.lines {
@@ -142,18 +159,13 @@ fn Block.stage(self, name: Str, widths: Line, size: Int, size_count: Int) -> Sta
   gauges = @required(:gauge)
   tolerances = @required(:tolerance)
   width = widths.decimal(widths.word_for(size, size_count), 0.001)
-  gauge: Gauge = gauges.decimal(gauges.text(), 0.001)
-  tolerance = tolerances.decimal(tolerances.word_for(size, size_count), 0)
+  gauge = gauges.gauge()
+  tolerance = tolerances.tolerance(size, size_count)
   if not pattern.is_countable(width, tolerance, gauge) {
     fail widths.mistake("with its tolerance, this width is over 1,000,000 stitches")
   }
 
-  most = if @lines.get(:adjust) is some(line) {
-    line.whole_number(line.word_for(size, size_count), 0)
-  } else {
-    0
-  }
-
+  most = if @lines.get(:adjust) is some(line) { line.adjustment(size, size_count) } else { 0 }
   Stage { name, width, tolerance, gauge, join: :adjust(most) }
 }
 
@@ -232,6 +244,7 @@ pub fn parse(text: Str) -> Pattern {
 
     if named.has(size) { fail sizes.mistake("two sizes are called {size}") }
     named.add(size)
+    top.check_defaults(index, sizes.words.size)
 
     var stages = List<Stage>()
     for at, section in sections {

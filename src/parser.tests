@@ -86,6 +86,14 @@ test "a bad value is named" {
     == "5: with its tolerance, this width is over 1,000,000 stitches"
 }
 
+test "a bad default is named, even if no section uses it" {
+  own = "{hem}gauge 5\ntolerance 1\nadjust 2"
+  expect complaint("sizes S M\n{own}") == "accepted"
+  expect complaint("sizes S M\ngauge 0\n{own}").starts_with("2: '0' isn't a number from 0.001")
+  expect complaint("sizes S M\ntolerance 1 x\n{own}").starts_with("2: 'x' isn't a number from 0 ")
+  expect complaint("sizes S M\nadjust 1 2 3\n{own}") == "2: 'adjust' has 3 values for 2 sizes"
+}
+
 test "wedges that don't make sense are refused" {
   expect complaint("{top}{hem}wedges 8") == "7: wedges need a 'shrink to' or a 'grow to' line"
   expect complaint("{top}{hem}shrink to 9") == "4: Hem needs a 'wedges' line"
