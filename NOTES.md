@@ -9,7 +9,7 @@
 ## Rules that must always hold
 1. Every row uses exactly the stitches that the previous row left.
 2. Each section holds whole motifs, and a yoke's wedges are equal.
-3. Each section is within its tolerance, and no adjustment is larger than I allowed.
+3. Each section is within its tolerance, and no adjustment is larger than the pattern allows.
 4. A larger size is never narrower than a smaller one.
 5. A size is only called impossible when there's no way to knit it.
 6. Increases and decreases are spread as evenly as possible.

@@ -83,21 +83,41 @@ are written for the right side, as in the round. On a wrong-side row of flat kni
 
 ## What's proved, and what's tested
 
-These are proved for every pattern, once it has been read:
+These are proved for every pattern, once it has been read. The proofs are about the counts and the
+planned rows, and stop where those are put into words.
 
-- Each section holds whole motifs and is within its tolerance. No adjustment is larger than allowed.
-- A larger size never has fewer stitches than a smaller one, at the start or the end of any section.
-- A size is called impossible only if no counts could solve it along with the smaller sizes that were
-  solved. The sections that are blamed really can't be knitted together.
+- Each section holds whole motifs and is within its tolerance, and so are both ends of a yoke. No
+  adjustment is larger than allowed.
+- A larger size never has fewer stitches than a smaller one, in a straight section or at either end
+  of a yoke. Sizes aren't compared partway through a yoke.
+- No other counts for a size are closer to its measurements, unless they'd leave no room for a smaller
+  size or be wider than a larger one.
 - Every planned row uses exactly the stitches that the previous row left, and each section's rows end
-  on its count. A shaping row is made of the number of equal wedges that was asked for.
+  on its count.
+- A section has just the rows that were asked for, after one adjusting row if the count changes. A
+  straight section's rows are all in its motif. Each of a yoke's rows is plain, or is made of the
+  number of equal wedges that was asked for.
 - Every stretch of an adjusting row has its exact share of the increases or decreases, rounded up or
   down. So does every run of a yoke's rows, of the shaping rows.
+- A size is called impossible only if no counts could solve it along with the smaller sizes that were
+  solved. The sections or yoke ends that are blamed really can't be knitted together, and could be
+  without the first of them or the last.
+- The counts that a blamed section needs are exactly those that suit it. If none does, the nearest
+  counts are the closest on either side of its width that hold whole motifs.
+
+It's also proved that reading a pattern's text, solving it and wording the result always finish, and
+that reading, solving, planning the rows and explaining an impossible size don't crash. That supposes
+that there's enough memory. One limit is checked at run time: the sum of the squared errors has to fit
+in 128 bits, which it does for up to 10^14 sections.
 
 These are only tested:
 
-- Reading the pattern file, and putting the counts, rows and explanations into words. A simulated
-  knitter follows the printed rows of generated patterns, stitch by stitch.
-- That the counts are the closest to the measurements, which is compared with trying every count on
-  small patterns.
-- That the program finishes, and doesn't crash.
+- That the file is read as it was meant, so that all sizes have the same gauge, for instance. The
+  generated patterns have fractions, and their own values for each size and section.
+- Putting the rows and the table into words, and that this doesn't crash. A simulated knitter follows
+  the printed rows of those patterns, stitch by stitch. What it knits is checked for the rules above
+  on motifs, tolerances, adjustments, rows and sizes, and against the table's counts and inches.
+- The wording of an explanation, with its inches, the limits that it quotes and the smaller size that
+  it names. It's compared with one that's found by trying every count.
+- Which counts a tie goes to, which is compared with trying every count on small patterns.
+- The command line and the exit codes.
