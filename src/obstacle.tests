@@ -14,6 +14,14 @@ test "a stage with no count shows the nearest ones" {
   expect explain([Stage { ..lace, width: 1 }], none)[1] == "The nearest is 14 sts (2.8 in)."
 }
 
+test "a count that just misses the tolerance isn't shown as meeting it" {
+  // 245 stitches are 44.5454 in, and 44.55 in would be within the tolerance.
+  expect explain([Stage { ..lace, width: 45.5, tolerance: 0.95, gauge: 5.5 }], none) == [
+    "Lace has no count that comes out even within 0.95 in of 45.5 in.",
+    "The nearest are 245 sts (44.54 in) and 256 sts (46.55 in).",
+  ]
+}
+
 test "a conflict names only the stages that take part" {
   band = Stage { ..hem, name: "Band", motif: Motif {}, join: :adjust(9) }
   expect explain([band, Stage { ..hem, join: :adjust(9) }, lace, band], none) == [
