@@ -1,5 +1,6 @@
 import ./draft
 import ./knitter
+import ./model
 import ./parser
 import ./proofreader
 
@@ -58,6 +59,44 @@ test "each impossible size says why" {
       """,
     "Size L is impossible.\n  It could only be knitted narrower than size S.",
   ]
+}
+
+// A pattern with one size and one section. The inches and the gauge are in thousandths.
+fn swatch(gauge: Int, width: Int, tolerance: Int) -> Text {
+  printed("""
+    sizes S
+    gauge {model.decimal(gauge)}
+    tolerance {model.decimal(tolerance)}
+    section Lace
+      width {model.decimal(width)}
+      repeat 11 + 3
+      rows 1
+    """)
+}
+
+// The widths in parentheses, in thousandths of an inch.
+fn widths_shown(line: Str) -> List<Int> {
+  line.split('(').list()[1..].map(rest => {
+    (pattern.Thousandths.read(rest.cut(' ').0) else panic("'{rest}' isn't a width")).units
+  })
+}
+
+type GaugeUnits = Int where 500 <= it <= 12_000
+type WidthUnits = Int where 1 <= it <= 60_000
+
+test "the nearest widths look out of tolerance, and allowing one of them solves the size" (
+  gauge: GaugeUnits,
+  width: WidthUnits,
+) {
+  last_line = swatch(gauge, width, 0).trim_end().cut_last('\n').1 else panic("there's one line")
+  if not last_line.contains("The nearest") { return }
+
+  distances = widths_shown(last_line).map(shown => (shown - width).abs())
+  expect not distances.is_empty()
+  for distance in distances {
+    expect distance > 0
+    expect swatch(gauge, width, distance).contains("Cast on")
+  }
 }
 
 type Small = Int where 1 <= it <= 12
