@@ -19,7 +19,8 @@
 - If two sizes' closest counts would cross, the larger size keeps its own and the smaller narrows, as
   far as its rules let it. Past that, the larger widens. Two sizes may come out the same.
 - Sizes are compared at each section's count, and at both ends of a yoke, but not row by row.
-- A width exactly at the edge of its tolerance is accepted. Printed widths are rounded to 0.01 in.
+- A width exactly at the edge of its tolerance is accepted. Printed widths are rounded to 0.01 in:
+  to the nearest in the table, and away from the measurement for an impossible size's nearest counts.
 - A section holds at least one whole repeat, besides its extra stitches.
 - An adjustment is one row in addition to the section's `rows`, and is left out if the count doesn't
   change. It can at most halve or double the stitches. The first section is cast on, with none.

@@ -76,7 +76,7 @@ For that pattern, in part:
 
     Size L is impossible.
       Lace has no count that comes out even within 0.75 in of 45.5 in.
-      The nearest are 245 sts (44.55 in) and 256 sts (46.55 in).
+      The nearest are 245 sts (44.54 in) and 256 sts (46.55 in).
 
 Where several sets of counts would do, it takes the one that's closest to the measurements. The rows
 are written for the right side, as in the round. On a wrong-side row of flat knitting, purl instead.

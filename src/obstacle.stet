@@ -108,10 +108,12 @@ fn allowed_counts(stage: Stage) -> Steps {
   Steps { first, last: first + (stage.most() - first) / step * step, step }
 }
 
+// Widths are rounded away from the measurement, so that a miss never looks within tolerance.
 fn Misses.describe(self, stage: Stage) -> Text {
-  wider = "{wording.stitches(@wider)} ({wording.finished_width(stage, @wider)})"
+  wider = "{wording.stitches(@wider)} ({wording.finished_width(stage, @wider, :up)})"
   below = @narrower else return "The nearest is {wider}."
-  "The nearest are {wording.stitches(below)} ({wording.finished_width(stage, below)}) and {wider}."
+  narrower = "{wording.stitches(below)} ({wording.finished_width(stage, below, :down)})"
+  "The nearest are {narrower} and {wider}."
 }
 
 fn Steps.describe(self) -> Text {

@@ -87,6 +87,14 @@ fn check_directions(stages: [Stage], directions: Str) -> List<Count> {
 
 fn stitches(count: Int) -> Text { count.with_noun("st", "sts") }
 
+// A count that misses, with its inches rounded away from the stage's width.
+fn miss(stage: Stage, count: Int) -> Text {
+  var hundredths = count * 100_000 / stage.gauge.units
+  is_too_wide = count * 1_000_000 > stage.width.units * stage.gauge.units
+  if is_too_wide and hundredths * stage.gauge.units < count * 100_000 { hundredths += 1 }
+  "{stitches(count)} ({model.decimal(hundredths * 10)} in)"
+}
+
 // What should be said of a stage that has no acceptable count.
 fn no_count_lines(stage: Stage) -> List<Text> {
   target = stage.width.units * stage.gauge.units
@@ -96,12 +104,12 @@ fn no_count_lines(stage: Stage) -> List<Text> {
     count += 1
   }
 
-  wider = "{stitches(count)} ({model.finished_width(stage, count)})"
+  wider = miss(stage, count)
   limits = "{model.decimal(stage.tolerance.units)} in of {model.decimal(stage.width.units)} in"
   [
     "{stage.name} has no count that comes out even within {limits}.",
     if narrower is some(below) {
-      "The nearest are {stitches(below)} ({model.finished_width(stage, below)}) and {wider}."
+      "The nearest are {miss(stage, below)} and {wider}."
     } else {
       "The nearest is {wider}."
     },

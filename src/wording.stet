@@ -9,9 +9,9 @@ pub fn stitches(count: Int) -> Text {
 
 pub fn inches(length: Inches) -> Text { "{length.text().without_trailing_zeros()} in" }
 
-// How wide `count` stitches come out at the stage's gauge, to the nearest hundredth of an inch.
-pub fn finished_width(stage: Stage, count: Int) -> Text {
-  width = Hundredths.from_ratio(count * 1000, stage.gauge.units, :half_up)
+// How wide `count` stitches come out at the stage's gauge, in hundredths of an inch.
+pub fn finished_width(stage: Stage, count: Int, rounding: Round = :half_up) -> Text {
+  width = Hundredths.from_ratio(count * 1000, stage.gauge.units, rounding)
     else panic("a count is far too small to overflow")
   "{width.text().without_trailing_zeros()} in"
 }
