@@ -86,6 +86,12 @@ test "a bad value is named" {
     == "5: with its tolerance, this width is over 1,000,000 stitches"
 }
 
+test "a sign or an exponent is refused, and not read as something else" {
+  expect complaint("{top}{hem}tolerance +1").starts_with("7: '+1' isn't a number")
+  expect complaint("{top}{hem}tolerance -0 +1").starts_with("7: '-0' isn't a number")
+  expect complaint("{top}section Hem\nwidth 36 4e0\nrows 2").starts_with("5: '4e0' isn't a number")
+}
+
 test "a bad default is named, even if no section uses it" {
   own = "{hem}gauge 5\ntolerance 1\nadjust 2"
   expect complaint("sizes S M\n{own}") == "accepted"
