@@ -92,6 +92,38 @@ test "a sign or an exponent is refused, and not read as something else" {
   expect complaint("{top}section Hem\nwidth 36 4e0\nrows 2").starts_with("5: '4e0' isn't a number")
 }
 
+// The thousandths that a word stands for, if it's digits with at most one point among them.
+fn thousandths_in(word: Str) -> Int? {
+  (whole, after_point) = word.cut('.')
+  places = after_point else ""
+  scaled = (try "{whole}{places}".parse_digits(10)) * 1000
+  if scaled % 10.pow(places.size) == 0 { scaled / 10.pow(places.size) } else { none }
+}
+
+// The last stage of a pattern that has one size, or none if the pattern is refused.
+fn last_stage(lines: Str) -> Stage? {
+  design = parse("sizes S\ngauge 1\ntolerance 0\nsection Hem\nrows 1\n{lines}") catch _ {
+    return none
+  }
+
+  design.garments[0].stages.last()
+}
+
+test "every short word is either read as the plain number that it is, or refused" {
+  var words: List<Text> = [""]
+  for _ in 0..4 {
+    words = words.flat_map(word => "05.+-e,_".char_list().map(letter => "{word}{letter}"))
+    for word in words {
+      number = thousandths_in(word)
+      positive = if number == 0 { none } else { number }
+      expect last_stage("width 1\ntolerance {word}")?.tolerance.units == number
+      expect last_stage("width 1\ngauge {word}")?.gauge.units == positive
+      expect last_stage("width {word}")?.width.units == positive
+      expect last_stage("width 1\nwedges 1\ngrow to {word}")?.width.units == positive
+    }
+  }
+}
+
 test "a bad default is named, even if no section uses it" {
   own = "{hem}gauge 5\ntolerance 1\nadjust 2"
   expect complaint("sizes S M\n{own}") == "accepted"
