@@ -27,5 +27,6 @@
 - A shaping row changes each wedge by one stitch, so a yoke with too few rows is impossible. A yoke
   may end on the count that it started with. It has no `repeat`, and no stitches outside its wedges.
 - Numbers go up to 1,000,000, and so do the stitches that a width plus its tolerance comes to. Inches
-  and gauges have at most three decimal places. Anything else is refused, and never rounded.
+  and gauges have at most three decimal places, not counting zeros at the end. No number has a sign
+  or an exponent. Anything else is refused, and never rounded.
 - Two sizes can't have the same name. Control characters in a name are printed as U+FFFD.

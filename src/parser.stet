@@ -112,7 +112,9 @@ fn Line.whole_number(self, word: Str, least: Count) -> Count {
 }
 
 fn Line.decimal(self, word: Str, least: Inches) -> Inches {
-  if pattern.Thousandths.read(word) is some(number) and least <= number <= 1_000_000 {
+  // `read` would also take a sign or an exponent, and "+1" may not mean an inch either way.
+  is_plain = word.bytes.all(byte => byte.is_digit() or byte == '.')
+  if is_plain and pattern.Thousandths.read(word) is some(number) and least <= number <= 1_000_000 {
     return number
   }
 
