@@ -67,3 +67,12 @@ if [ -w /dev/full ]; then
   "$PROGRAM" parity.knit > /dev/full 2> err || code=$?
   expect_exit 3
 fi
+
+# The same goes for a reader that stops early. This output is far more than a pipe can hold.
+{
+  code=0
+  "$PROGRAM" yoke.knit 2> err || code=$?
+  echo "$code" > code
+} | head -n 1 > out
+code=$(cat code)
+expect_exit 3
