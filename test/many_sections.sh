@@ -1,5 +1,5 @@
 #!/bin/sh
-# Runs the built program, $PROGRAM, on patterns with so many sections that each takes a second or so,
+# Runs the built program, $PROGRAM, on patterns with so many sections that each takes about a second,
 # but would take minutes if the time grew with their square.
 set -eu
 
@@ -18,4 +18,11 @@ check() {
   grep -qxF -- "$2" out || { echo "expected the line '$2' for widths $1"; exit 1; }
 }
 
+check 40 "  Bind off 200 sts."
+
+# A conflict may lie anywhere, and may take in two sections or all of them.
+check 'at == 1 ? 90 : 40' "    P1 needs 445 to 455 sts"
 check 'at == n / 2 ? 90 : 40' "    P100000 needs 445 to 455 sts"
+check 'at == n ? 90 : 40' "    P200000 needs 445 to 455 sts"
+check 'at == 1 ? 39 : at == n ? 42 : 40' "    P1 needs 190 to 200 sts"
+check 'at == n / 4 ? 39 : at == n / 2 ? 42 : 40' "    P50000 needs 190 to 200 sts"
