@@ -58,9 +58,25 @@ fn find(stages: [Stage]) -> Obstacle {
 
   if is_solvable(stages) { return :smaller_sizes }
 
-  var start = 0, end = stages.size
-  while not is_solvable(stages[start..end - 1]) { end -= 1 }
-  while not is_solvable(stages[start + 1..end]) { start += 1 }
+  // Each end of the conflict is found by halving, since every try solves the stages afresh.
+  var too_early = 0, end = stages.size
+  while end - too_early > 1 {
+    invariant 0 <= too_early < end <= stages.size
+    invariant has_solution(stages[..too_early]) and not has_solution(stages[..end])
+
+    middle = (too_early + end) / 2
+    if is_solvable(stages[..middle]) { too_early = middle } else { end = middle }
+  }
+
+  var start = 0, too_late = end
+  while too_late - start > 1 {
+    invariant 0 <= start < too_late <= end
+    invariant has_solution(stages[too_late..end]) and not has_solution(stages[start..end])
+
+    middle = (start + too_late) / 2
+    if is_solvable(stages[middle..end]) { too_late = middle } else { start = middle }
+  }
+
   proof part_has_solution(stages[..end - 1], start, end - 1)
   :conflict(start, end)
 }
