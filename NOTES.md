@@ -1,6 +1,10 @@
 # Notes
 
 ## Open questions about the spec
+- **May a larger size be narrower partway through a yoke?** It can be, if the sizes' yokes have
+  different rows. Growing from 112 sts in 8 wedges, a size that reaches 200 in 40 rows is wider on row
+  40 than one that reaches 208 in 48, which has 192. The alternatives are to shape the larger yoke
+  unevenly, or to call that size impossible.
 - **Is a garment one piece?** The spec doesn't mention sleeves. A pattern here is one piece, knitted
   from cast-on to bind-off, so no stitches are put on hold or joined in from another piece.
 - **Which size gives way** when two can each be knitted, but only with the larger one narrower? The
@@ -10,7 +14,8 @@
 1. Every row uses exactly the stitches that the previous row left.
 2. Each section holds whole motifs, and a yoke's wedges are equal.
 3. Each section is within its tolerance, and no adjustment is larger than the pattern allows.
-4. A larger size is never narrower than a smaller one.
+4. A larger size is never narrower than a smaller one: in a straight section, at either end of a
+   yoke, or on any row of a yoke that has the same number of rows in both.
 5. A size is only called impossible when there's no way to knit it.
 6. Increases and decreases are spread as evenly as possible.
 
@@ -18,7 +23,6 @@
 - "Closest" means the least sum of squared errors, in stitches. A tie goes to the narrower count.
 - If two sizes' closest counts would cross, the larger size keeps its own and the smaller narrows, as
   far as its rules let it. Past that, the larger widens. Two sizes may come out the same.
-- Sizes are compared at each section's count, and at both ends of a yoke, but not row by row.
 - A width exactly at the edge of its tolerance is accepted. Printed widths are rounded to 0.01 in:
   to the nearest in the table, and away from the measurement for an impossible size's nearest counts.
 - A section holds at least one whole repeat, besides its extra stitches.

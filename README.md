@@ -89,7 +89,8 @@ planned rows, and stop where those are put into words.
 - Each section holds whole motifs and is within its tolerance, and so are both ends of a yoke. No
   adjustment is larger than allowed.
 - A larger size never has fewer stitches than a smaller one, in a straight section or at either end
-  of a yoke. Sizes aren't compared partway through a yoke.
+  of a yoke. If two sizes' yokes have the same number of rows, that holds after each of those rows
+  too. If they don't, the larger size can be the narrower one partway through.
 - No other counts for a size are closer to its measurements, unless they'd leave no room for a smaller
   size or be wider than a larger one.
 - Every planned row uses exactly the stitches that the previous row left, and each section's rows end
@@ -98,7 +99,8 @@ planned rows, and stop where those are put into words.
   straight section's rows are all in its motif. Each of a yoke's rows is plain, or is made of the
   number of equal wedges that was asked for.
 - Every stretch of an adjusting row has its exact share of the increases or decreases, rounded up or
-  down. So does every run of a yoke's rows, of the shaping rows.
+  down. So does every run of a yoke's rows, of the shaping rows. Each of a yoke's rows is as near to
+  a straight slope between its ends as whole wedges allow.
 - A size is called impossible only if no counts could solve it along with the smaller sizes that were
   solved. The sections or yoke ends that are blamed really can't be knitted together, and could be
   without the first of them or the last.
@@ -112,8 +114,8 @@ in 128 bits, which it does for up to 10^14 sections.
 
 These are only tested:
 
-- That the file is read as it was meant, so that all sizes have the same gauge, for instance. The
-  generated patterns have fractions, and their own values for each size and section.
+- That the file is read as it was meant, so that all sizes have the same gauge and wedges, for
+  instance. The generated patterns have fractions, and their own values for each size and section.
 - Putting the rows and the table into words, and that this doesn't crash. A simulated knitter follows
   the printed rows of those patterns, stitch by stitch. What it knits is checked for the rules above
   on motifs, tolerances, adjustments, rows and sizes, and against the table's counts and inches.

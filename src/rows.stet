@@ -1,6 +1,7 @@
 // Turns a size's stitch counts into the rows that are knitted.
+import ./narrowest { is_no_wider }
 import ./pattern { Change, Count, Garment, Motif, Positive, Stage, Wedges, can_join, is_solution }
-import ./spread { is_even, marks_in }
+import ./spread { is_even, marks_in, share }
 
 // A decrease (k2tog) uses two stitches and leaves one. An increase (kfb) uses one and leaves two.
 pub type Row =
@@ -75,6 +76,22 @@ pub spec fn is_in_wedges(row: Row, wedges: Wedges) -> Bool {
   }
 }
 
+// A wedge's stitches after `worked` rows, on the straight line from `first` stitches to `last`.
+spec fn wedge_width(wedges: Wedges, first: Int, last: Int, worked: Int) -> Int {
+  if wedges.change is :decrease {
+    first - share(first - last, wedges.rows, worked)
+  } else {
+    first + share(last - first, wedges.rows, worked)
+  }
+}
+
+// Each of a yoke's rows is as near to that line as whole wedges allow.
+spec fn keeps_to_slope(wedges: Wedges, first: Int, rows: [Row], last: Int) -> Bool {
+  wedges.rows <= rows.size and every at in 0..wedges.rows {
+    stitches_left(rows[at]) == wedge_width(wedges, first, last, at + 1) * wedges.count
+  }
+}
+
 // The stitches on the needle once the row is done.
 pub fn Row.stitch_count(self) -> Int {
   claim result == stitches_left(self)
@@ -102,6 +119,7 @@ fn wedge_rows(wedges: Wedges, first: Positive, last: Positive) -> List<Row> {
   claim result.size == wedges.rows and leads(first * wedges.count, result, last * wedges.count)
   claim is_even(result.map(row => row is :shaping(_, _, _)))
   claim every row in result { is_in_wedges(row, wedges) }
+  claim keeps_to_slope(wedges, first, result, last)
 
   step = if wedges.change is :decrease { -1 } else { 1 }
   schedule = spread.evenly((last - first).abs(), wedges.rows)
@@ -110,6 +128,9 @@ fn wedge_rows(wedges: Wedges, first: Positive, last: Positive) -> List<Row> {
     invariant width == first + step * marks_in(schedule[..at])
     invariant rows.map(row => row is :shaping(_, _, _)) == schedule[..at]
     invariant leads(first * wedges.count, rows, width * wedges.count)
+    invariant every done in 0..at {
+      stitches_left(rows[done]) == wedge_width(wedges, first, last, done + 1) * wedges.count
+    }
 
     if is_shaping {
       rows.push(:shaping(wedges.change, wedges.count, min(width, width + step) - 1))
@@ -132,6 +153,9 @@ fn stage_rows(stage: Stage, before: Positive, after: Positive) -> List<Row> {
 
   claim leads(before, result, after) and starts_with_join(stage, before, result, after)
   claim ends_with_motifs(stage, result) and is_shaped_evenly(stage, result)
+  claim if stage.join is :wedges(wedges) {
+    keeps_to_slope(wedges, before / wedges.count, result, after / wedges.count)
+  }
 
   var rows: List<Row> = match stage.join {
     :adjust(_) if before == after => []
@@ -155,6 +179,12 @@ pub fn plan(garment: Garment, counts: [Count]) -> List<List<Row>> {
       and is_shaped_evenly(stage, result[at])
   }
 
+  claim every at in 1..counts.size {
+    if garment.stages[at].join is :wedges(wedges) {
+      keeps_to_slope(wedges, counts[at - 1] / wedges.count, result[at], counts[at] / wedges.count)
+    }
+  }
+
   // Outside a yoke's wedges, no row adds or removes more stitches than the designer allowed.
   claim every at, stage in garment.stages {
     if stage.join is :adjust(most) {
@@ -168,4 +198,47 @@ pub fn plan(garment: Garment, counts: [Count]) -> List<List<Row>> {
   }
 
   planned
+}
+
+proof fn wider_wedge_stays_wider(
+  wedges: Wedges,
+  small: (Int, Int),
+  large: (Int, Int),
+  worked: Int,
+) {
+  require small.0 <= large.0, small.1 <= large.1, 0 <= worked <= wedges.rows
+  require if wedges.change is :decrease {
+    small.1 <= small.0 and large.1 <= large.0
+  } else {
+    small.0 <= small.1 and large.0 <= large.1
+  }
+
+  claim wedge_width(wedges, small.0, small.1, worked) * wedges.count
+    <= wedge_width(wedges, large.0, large.1, worked) * wedges.count
+}
+
+// If two sizes' yokes have the same rows, the one that's no narrower at either end is no narrower
+// after any row.
+pub proof fn yokes_never_cross(
+  small: Garment,
+  small_counts: [Count],
+  large: Garment,
+  large_counts: [Count],
+  at: Int,
+  wedges: Wedges,
+  row: Int,
+) {
+  require is_solution(small.stages, small_counts), is_solution(large.stages, large_counts)
+  require is_no_wider(small_counts, large_counts), 1 <= at < small_counts.size
+  require small.stages[at].join == :wedges(wedges), large.stages[at].join == :wedges(wedges)
+  require 0 <= row < wedges.rows
+  claim stitches_left(plan(small, small_counts)[at][row])
+    <= stitches_left(plan(large, large_counts)[at][row])
+
+  wider_wedge_stays_wider(
+    wedges,
+    (small_counts[at - 1] / wedges.count, small_counts[at] / wedges.count),
+    (large_counts[at - 1] / wedges.count, large_counts[at] / wedges.count),
+    row + 1,
+  )
 }

@@ -31,3 +31,10 @@ test "a yoke can grow on every row" {
   expect wedge_rows(Wedges { count: 8, change: :increase, rows: 2 }, 1, 3)
     == [:shaping(:increase, 8, 0), :shaping(:increase, 8, 1)]
 }
+
+// NOTES.md puts this to the owner.
+test "a larger yoke with more rows can be the narrower one partway" {
+  wedges = Wedges { count: 8, change: :increase, rows: 40 }
+  expect wedge_rows(wedges, 14, 25)[39].stitch_count() == 200
+  expect wedge_rows(Wedges { ..wedges, rows: 48 }, 14, 26)[39].stitch_count() == 192
+}

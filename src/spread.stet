@@ -14,12 +14,16 @@ pub spec fn is_even(places: [Bool]) -> Bool {
   }
 }
 
+// How many of the marks the first `end` of `size` places should have, to the nearest whole one.
+pub spec fn share(marks: Int, size: Positive, end: Int) -> Int { (size / 2 + end * marks) / size }
+
 // Marks some of `size` places. Both ends are left about half a gap, so that the spread is even
 // across the join of a round, and centered in a flat row.
 pub fn evenly(marks: Count, size: Positive) -> List<Bool> {
   require marks <= size
   claim result.size == size and marks_in(result) == marks
   claim is_even(result)
+  claim every end in 0..=size { marks_in(result[..end]) == share(marks, size, end) }
 
   // `owed` is the part of a mark that's due but not yet made, in units of 1 / size.
   var places = List<Bool>(), owed = size / 2
