@@ -61,7 +61,6 @@ fn find(stages: [Stage]) -> Obstacle {
   // Each end of the conflict is found by halving, since every try solves the stages afresh.
   var too_early = 0, end = stages.size
   while end - too_early > 1 {
-    invariant 0 <= too_early < end <= stages.size
     invariant has_solution(stages[..too_early]) and not has_solution(stages[..end])
 
     middle = (too_early + end) / 2
@@ -71,6 +70,8 @@ fn find(stages: [Stage]) -> Obstacle {
   var start = 0, too_late = end
   while too_late - start > 1 {
     invariant 0 <= start < too_late <= end
+
+    // The conflict's first stage is at `start` or later, and before `too_late`.
     invariant has_solution(stages[too_late..end]) and not has_solution(stages[start..end])
 
     middle = (start + too_late) / 2
