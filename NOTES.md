@@ -8,7 +8,10 @@
 - **Is a garment one piece?** The spec doesn't mention sleeves. A pattern here is one piece, knitted
   from cast-on to bind-off, so no stitches are put on hold or joined in from another piece.
 - **Which size gives way** when two can each be knitted, but only with the larger one narrower? The
-  smaller size is kept, and the larger is reported as impossible.
+  smaller size is kept, and the larger is reported as impossible. So one slip in the smallest size
+  can make all the others impossible. The alternative is to keep as many sizes as can be kept.
+- **Should the limits be lower?** A section with a million rows, or a million counts within its
+  tolerance, takes about 30 MB, so hundreds of them can use up the memory. No garment comes near that.
 
 ## Rules that must always hold
 1. Every row uses exactly the stitches that the previous row left.
@@ -16,7 +19,8 @@
 3. Each section is within its tolerance, and no adjustment is larger than the pattern allows.
 4. A larger size is never narrower than a smaller one: in a straight section, at either end of a
    yoke, or on any row of a yoke that has the same number of rows in both.
-5. A size is only called impossible when there's no way to knit it.
+5. A size is only called impossible when there's no way to knit it, or none that's as wide as the
+   smaller sizes that were solved.
 6. Increases and decreases are spread as evenly as possible.
 
 ## Other rules
