@@ -1,17 +1,7 @@
 # Notes
 
 ## Open questions about the spec
-- **May a larger size be narrower partway through a yoke?** It can be, if the sizes' yokes have
-  different rows. Growing from 112 sts in 8 wedges, a size that reaches 200 in 40 rows is wider on row
-  40 than one that reaches 208 in 48, which has 192. The alternatives are to shape the larger yoke
-  unevenly, or to call that size impossible.
-- **Is a garment one piece?** The spec doesn't mention sleeves. A pattern here is one piece, knitted
-  from cast-on to bind-off, so no stitches are put on hold or joined in from another piece.
-- **Which size gives way** when two can each be knitted, but only with the larger one narrower? The
-  smaller size is kept, and the larger is reported as impossible. So one slip in the smallest size
-  can make all the others impossible. The alternative is to keep as many sizes as can be kept.
-- **Should the limits be lower?** A section with a million rows, or a million counts within its
-  tolerance, takes about 30 MB, so hundreds of them can use up the memory. No garment comes near that.
+None.
 
 ## Rules that must always hold
 1. Every row uses exactly the stitches that the previous row left.
@@ -22,13 +12,26 @@
 5. A size is only called impossible when there's no way to knit it, or none that's as wide as the
    smaller sizes that were solved.
 6. Increases and decreases are spread as evenly as possible.
+7. A size that's impossible only because of smaller ones always names at least one place, and names
+   every place that's to blame.
+8. Both counts on such a line are true and can't be bettered: each can be reached, and neither can be
+   passed.
 
 ## Other rules
 - "Closest" means the least sum of squared errors, in stitches. A tie goes to the narrower count.
 - If two sizes' closest counts would cross, the larger size keeps its own and the smaller narrows, as
   far as its rules let it. Past that, the larger widens. Two sizes may come out the same.
-- A width exactly at the edge of its tolerance is accepted. Printed widths are rounded to 0.01 in:
-  to the nearest in the table, and away from the measurement for an impossible size's nearest counts.
+- If two sizes can each be knitted, but only with the larger one narrower, the smaller is kept.
+- The larger then names the last smaller size that was solved, and lists each place whose "at most" is
+  below its "at least". Equal counts aren't to blame. A place is a line of the table, and has the name
+  and the order that it has there.
+- "At most" is the most stitches that the size has there, in any way of knitting the whole of it, with
+  the other sizes left aside. "At least" is the fewest that the named size has there, in any way of
+  knitting it together with the solved sizes below it, which can be fewer than the table shows.
+- A width exactly at the edge of its tolerance is accepted. Printed widths are at their section's
+  gauge, and are rounded to 0.01 in: to the nearest in the table and for a place that's to blame, and
+  away from the measurement for an impossible size's nearest counts.
+- A pattern is one piece, from cast-on to bind-off. No stitches are put on hold or joined in.
 - A section holds at least one whole repeat, besides its extra stitches.
 - An adjustment is one row in addition to the section's `rows`, and is left out if the count doesn't
   change. It can at most halve or double the stitches. The first section is cast on, with none.
