@@ -131,6 +131,15 @@ pub fn Join.most_after(self, before: Count) -> Int {
   }
 }
 
+// The most stitches from which the join can come down to `after`. It never falls as `after` rises.
+pub fn Join.most_before(self, after: Count) -> Int {
+  match self {
+    :adjust(most) => min(after + most, after * 2)
+    :wedges(Wedges { change: :decrease, count, rows }) => after + count * rows
+    :wedges(Wedges { change: :increase, .. }) => after
+  }
+}
+
 pub fn Join.allows(self, before: Count, after: Count) -> Bool {
   claim result == can_join(self, before, after)
 

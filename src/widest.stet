@@ -1,0 +1,55 @@
+// Finds the most stitches that a size can have at each stage, with the other sizes left aside.
+//
+// It's the mirror image of narrowest.stet. A count that's too large now is too large in every
+// solution, so lowering such counts reaches the one solution that's widest everywhere.
+import ./narrowest { is_no_wider }
+import ./pattern { Count, Stage, is_solution, suits }
+
+// The most stitches that suit the stage, up to `limit`.
+fn most_up_to(stage: Stage, limit: Count) -> Count? {
+  claim if result is some(count) { suits(stage, count) and count <= limit }
+  claim every other: Count {
+    if suits(stage, other) and other <= limit { result is some(count) and other <= count }
+  }
+
+  top = min(limit, stage.most())
+  count = top - (top - stage.motif.extra).floor_mod(stage.motif.length)
+  if count >= 0 and stage.allows(count) { count } else { none }
+}
+
+// Returns the widest counts that meet the stages.
+pub fn solve(stages: [Stage]) -> List<Count>? {
+  claim if result is some(counts) { is_solution(stages, counts) }
+
+  // If there's any solution then one is found, and no other is wider anywhere.
+  claim every other: List<Count> {
+    if is_solution(stages, other) { result is some(counts) and is_no_wider(other, counts) }
+  }
+
+  var counts = List.filled(stages.size, Count(pattern.max_number)), at = 0
+  while at < stages.size {
+    // The stages before `at` are settled, and no count has been lowered past a solution.
+    invariant is_solution(stages[..at], counts[..at])
+    invariant every other: List<Count> {
+      if is_solution(stages, other) { is_no_wider(other, counts) }
+    }
+
+    // Each step lowers a count, or else moves on to the next stage.
+    decreases (counts.sum(), stages.size - at)
+
+    stage = stages[at]
+    if at > 0 {
+      counts[at] = min(counts[at], stage.join.most_after(counts[at - 1]))
+    }
+
+    counts[at] = try most_up_to(stage, counts[at])
+    if at > 0 and counts[at - 1] > stage.join.most_before(counts[at]) {
+      counts[at - 1] = stage.join.most_before(counts[at])
+      at -= 1
+    } else {
+      at += 1
+    }
+  }
+
+  counts
+}

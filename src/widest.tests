@@ -1,0 +1,29 @@
+import ./model
+import ./pattern { Motif, Wedges }
+
+const ribbing = Stage { name: "", width: 36, tolerance: 7, gauge: 5, motif: Motif { length: 4 } }
+const lace = Stage { ..ribbing, motif: Motif { length: 11, extra: 3 } }
+
+test "a stage is held below its tolerance by the one after it, or the one before" {
+  expect solve([lace]) == [212]
+  expect solve([Stage { ..ribbing, tolerance: 6 }]) == [208]
+  expect solve([Stage { ..ribbing, tolerance: 6 }, lace]) == [168, 168]
+  expect solve([lace, Stage { ..ribbing, tolerance: 6, join: :adjust(1) }]) == [201, 200]
+  expect solve([Stage { ..ribbing, tolerance: 1 }, lace]) is none
+}
+
+test "a yoke starts no wider than its rows can shrink from" {
+  join: pattern.Join = :wedges(Wedges { count: 4, change: :decrease, rows: 20 })
+  expect solve([ribbing, Stage { ..ribbing, width: 20, tolerance: 0, join }]) == [180, 100]
+}
+
+test "agrees with trying every count" (sketches: model.Sketches) {
+  stages = model.stages_of(sketches)
+  solutions = model.every_solution(stages)
+  found = solve(stages)
+  expect (found is none) == solutions.is_empty()
+  if found is some(counts) {
+    expect solutions.has(counts)
+    expect solutions.all(other => model.is_nowhere_wider(other, counts))
+  }
+}
