@@ -6,6 +6,9 @@ import ./pattern { Count, Pattern, is_solution }
 // For each size, the count of each stage, or none if the size is impossible.
 pub type Grading = List<List<Count>?>
 
+// The counts to knit, and the fewest that each size could have along with the sizes below it.
+pub data Graded { chosen: Grading, fewest: Grading }
+
 // Every size that has counts meets its own stages, and is no wider than any larger size.
 pub spec fn is_sound(design: Pattern, grading: [List<Count>?]) -> Bool {
   grading.size <= design.garments.size
@@ -82,6 +85,16 @@ spec fn is_narrowest(design: Pattern, grading: [List<Count>?], size: Int) -> Boo
   }
 }
 
+// `fewest` is a way to knit the same sizes as `chosen`, and no other way is narrower anywhere.
+pub spec fn has_fewest(design: Pattern, graded: Graded) -> Bool {
+  graded.fewest.size == graded.chosen.size
+    and is_sound(design, graded.fewest)
+    and every size in 0..graded.chosen.size {
+      (graded.fewest[size] is none) == (graded.chosen[size] is none)
+        and is_narrowest(design, graded.fewest, size)
+    }
+}
+
 // Until some size has been solved, there's nothing to hold one back but its own stages.
 pub proof fn first_is_unsolvable(design: Pattern, grading: [List<Count>?], size: Int) {
   require 0 <= size < grading.size == design.garments.size,
@@ -129,31 +142,32 @@ fn narrowest_grading(design: Pattern) -> Grading {
   grading
 }
 
-pub fn grade(design: Pattern) -> Grading {
-  claim result.size == design.garments.size and is_sound(design, result)
-  claim gives_up_only_when_forced(design, result)
-  claim every size in 0..result.size { is_closest(design, result, size) }
+pub fn grade(design: Pattern) -> Graded {
+  claim result.chosen.size == design.garments.size and is_sound(design, result.chosen)
+  claim gives_up_only_when_forced(design, result.chosen)
+  claim every size in 0..result.chosen.size { is_closest(design, result.chosen, size) }
+  claim has_fewest(design, result)
   claim never panics except [closest.too_many_stages]
   claim terminates
 
-  var grading = narrowest_grading(design)
-  spec start = grading
+  fewest = narrowest_grading(design)
+  var grading = copy fewest
 
   // From the largest size down, each widens toward its measurements, as far as the one above
   // allows.
   var ceiling = List.filled(design.stage_count(), Count(pattern.max_number))
   for size, garment in reverse design.garments {
-    invariant grading.size == start.size and ceiling.size == design.stage_count()
+    invariant grading.size == fewest.size and ceiling.size == design.stage_count()
     invariant is_sound(design, grading)
 
     // Widening a size never changes which sizes are possible.
-    invariant every other in 0..start.size { (grading[other] is none) == (start[other] is none) }
+    invariant every other in 0..fewest.size { (grading[other] is none) == (fewest[other] is none) }
     invariant every larger in size..grading.size {
       if grading[larger] is some(counts) { is_no_wider(ceiling, counts) }
     }
 
     // The smaller sizes are still at their narrowest, and the larger ones alone set the ceiling.
-    invariant grading[..size] == start[..size]
+    invariant grading[..size] == fewest[..size]
     invariant every counts: List<Count> {
       if counts.size == ceiling.size and fits_under(counts, grading[size..]) {
         is_no_wider(counts, ceiling)
@@ -173,5 +187,5 @@ pub fn grade(design: Pattern) -> Grading {
     grading[size] = ceiling
   }
 
-  grading
+  Graded { chosen: grading, fewest }
 }

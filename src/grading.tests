@@ -1,9 +1,11 @@
 import ./model
 import ./pattern { Garment, Inches, Motif, Positive, Stage, Wedges }
 
-fn graded(sizes: [List<Stage>]) -> Grading {
-  grade(Pattern { title: none, garments: sizes.map(stages => Garment { size: "", stages }) })
+fn design_of(sizes: [List<Stage>]) -> Pattern {
+  Pattern { title: none, garments: sizes.map(stages => Garment { size: "", stages }) }
 }
+
+fn graded(sizes: [List<Stage>]) -> Grading { grade(design_of(sizes)).chosen }
 
 fn ribbing(width: Inches) -> List<Stage> {
   [Stage { name: "", width, tolerance: 2, gauge: 1, motif: Motif { length: 4 } }]
@@ -33,11 +35,16 @@ test "an impossible size puts no limit on the others" {
   expect graded([[Stage { ..ribbing(42)[0], tolerance: 1 }], ribbing(32)]) == [none, [32]]
 }
 
+test "a size's fewest counts can be below those that are chosen, but not below a smaller size's" {
+  expect grade(design_of([yoke(5)])) == Graded { chosen: [[40, 20]], fewest: [[20, 20]] }
+  expect grade(design_of([ribbing(44), ribbing(32), ribbing(42)])).fewest == [[44], none, [44]]
+}
+
 type SizeSketches = List<(model.Sketch, model.Sketch)> where 1 <= it.size <= 4
 
 test "agrees with trying every count" (sketches: SizeSketches) {
   sizes = sketches.map(((first, second)) => model.stages_of([first, second]))
-  grading = graded(sizes)
+  Graded { chosen: grading, fewest } = grade(design_of(sizes))
 
   // `last_kept` has every way to knit the last possible size, together with those before it.
   var last_kept: List<List<Count>> = [[0, 0]], previous: List<Count> = [0, 0]
@@ -45,6 +52,11 @@ test "agrees with trying every count" (sketches: SizeSketches) {
     ways = model.every_solution(stages)
       .filter(counts => last_kept.any(smaller => model.is_nowhere_wider(smaller, counts)))
     expect (grading[size] is none) == ways.is_empty()
+    expect (fewest[size] is none) == ways.is_empty()
+    if fewest[size] is some(counts) {
+      expect ways.has(counts) and ways.all(other => model.is_nowhere_wider(counts, other))
+    }
+
     if grading[size] is some(counts) {
       expect ways.has(counts) and model.is_nowhere_wider(previous, counts)
       previous = counts

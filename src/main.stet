@@ -30,9 +30,9 @@ fn main() -> u8 {
   }
 
   graded = grading.grade(design)
-  io.write_stdout(report.write(design, graded)) catch e {
+  io.write_stdout(report.write(design, graded.chosen)) catch e {
     return complain(3, "the output is incomplete: {e}")
   }
 
-  if graded.has(none) { 1 } else { 0 }
+  if graded.chosen.has(none) { 1 } else { 0 }
 }

@@ -6,7 +6,7 @@ import ./proofreader
 
 fn printed(text: Str) -> Text {
   design = parser.parse(text)
-  write(design, grading.grade(design))
+  write(design, grading.grade(design).chosen)
 }
 
 test "a whole small pattern" {
