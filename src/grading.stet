@@ -108,6 +108,26 @@ pub proof fn first_is_unsolvable(design: Pattern, grading: [List<Count>?], size:
   }
 }
 
+// After that, an impossible size can't be as wide as the narrowest that the last solved one can be.
+pub proof fn later_is_held_back(design: Pattern, graded: Graded, smaller: Int, size: Int) {
+  require 0 <= smaller < size < graded.chosen.size == design.garments.size,
+    gives_up_only_when_forced(design, graded.chosen),
+    has_fewest(design, graded)
+  require every between in smaller + 1..=size { graded.chosen[between] is none }
+  claim every counts: List<Count> {
+    if graded.fewest[smaller] is some(floor) and is_solution(design.garments[size].stages, counts) {
+      not is_no_wider(floor, counts)
+    }
+  } by {
+    spec rival = graded.fewest[..size] + [some(counts)]
+    prove if graded.fewest[smaller] is some(floor)
+        and is_solution(design.garments[size].stages, counts)
+        and is_no_wider(floor, counts) {
+      is_sound(design, rival) and keeps_up(rival, graded.chosen, size) and rival[size] is not none
+    }
+  }
+}
+
 // Makes each size as narrow as it can be, which leaves the most room for the larger ones.
 fn narrowest_grading(design: Pattern) -> Grading {
   claim result.size == design.garments.size and is_sound(design, result)

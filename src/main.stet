@@ -30,7 +30,7 @@ fn main() -> u8 {
   }
 
   graded = grading.grade(design)
-  io.write_stdout(report.write(design, graded.chosen)) catch e {
+  io.write_stdout(report.write(design, graded)) catch e {
     return complain(3, "the output is incomplete: {e}")
   }
 

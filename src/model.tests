@@ -92,6 +92,26 @@ pub fn can_be_knitted(stages: [Stage]) -> Bool {
   true
 }
 
+// For each stage, in rising order, the counts that it has in some way of knitting all the stages
+// with none below `floor`. Those are the counts that can be reached from both ends.
+pub fn usable_counts(stages: [Stage], floor: [Int]) -> List<List<Int>> {
+  var usable = List<List<Int>>()
+  for at, stage in stages {
+    usable.push(acceptable_counts(stage).filter(count => {
+      count >= floor[at]
+        and (at == 0 or usable[at - 1].any(before => is_reachable(stage.join, before, count)))
+    }))
+  }
+
+  for at in reverse 1..stages.size {
+    usable[at - 1] = usable[at - 1].filter(
+      count => usable[at].any(after => is_reachable(stages[at].join, count, after))
+    )
+  }
+
+  usable
+}
+
 pub fn every_solution(stages: [Stage]) -> List<List<Count>> {
   var solutions: List<List<Count>> = [[]]
   for stage in stages {

@@ -1,6 +1,7 @@
 // Explains why a size is impossible, so that the designer knows what to loosen.
-import ./narrowest
+import ./narrowest { is_no_wider }
 import ./pattern { Count, Join, Motif, Positive, Stage, holds_whole_motifs, is_solution, suits }
+import ./widest
 import ./wording
 
 // Either the stages from `start` up to `end` conflict, or the size only conflicts with smaller
@@ -14,8 +15,27 @@ data Misses { narrower: Int?, wider: Int }
 // The counts from `first` to `last`, both included, that are `step` apart.
 data Steps { first: Int, last: Int, step: Positive }
 
+// The last size that was solved before an impossible one, and the fewest stitches it can have.
+pub data Smaller { size: Str, fewest: [Count] }
+
+// A size can have at most `most` stitches in stage `at`, where a smaller one needs `least`.
+data Shortfall { at: Size, most: Count, least: Count }
+
 pub spec fn has_solution(stages: [Stage]) -> Bool {
   any counts: List<Count> { is_solution(stages, counts) }
+}
+
+pub spec fn has_solution_above(stages: [Stage], floor: [Count]) -> Bool {
+  any counts: List<Count> { is_solution(stages, counts) and is_no_wider(floor, counts) }
+}
+
+// Some solution has `most` stitches in stage `at`, and none has more.
+spec fn is_most(stages: [Stage], at: Int, most: Int) -> Bool {
+  0 <= at < stages.size
+    and any counts: List<Count> { is_solution(stages, counts) and counts[at] == most }
+    and every counts: List<Count> {
+      if is_solution(stages, counts) { counts[at] <= most }
+    }
 }
 
 spec fn has_count(stage: Stage) -> Bool {
@@ -82,6 +102,35 @@ fn find(stages: [Stage]) -> Obstacle {
   :conflict(start, end)
 }
 
+// The stages in which a size can't be as wide as `floor`, however it's knitted.
+fn shortfalls(stages: [Stage], floor: [Count]) -> List<Shortfall> {
+  proved require floor.size == stages.size and has_solution(stages)
+  claim every found in result {
+    is_most(stages, found.at, found.most) and found.most < found.least == floor[found.at]
+  }
+
+  // They come in order, and none is left out.
+  claim every later in 1..result.size { result[later - 1].at < result[later].at }
+  claim every at in 0..stages.size {
+    every most in 0..floor[at] {
+      if is_most(stages, at, most) {
+        any found in result { found.at == at }
+      }
+    }
+  }
+
+  // A size that's held back always has a stage to blame.
+  claim result.is_empty() == has_solution_above(stages, floor)
+
+  counts = widest.solve(stages) else panic("a size that has a solution has a widest one")
+  var short = List<Shortfall>()
+  for at, most in counts {
+    if most < floor[at] { short.push(Shortfall { at, most, least: floor[at] }) }
+  }
+
+  short
+}
+
 // The fewest stitches that hold whole motifs and aren't too narrow. They may be too wide.
 fn first_wide_enough(stage: Stage) -> Int {
   claim holds_whole_motifs(stage.motif, result) and result >= stage.fewest()
@@ -141,6 +190,12 @@ fn Steps.describe(self) -> Text {
   if @step == 1 { range } else { "{range}, in steps of {@step}" }
 }
 
+fn Shortfall.describe(self, stage: Stage, smaller: Str) -> Text {
+  most = "{wording.stitches(@most)} ({wording.finished_width(stage, @most)})"
+  least = "{wording.stitches(@least)} ({wording.finished_width(stage, @least)})"
+  "{stage.name} can have at most {most}, but size {smaller} needs at least {least}."
+}
+
 fn join_limit(join: Join) -> Text {
   match join {
     :adjust(0) => "no adjustment is allowed"
@@ -153,14 +208,20 @@ fn join_limit(join: Join) -> Text {
   }
 }
 
-// Returns the lines to print for an impossible size. `smaller` is the last size that was solved.
-pub fn explain(stages: [Stage], smaller: Str?) -> List<Text> {
-  proved require smaller is not none or not has_solution(stages)
+// Returns the lines to print for an impossible size.
+pub fn explain(stages: [Stage], smaller: Smaller?) -> List<Text> {
+  proved require match smaller {
+    some(kept) => kept.fewest.size == stages.size and not has_solution_above(stages, kept.fewest)
+    none => not has_solution(stages)
+  }
+
+  claim if has_solution(stages) { result.size > 1 }  // At least one place is named.
   claim never panics
 
   :conflict(start, end) = find(stages) else {
-    size = smaller else panic("a size that can be solved alone was held back by a smaller one")
-    return ["It could only be knitted narrower than size {size}."]
+    kept = smaller else panic("a size that can be solved alone was held back by a smaller one")
+    places = shortfalls(stages, kept.fewest).map(each => each.describe(stages[each.at], kept.size))
+    return ["It could only be knitted narrower than size {kept.size}."] + places
   }
 
   if stages[start..end] is [stage] {

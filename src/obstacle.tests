@@ -47,8 +47,22 @@ test "a yoke can have too few rows" {
     == ["    then the wedges can shrink by up to 40 sts in 10 rows", "  Neck needs 100 or 104 sts"]
 }
 
-test "a size that could be knitted alone names the smaller one" {
-  expect explain([hem], "S") == ["It could only be knitted narrower than size S."]
+test "a size that could be knitted alone names the smaller one, and each place to blame" {
+  band = Stage { ..hem, name: "Band", motif: Motif {}, join: :adjust(9) }
+  fewest: List<Count> = [188, 185, 190]
+  expect explain([hem, band, Stage { ..lace, join: :adjust(9) }], Smaller { size: "S", fewest })
+    == [
+      "It could only be knitted narrower than size S.",
+      "Hem can have at most 184 sts (36.8 in), but size S needs at least 188 sts (37.6 in).",
+      "Lace can have at most 179 sts (35.8 in), but size S needs at least 190 sts (38 in).",
+    ]
+}
+
+test "a place with one stitch is worded so, and its inches are rounded to the nearest" {
+  cord = Stage { name: "Cord", width: 0.4, tolerance: 0.1, gauge: 3 }
+  fewest: List<Count> = [2]
+  expect explain([cord], Smaller { size: "S", fewest })[1]
+    == "Cord can have at most 1 st (0.33 in), but size S needs at least 2 sts (0.67 in)."
 }
 
 test "leaving out either end of a conflict resolves it" (sketches: model.Sketches) {
@@ -61,7 +75,11 @@ test "leaving out either end of a conflict resolves it" (sketches: model.Sketche
 
 test "an explanation's numbers agree with trying every count" (sketches: model.Sketches) {
   stages = model.stages_of(sketches)
-  expect explain(stages, "S") == proofreader.explanation(stages, "S")
+  if stages.is_empty() { return }  // A pattern with no sections is refused when it's read.
+
+  fewest = List.filled(stages.size, Count(40))  // This is more than any sketch can have.
+  expect explain(stages, Smaller { size: "S", fewest })
+    == proofreader.explanation(stages, "S", fewest.map(count => Int(count)))
 }
 
 test "every small stage is explained right, alone and next to one that it can't join" {
@@ -80,7 +98,7 @@ test "every small stage is explained right, alone and next to one that it can't 
           }
 
           expect explain([stage, out_of_reach], none)
-            == proofreader.explanation([stage, out_of_reach], none)
+            == proofreader.explanation([stage, out_of_reach], none, [])
         }
       }
     }

@@ -151,11 +151,29 @@ fn first_conflict(stages: [Stage]) -> [Stage]? {
   none
 }
 
-// What should be said of an impossible size. Every number in it is found by trying each count.
-pub fn explanation(stages: [Stage], last_solved: Str?) -> List<Text> {
+// What should be said of a size that's only impossible because size `smaller` needs `least`.
+fn held_back_lines(stages: [Stage], smaller: Str, least: [Int]) -> List<Text> {
+  var lines: List<Text> = ["It could only be knitted narrower than size {smaller}."]
+  for at, usable in model.usable_counts(stages, List.filled(stages.size, 0)) {
+    most = usable[usable.size - 1]
+    if most >= least[at] { continue }
+
+    stage = stages[at]
+    has = "{stitches(most)} ({model.finished_width(stage, most)})"
+    needs = "{stitches(least[at])} ({model.finished_width(stage, least[at])})"
+    lines.push("{stage.name} can have at most {has}, but size {smaller} needs at least {needs}.")
+  }
+
+  expect lines.size > 1
+  lines
+}
+
+// What should be said of an impossible size, given the fewest stitches that the last solved size
+// can have. Every number in it is found by trying each count.
+pub fn explanation(stages: [Stage], last_solved: Str?, least: [Int]) -> List<Text> {
   conflict = first_conflict(stages) else {
     size = last_solved else panic("a size can be knitted, and no smaller one is in its way")
-    return ["It could only be knitted narrower than size {size}."]
+    return held_back_lines(stages, size, least)
   }
 
   if conflict is [stage] { return no_count_lines(stage) }
@@ -192,12 +210,12 @@ pub fn check(design: Pattern, output: Str) {
   table = paragraphs.remove(0)
 
   var knitted = List<List<Count>?>(), smaller = List.filled(design.stage_count(), Count(0))
-  var last_solved: Str? = none
+  var last_solved: Str? = none, least = List.filled(design.stage_count(), 0)
   for garment in design.garments {
     paragraph = paragraphs.remove(0)
     if paragraph.lines()[0] == "Size {garment.size} is impossible." {
       expect paragraph.split_text("\n  ")[1..].join("\n")
-        == explanation(garment.stages, last_solved).join("\n")
+        == explanation(garment.stages, last_solved, least).join("\n")
       knitted.push(none)
       continue
     }
@@ -208,6 +226,7 @@ pub fn check(design: Pattern, output: Str) {
     knitted.push(counts)
     smaller = counts
     last_solved = garment.size
+    least = model.usable_counts(garment.stages, least).map(usable => usable[0])
   }
 
   check_table(design, table, knitted)

@@ -1,8 +1,8 @@
 // Writes out a graded pattern.
 import unicode
-import ./grading { Grading }
+import ./grading { Graded, Grading }
 import ./instructions
-import ./obstacle
+import ./obstacle { Smaller }
 import ./pattern { Count, Garment, Pattern }
 import ./rows
 import ./wording
@@ -59,30 +59,50 @@ fn directions(garment: Garment, counts: [Count]) -> Text {
   text
 }
 
-pub fn write(design: Pattern, graded: Grading) -> Text {
-  proved require grading.is_sound(design, graded) and graded.size == design.garments.size
-  proved require grading.gives_up_only_when_forced(design, graded)
+// Says why `size` is impossible. `last_solved` is the last size before it that has counts.
+fn explanation(design: Pattern, graded: Graded, size: Size, last_solved: Size?) -> List<Text> {
+  proved require size < graded.chosen.size == design.garments.size and graded.chosen[size] is none
+  proved require last_solved == graded.chosen[..size].find_last_where(counts => counts is not none)
+  proved require grading.gives_up_only_when_forced(design, graded.chosen)
+  proved require grading.has_fewest(design, graded)
+
+  stages = design.garments[size].stages
+  smaller = last_solved else {
+    proof grading.first_is_unsolvable(design, graded.chosen, size)
+    return obstacle.explain(stages, none)
+  }
+
+  fewest = graded.fewest[smaller] else panic("a size that was solved has its fewest counts")
+  proof grading.later_is_held_back(design, graded, smaller, size)
+  obstacle.explain(stages, Smaller { size: design.garments[smaller].size, fewest })
+}
+
+pub fn write(design: Pattern, graded: Graded) -> Text {
+  proved require grading.is_sound(design, graded.chosen)
+    and graded.chosen.size == design.garments.size
+  proved require grading.gives_up_only_when_forced(design, graded.chosen)
+  proved require grading.has_fewest(design, graded)
   claim terminates
 
   var text = if design.title is some(title) { "{title}\n\n" } else { "" }
-  text.add(count_table(design, graded))
+  text.add(count_table(design, graded.chosen))
 
-  var last_solved: Str? = none
+  var last_solved: Size? = none
   for size, garment in design.garments {
-    invariant if last_solved is none {
-      every smaller in 0..size { graded[smaller] is none }
-    }
+    invariant last_solved == graded.chosen[..size].find_last_where(counts => counts is not none)
 
-    if graded[size] is some(counts) {
+    if graded.chosen[size] is some(counts) {
       text.add("\n{directions(garment, counts)}")
-      last_solved = garment.size
+      last_solved = size
     } else {
       text.add("\nSize {garment.size} is impossible.\n")
-      proof if last_solved is none { grading.first_is_unsolvable(design, graded, size) }
-      for line in obstacle.explain(garment.stages, last_solved) { text.add("  {line}\n") }
+      for line in explanation(design, graded, size, last_solved) { text.add("  {line}\n") }
     }
   }
 
-  if graded.any(counts => counts is not none) { text.add("\n{instructions.abbreviations}\n") }
+  if graded.chosen.any(counts => counts is not none) {
+    text.add("\n{instructions.abbreviations}\n")
+  }
+
   text
 }

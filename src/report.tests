@@ -6,7 +6,7 @@ import ./proofreader
 
 fn printed(text: Str) -> Text {
   design = parser.parse(text)
-  write(design, grading.grade(design).chosen)
+  write(design, grading.grade(design))
 }
 
 test "a whole small pattern" {
@@ -57,7 +57,11 @@ test "each impossible size says why" {
         Hem has no count that comes out even within 1 in of 14 in.
         The nearest are 12 sts (12 in) and 16 sts (16 in).
       """,
-    "Size L is impossible.\n  It could only be knitted narrower than size S.",
+    """
+      Size L is impossible.
+        It could only be knitted narrower than size S.
+        Hem can have at most 8 sts (8 in), but size S needs at least 12 sts (12 in).
+      """,
   ]
 }
 
@@ -184,6 +188,7 @@ test "the generated patterns reach each kind of row and of explanation" {
     "the wedges can shrink",
     "the wedges can grow",
     "narrower than size",
+    "(end) can have at most",
   ] {
     expect outputs.any(output => output.contains(words))
   }
