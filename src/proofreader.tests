@@ -151,17 +151,18 @@ fn first_conflict(stages: [Stage]) -> [Stage]? {
   none
 }
 
+pub fn blame_line(stage: Stage, most: Int, smaller: Str, least: Int) -> Text {
+  has = "{stitches(most)} ({model.finished_width(stage, most)})"
+  needs = "{stitches(least)} ({model.finished_width(stage, least)})"
+  "{stage.name} can have at most {has}, but size {smaller} needs at least {needs}."
+}
+
 // What should be said of a size that's only impossible because size `smaller` needs `least`.
 fn held_back_lines(stages: [Stage], smaller: Str, least: [Int]) -> List<Text> {
   var lines: List<Text> = ["It could only be knitted narrower than size {smaller}."]
   for at, usable in model.usable_counts(stages, List.filled(stages.size, 0)) {
     most = usable[usable.size - 1]
-    if most >= least[at] { continue }
-
-    stage = stages[at]
-    has = "{stitches(most)} ({model.finished_width(stage, most)})"
-    needs = "{stitches(least[at])} ({model.finished_width(stage, least[at])})"
-    lines.push("{stage.name} can have at most {has}, but size {smaller} needs at least {needs}.")
+    if most < least[at] { lines.push(blame_line(stages[at], most, smaller, least[at])) }
   }
 
   expect lines.size > 1

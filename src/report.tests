@@ -195,3 +195,41 @@ test "the generated patterns reach each kind of row and of explanation" {
 
   expect outputs.count(output => output.contains("Cast on")) > outputs.size / 2
 }
+
+type Sizes = List<(model.Sketch, model.Sketch)> where 2 <= it.size <= 4
+
+// Unlike the proofreader, this doesn't suppose that one way to knit a size is narrowest everywhere.
+test "the places to blame agree with listing every way to knit the sizes" (sketches: Sizes) {
+  var garments = List<Garment>()
+  for size, (first, second) in sketches {
+    var stages = model.stages_of([first, second])
+    for at, edit stage in stages { stage.name = "P{at}" }
+    garments.push(Garment { size: "{size}", stages })
+  }
+
+  design = Pattern { title: none, garments }
+  paragraphs = write(design, grading.grade(design)).split_text("\n\n")
+
+  // `kept` has every way to knit the last solved size, together with those before it.
+  var kept: List<List<Count>> = [[0, 0]], smaller = 0
+  for size, garment in design.garments {
+    alone = model.every_solution(garment.stages)
+    ways = alone.filter(counts => kept.any(other => model.is_nowhere_wider(other, counts)))
+    if not ways.is_empty() {
+      kept = ways
+      smaller = size
+    } else if not alone.is_empty() {
+      var expected = List<Text>()
+      for at, stage in garment.stages {
+        most = alone.map(counts => counts[at]).sorted()[alone.size - 1]
+        least = kept.map(counts => counts[at]).sorted()[0]
+        if most < least {
+          expected.push(proofreader.blame_line(stage, most, "{smaller}", least))
+        }
+      }
+
+      expect not expected.is_empty()
+      expect paragraphs[size + 1].lines()[2..].map(line => "{line.trim()}") == expected
+    }
+  }
+}
