@@ -26,7 +26,21 @@ pub fn solve(stages: [Stage]) -> List<Count>? {
     if is_solution(stages, other) { result is some(counts) and is_no_wider(other, counts) }
   }
 
-  var counts = List.filled(stages.size, Count(pattern.max_number)), at = 0
+  // Each stage's limit is first carried back in one pass. Otherwise, if the limits fell from stage
+  // to stage, the loop below would go back to the start for every one of them.
+  var counts = List.filled(stages.size, Count(pattern.max_number))
+  for at, stage in reverse stages {
+    invariant every other: List<Count> {
+      if is_solution(stages, other) { is_no_wider(other, counts) }
+    }
+
+    counts[at] = try most_up_to(stage, counts[at])
+    if at > 0 {
+      counts[at - 1] = min(counts[at - 1], stage.join.most_before(counts[at]))
+    }
+  }
+
+  var at = 0
   while at < stages.size {
     // The stages before `at` are settled, and no count has been lowered past a solution.
     invariant is_solution(stages[..at], counts[..at])
