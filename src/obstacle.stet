@@ -125,6 +125,8 @@ fn shortfalls(stages: [Stage], floor: [Count]) -> List<Shortfall> {
   counts = widest.solve(stages) else panic("a size that has a solution has a widest one")
   var short = List<Shortfall>()
   for at, most in counts {
+    invariant short.is_empty() == is_no_wider(floor[..at], counts[..at])
+
     if most < floor[at] { short.push(Shortfall { at, most, least: floor[at] }) }
   }
 

@@ -65,6 +65,18 @@ fn explanation(design: Pattern, graded: Graded, size: Size, last_solved: Size?) 
   proved require last_solved == graded.chosen[..size].find_last_where(counts => counts is not none)
   proved require grading.gives_up_only_when_forced(design, graded.chosen)
   proved require grading.has_fewest(design, graded)
+  claim never panics
+
+  // The size is measured against the fewest counts of the size that's named, and not those printed.
+  claim before obstacle.explain(own, other) {
+    own == design.garments[size].stages
+      and if last_solved is some(solved) {
+        other is some(kept)
+          and kept.size == design.garments[solved].size
+          and graded.fewest[solved] is some(counts)
+          and kept.fewest == counts
+      }
+  }
 
   stages = design.garments[size].stages
   smaller = last_solved else {
