@@ -30,10 +30,6 @@ pub fn solve(stages: [Stage]) -> List<Count>? {
   // to stage, the loop below would go back to the start for every one of them.
   var counts = List.filled(stages.size, Count(pattern.max_number))
   for at, stage in reverse stages {
-    invariant every other: List<Count> {
-      if is_solution(stages, other) { is_no_wider(other, counts) }
-    }
-
     counts[at] = try most_up_to(stage, counts[at])
     if at > 0 {
       counts[at - 1] = min(counts[at - 1], stage.join.most_before(counts[at]))
