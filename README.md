@@ -78,6 +78,13 @@ For that pattern, in part:
       Lace has no count that comes out even within 0.75 in of 45.5 in.
       The nearest are 245 sts (44.54 in) and 256 sts (46.55 in).
 
+If a size could be knitted, but only narrower than a smaller one, the smaller is kept, and each place
+that's to blame gets a line. With a neck of 29 for 19 in size XS of examples/fern.knit:
+
+    Size S is impossible.
+      It could only be knitted narrower than size XS.
+      Yoke (end) can have at most 112 sts (20.36 in), but size XS needs at least 160 sts (29.09 in).
+
 Where several sets of counts would do, it takes the one that's closest to the measurements. The rows
 are written for the right side, as in the round. On a wrong-side row of flat knitting, purl instead.
 
@@ -106,6 +113,11 @@ planned rows, and stop where those are put into words.
   without the first of them or the last.
 - The counts that a blamed section needs are exactly those that suit it. If none does, the nearest
   counts are the closest on either side of its width that hold whole motifs.
+- A size that's impossible only because of smaller ones has at least one place to blame. The places
+  that are found are just those where its "at most" is below the "at least" of the last smaller size
+  that was solved, in the table's order.
+- Both of those counts can be reached, and neither can be passed: "at most" by any way of knitting the
+  size alone, and "at least" by any way of knitting the smaller size with the solved sizes below it.
 
 It's also proved that reading a pattern's text, solving it and wording the result always finish, and
 that reading, solving, planning the rows and explaining an impossible size don't crash. That supposes
@@ -119,7 +131,8 @@ These are only tested:
 - Putting the rows and the table into words, and that this doesn't crash. A simulated knitter follows
   the printed rows of those patterns, stitch by stitch. What it knits is checked for the rules above
   on motifs, tolerances, adjustments, rows and sizes, and against the table's counts and inches.
-- The wording of an explanation, with its inches, the limits that it quotes and the smaller size that
-  it names. It's compared with one that's found by trying every count.
+- The wording of an explanation, with its inches, the limits that it quotes, and a line for each place
+  that was found to blame. It's compared with one that's found by trying every count.
+- That a long pattern is solved and explained quickly, which is tried with 200,000 sections.
 - Which counts a tie goes to, which is compared with trying every count on small patterns.
 - The command line and the exit codes.
