@@ -9,16 +9,19 @@ None.
 3. Each section is within its tolerance, and no adjustment is larger than the pattern allows.
 4. A larger size is never narrower than a smaller one: in a straight section, at either end of a
    yoke, or on any row of a yoke that has the same number of rows in both.
-5. A size is only called impossible when there's no way to knit it, or none that's as wide as the
-   smaller sizes that were solved.
+5. A size is only called impossible when no counts, for its body and any sleeves together, could solve
+   it along with the smaller sizes that were solved.
 6. Increases and decreases are spread as evenly as possible.
-7. A size that's impossible only because of smaller ones always names at least one place, and names
-   every place that's to blame.
+7. A size that's impossible only because of smaller ones names every place that's to blame. Without
+   sleeves there's always at least one. With sleeves there may be none, and then it says so.
 8. Both counts on such a line are true and can't be bettered: each can be reached, and neither can be
    passed.
+9. No stitch is lost or invented at a join or a split, and each underarm's two sides match.
+10. Sleeves keep every rule that sections have, so a larger size's sleeve is never narrower.
 
 ## Other rules
-- "Closest" means the least sum of squared errors, in stitches. A tie goes to the narrower count.
+- "Closest" means the least sum of squared errors, in stitches. Each line of the table counts once,
+  though there are two sleeves. A tie goes to the narrower count at the first line that differs.
 - If two sizes' closest counts would cross, the larger size keeps its own and the smaller narrows, as
   far as its rules let it. Past that, the larger widens. Two sizes may come out the same.
 - If two sizes can each be knitted, but only with the larger one narrower, the smaller is kept.
@@ -27,14 +30,21 @@ None.
   and the order that it has there.
 - "At most" is the most stitches that the size has there, in any way of knitting the whole of it, with
   the other sizes left aside. "At least" is the fewest that the named size has there, in any way of
-  knitting it together with the solved sizes below it, which can be fewer than the table shows.
+  knitting it together with the solved sizes below it, which can be fewer than the table shows. With
+  sleeves, each place may take a different way of knitting to reach its count.
 - A width exactly at the edge of its tolerance is accepted. Printed widths are at their section's
   gauge, and are rounded to 0.01 in: to the nearest in the table and for a place that's to blame, and
   away from the measurement for an impossible size's nearest counts.
-- A pattern is one piece, from cast-on to bind-off. No stitches are put on hold or joined in.
+- The extra row of a join or a split is in addition to the section's `rows` and its adjustment. What
+  it leaves has no line in the table, so it has no tolerance and isn't compared between sizes. Nor are
+  the underarm's stitches.
+- The section that joins or splits can't be the first `section`, even if a `sleeve` is written above it.
+- The gap in "At the nearest" is between what the extra row leaves and the section's count, with no
+  allowance for `adjust`.
 - A section holds at least one whole repeat, besides its extra stitches.
 - An adjustment is one row in addition to the section's `rows`, and is left out if the count doesn't
-  change. It can at most halve or double the stitches. The first section is cast on, with none.
+  change. It can at most halve or double the stitches. The first section has none, and nor has the
+  first sleeve section, so an `adjust` line there has no effect.
 - A shaping row changes each wedge by one stitch, so a yoke with too few rows is impossible. A yoke
   may end on the count that it started with. It has no `repeat`, and no stitches outside its wedges.
 - Numbers go up to 1,000,000, and so do the stitches that a width plus its tolerance comes to. Inches
