@@ -1,6 +1,6 @@
 // Words a row as a knitting instruction, such as "k3, k2tog, (k5, k2tog) 4 times, k2".
 import ./pattern { Change, Motif }
-import ./rows { Row }
+import ./rows { Armholes, Row }
 import ./wording
 
 pub const abbreviations =
@@ -75,10 +75,20 @@ fn motifs(motif: Motif, times: Int) -> Text {
   "work the {motif.length}-st repeat {how_often}{extra}"
 }
 
+fn extra_row(holes: Armholes) -> Text {
+  armhole = match holes.meeting {
+    :join => "hold {holes.underarm}, k{holes.share} from a sleeve"
+    :split => "hold {holes.share}, cast on {holes.underarm}"
+  }
+
+  "k{holes.back}, {armhole}, k{holes.front}, {armhole}"
+}
+
 pub fn for_row(row: Row) -> Text {
   match row {
     :straight(motif, times) => motifs(motif, times)
     :adjusting(change, places) => adjustment(change, places)
     :shaping(change, wedges, plain) => repeated(step(plain, change), wedges)
+    :extra(holes) => extra_row(holes)
   }
 }

@@ -11,6 +11,13 @@ test for_row {
   :shaping(:decrease, 1, 5)                     => "k5, k2tog"
 }
 
+test "the extra row starts with the back" {
+  holes = Armholes { meeting: :join, back: 72, front: 73, share: 52, underarm: 8 }
+  expect for_row(:extra(holes)) == "k72, hold 8, k52 from a sleeve, k73, hold 8, k52 from a sleeve"
+  expect for_row(:extra(Armholes { ..holes, meeting: :split }))
+    == "k72, hold 52, cast on 8, k73, hold 52, cast on 8"
+}
+
 test "an adjustment's repeats are bracketed" {
   expect adjustment(:decrease, spread.evenly(4, 20)) == "k2, k2tog, (k4, k2tog) 3 times, k2"
   expect adjustment(:increase, spread.evenly(9, 30))

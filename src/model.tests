@@ -76,6 +76,7 @@ fn is_reachable(join: Join, before: Int, after: Int) -> Bool {
 
       false
     }
+    :extra_row(_, _) | :new_piece => panic("a pattern isn't read with this join")
   }
 }
 

@@ -200,8 +200,10 @@ fn Shortfall.describe(self, stage: Stage, smaller: Str) -> Text {
 
 fn join_limit(join: Join) -> Text {
   match join {
-    :adjust(0) => "no adjustment is allowed"
-    :adjust(most) => "one row may adjust by {wording.stitches(most)}, and at most halve or double"
+    :new_piece => "a new piece is started"
+    :adjust(0) | :extra_row(_, 0) => "no adjustment is allowed"
+    :adjust(most) | :extra_row(_, most) =>
+      "one row may adjust by {wording.stitches(most)}, and at most halve or double"
     :wedges(wedges) => {
       verb = if wedges.change is :decrease { "shrink" } else { "grow" }
       most = wording.stitches(wedges.count * wedges.rows)

@@ -23,8 +23,19 @@ pub type Change = decrease | increase
 // Each shaping row makes one change in each wedge, and there are at most `rows` such rows.
 pub data Wedges { count: Positive, change: Change, rows: Positive }
 
+// Sleeves are joined to a body that's knitted from the hem up, or split from one that's knitted
+// from the neck down.
+pub type Meeting = join | split
+
+// The row that does that. A sleeve has `sleeve` stitches at its top, including the underarm's.
+pub data ExtraRow { meeting: Meeting, underarm: Positive, sleeve: Count }
+
 // How a stage's count is reached from the one before it. An adjustment takes a single row.
-pub type Join = adjust(most: Count) | wedges(Wedges)
+pub type Join =
+  | adjust(most: Count)
+  | wedges(Wedges)
+  | extra_row(row: ExtraRow, most: Count)  // The adjustment starts from what the row leaves.
+  | new_piece                              // The count before plays no part.
 
 pub data Stage {
   name: Text,
@@ -76,14 +87,36 @@ pub spec fn suits(stage: Stage, count: Int) -> Bool {
   is_within_tolerance(stage, count) and holds_whole_motifs(stage.motif, count)
 }
 
+// One row can at most halve or double its stitches.
+spec fn can_adjust(most: Int, before: Int, after: Int) -> Bool {
+  -most <= after - before <= most and before <= 2 * after and after <= 2 * before
+}
+
+// The back, the front and each sleeve's share need at least one stitch.
+pub spec fn has_room_for(row: ExtraRow, before: Int) -> Bool {
+  share = row.sleeve - row.underarm
+  share >= 1 and before - 2 * (if row.meeting is :join { row.underarm } else { share }) >= 2
+}
+
+// A yoke has the stitches of the body and two sleeves, less both sides of both underarms.
+pub spec fn left_by(row: ExtraRow, before: Int) -> Int {
+  match row.meeting {
+    :join => before + 2 * row.sleeve - 4 * row.underarm
+    :split => before - 2 * row.sleeve + 4 * row.underarm
+  }
+}
+
 pub spec fn can_join(join: Join, before: Int, after: Int) -> Bool {
   match join {
-    // One row can at most halve or double its stitches.
-    :adjust(most) => -most <= after - before <= most and before <= 2 * after and after <= 2 * before
+    :adjust(most) => can_adjust(most, before, after)
     :wedges(wedges) => {
       changed = if wedges.change is :decrease { before - after } else { after - before }
       0 <= changed <= wedges.count * wedges.rows
     }
+    :extra_row(row, most) => {
+      has_room_for(row, before) and can_adjust(most, left_by(row, before), after)
+    }
+    :new_piece => true
   }
 }
 
@@ -113,12 +146,38 @@ pub fn Stage.allows(self, count: Count) -> Bool {
   @fewest() <= count <= @most() and @motif.fills(count)
 }
 
+// The stitches of one sleeve that are also the yoke's.
+pub fn ExtraRow.share(self) -> Int { @sleeve - @underarm }
+
+// The stitches that the row takes off the needle at each armhole.
+pub fn ExtraRow.held(self) -> Int {
+  if @meeting is :join { @underarm } else { @share() }
+}
+
+// The stitches that it puts in their place.
+fn ExtraRow.added(self) -> Int { @sleeve - @held() }
+
+pub fn ExtraRow.fits(self, before: Count) -> Bool {
+  claim result == has_room_for(self, before)
+
+  @share() >= 1 and before >= 2 * @held() + 2
+}
+
+pub fn ExtraRow.leaves(self, before: Count) -> Int {
+  claim result == left_by(self, before)
+
+  before + 2 * (@added() - @held())
+}
+
 // The fewest stitches that the join can leave. It never falls as `before` rises.
 pub fn Join.fewest_after(self, before: Count) -> Int {
   match self {
     :adjust(most) => max(before - most, before.ceil_div(2))
     :wedges(Wedges { change: :decrease, count, rows }) => before - count * rows
     :wedges(Wedges { change: :increase, .. }) => before
+    :extra_row(row, _) if not row.fits(before) => 1  // This is over `most_after`, so none will do.
+    :extra_row(row, most) => max(row.leaves(before) - most, row.leaves(before).ceil_div(2))
+    :new_piece => 0
   }
 }
 
@@ -128,6 +187,9 @@ pub fn Join.most_after(self, before: Count) -> Int {
     :adjust(most) => min(before + most, before * 2)
     :wedges(Wedges { change: :decrease, .. }) => before
     :wedges(Wedges { change: :increase, count, rows }) => before + count * rows
+    :extra_row(row, _) if not row.fits(before) => 0
+    :extra_row(row, most) => min(row.leaves(before) + most, row.leaves(before) * 2)
+    :new_piece => max_number
   }
 }
 
@@ -137,6 +199,8 @@ pub fn Join.most_before(self, after: Count) -> Int {
     :adjust(most) => min(after + most, after * 2)
     :wedges(Wedges { change: :decrease, count, rows }) => after + count * rows
     :wedges(Wedges { change: :increase, .. }) => after
+    :extra_row(row, most) => max(min(after + most, after * 2) + 2 * (row.held() - row.added()), 0)
+    :new_piece => max_number
   }
 }
 

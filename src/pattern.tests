@@ -46,4 +46,23 @@ test Join.allows {
   :wedges(Wedges { count: 8, change: :decrease, rows: 3 }), 80, 88 => false
   :wedges(Wedges { count: 8, change: :increase, rows: 3 }), 8, 32 => true
   :wedges(Wedges { count: 8, change: :increase, rows: 3 }), 8, 40 => false
+  :new_piece, 300, 1  => true
+}
+
+fn extra_row(meeting: Meeting, sleeve: Count, most: Count = 0) -> Join {
+  :extra_row(ExtraRow { meeting, underarm: 8, sleeve }, most)
+}
+
+test "a section is adjusted from what the extra row leaves" {
+  expect extra_row(:join, 60).allows(161, 249) and extra_row(:split, 60).allows(249, 161)
+  expect extra_row(:join, 60, 2).allows(161, each(247, 251))
+  expect not extra_row(:join, 60, 2).allows(161, each(161, 246, 252))
+  expect extra_row(:split, 60, 999).allows(249, each(81, 322))
+  expect not extra_row(:split, 60, 999).allows(249, each(80, 323))
+}
+
+test "the back, the front and each sleeve's share need a stitch" {
+  expect extra_row(:join, 9).allows(18, 4) and extra_row(:split, 9).allows(4, 18)
+  expect not extra_row(:join, 9).allows(17, 3) and not extra_row(:split, 9).allows(3, 17)
+  expect not extra_row(:join, 8).allows(18, 2) and not extra_row(:split, 8).allows(2, 18)
 }

@@ -137,6 +137,7 @@ fn join_line(join: Join) -> Text {
       amount = "{stitches(count * rows)} in {rows.with_noun("row", "rows")}"
       "    then the wedges can {verb} by up to {amount}"
     }
+    :extra_row(_, _) | :new_piece => panic("a pattern isn't read with this join")
   }
 }
 

@@ -1,7 +1,18 @@
 // Turns a size's stitch counts into the rows that are knitted.
 import ./narrowest { is_no_wider }
-import ./pattern { Change, Count, Garment, Motif, Positive, Stage, Wedges, can_join, is_solution }
+import ./pattern {
+  Change, Count, ExtraRow, Garment, Meeting, Motif, Positive, Stage, Wedges, can_join, is_solution,
+}
 import ./spread { is_even, marks_in, share }
+
+// How the extra row divides the stitches. `share` and `underarm` are those of each armhole.
+pub data Armholes {
+  meeting: Meeting,
+  back: Positive,
+  front: Positive,
+  share: Positive,
+  underarm: Positive,
+}
 
 // A decrease (k2tog) uses two stitches and leaves one. An increase (kfb) uses one and leaves two.
 pub type Row =
@@ -9,7 +20,15 @@ pub type Row =
   | adjusting(change: Change, places: List<Bool>)  // A place is a change, or else a plain stitch.
   // Each wedge is `plain`, then a change.
   | shaping(change: Change, wedges: Positive, plain: Count)
+  | extra(Armholes)
 
+// The stitches around the body, below the armholes.
+spec fn in_body(holes: Armholes) -> Int { holes.back + holes.front + 2 * holes.underarm }
+
+// The stitches around the yoke, above them.
+spec fn in_yoke(holes: Armholes) -> Int { holes.back + holes.front + 2 * holes.share }
+
+// This counts what's taken from the previous row, so it leaves out the sleeves that a join adds.
 pub spec fn stitches_used(row: Row) -> Int {
   match row {
     :straight(motif, times) => motif.length * times + motif.extra
@@ -17,6 +36,7 @@ pub spec fn stitches_used(row: Row) -> Int {
     :adjusting(:increase, places) => places.size
     :shaping(:decrease, wedges, plain) => wedges * (plain + 2)
     :shaping(:increase, wedges, plain) => wedges * (plain + 1)
+    :extra(holes) => if holes.meeting is :join { in_body(holes) } else { in_yoke(holes) }
   }
 }
 
@@ -27,6 +47,7 @@ pub spec fn stitches_left(row: Row) -> Int {
     :adjusting(:increase, places) => places.size + marks_in(places)
     :shaping(:decrease, wedges, plain) => wedges * (plain + 1)
     :shaping(:increase, wedges, plain) => wedges * (plain + 2)
+    :extra(holes) => if holes.meeting is :join { in_yoke(holes) } else { in_body(holes) }
   }
 }
 
@@ -39,13 +60,35 @@ pub spec fn leads(before: Int, rows: [Row], after: Int) -> Bool {
     and every at in 1..rows.size { stitches_used(rows[at]) == stitches_left(rows[at - 1]) }
 }
 
-// Before its straight rows, a stage has the rows of its join and no others. That's one adjusting
-// row if the count changes, or a yoke's rows.
+// A sleeve's stitches are just its share and an underarm like the body's. The front gets any odd
+// stitch.
+pub spec fn is_divided(holes: Armholes, row: ExtraRow) -> Bool {
+  holes.meeting == row.meeting
+    and holes.underarm == row.underarm
+    and holes.share + holes.underarm == row.sleeve
+    and 0 <= holes.front - holes.back <= 1
+}
+
+// The stitches that a stage's rows start from. The first stage of a piece starts on its own count.
+pub spec fn count_before(stages: [Stage], counts: [Count], at: Int) -> Int {
+  if at == 0 or stages[at].join is :new_piece { counts[at] } else { counts[at - 1] }
+}
+
+// Before its straight rows, a stage has the rows of its join and no others. That's a yoke's rows,
+// or else any extra row, and then one adjusting row if the count changes.
 pub spec fn starts_with_join(stage: Stage, before: Int, rows: [Row], after: Int) -> Bool {
   match stage.join {
     :adjust(_) if before == after => rows.size == stage.rows
     :adjust(_) => rows.size == 1 + stage.rows and rows[0] is :adjusting(_, _)
     :wedges(wedges) => rows.size == wedges.rows + stage.rows
+    :extra_row(row, _) => rows.first() is some(:extra(holes))
+      and is_divided(holes, row)
+      and if pattern.left_by(row, before) == after {
+        rows.size == 1 + stage.rows
+      } else {
+        rows.size == 2 + stage.rows and rows[1] is :adjusting(_, _)
+      }
+    :new_piece => rows.size == stage.rows
   }
 }
 
@@ -59,7 +102,7 @@ pub spec fn ends_with_motifs(stage: Stage, rows: [Row]) -> Bool {
 // An adjustment is spread evenly along its row, and a yoke's shaping evenly among its rows.
 pub spec fn is_shaped_evenly(stage: Stage, rows: [Row]) -> Bool {
   match stage.join {
-    :adjust(_) => every row in rows {
+    :adjust(_) | :extra_row(_, _) | :new_piece => every row in rows {
       if row is :adjusting(_, places) { is_even(places) }
     }
     :wedges(wedges) => wedges.rows <= rows.size
@@ -71,7 +114,7 @@ pub spec fn is_shaped_evenly(stage: Stage, rows: [Row]) -> Bool {
 pub spec fn is_in_wedges(row: Row, wedges: Wedges) -> Bool {
   match row {
     :straight(motif, _) => motif == Motif {}
-    :adjusting(_, _) => false
+    :adjusting(_, _) | :extra(_) => false
     :shaping(change, count, _) => change == wedges.change and count == wedges.count
   }
 }
@@ -101,10 +144,30 @@ pub fn Row.stitch_count(self) -> Int {
     :adjusting(:decrease, places) => places.size
     :adjusting(:increase, places) => places.size + places.count(is_change => is_change)
     :shaping(change, wedges, plain) => wedges * (plain + if change is :decrease { 1 } else { 2 })
+    :extra(holes) => {
+      holes.back
+        + holes.front
+        + 2 * if holes.meeting is :join { holes.share } else { holes.underarm }
+    }
   }
 }
 
-fn adjusting_row(before: Positive, after: Positive) -> Row {
+fn armholes(row: ExtraRow, before: Count) -> Armholes {
+  require row.fits(before)
+  claim is_divided(result, row) and leads(before, [:extra(result)], pattern.left_by(row, before))
+
+  knitted = before - 2 * row.held()
+  back = knitted / 2
+  Armholes {
+    meeting: row.meeting,
+    back,
+    front: knitted - back,
+    share: row.share(),
+    underarm: row.underarm,
+  }
+}
+
+fn adjusting_row(before: Int, after: Positive) -> Row {
   require before <= 2 * after, after <= 2 * before
   claim stitches_used(result) == before and stitches_left(result) == after
   claim result is :adjusting(_, places) and is_even(places)
@@ -146,7 +209,12 @@ fn wedge_rows(wedges: Wedges, first: Positive, last: Positive) -> List<Row> {
 // Works a stage's join, and then its straight rows.
 fn stage_rows(stage: Stage, before: Positive, after: Positive) -> List<Row> {
   proved require pattern.holds_whole_motifs(stage.motif, after)
-  proved require before == after or can_join(stage.join, before, after)
+  proved require if stage.join is :new_piece {
+    before == after
+  } else {
+    can_join(stage.join, before, after)
+  }
+
   proved require if stage.join is :wedges(wedges) {
     before % wedges.count == 0 and after % wedges.count == 0
   }
@@ -161,20 +229,26 @@ fn stage_rows(stage: Stage, before: Positive, after: Positive) -> List<Row> {
     :adjust(_) if before == after => []
     :adjust(_) => [adjusting_row(before, after)]
     :wedges(wedges) => wedge_rows(wedges, before / wedges.count, after / wedges.count)
+    :extra_row(row, _) if row.leaves(before) == after => [:extra(armholes(row, before))]
+    :extra_row(row, _) => [:extra(armholes(row, before)), adjusting_row(row.leaves(before), after)]
+    :new_piece => []
   }
 
   rows.grow_by(stage.rows, :straight(stage.motif, (after - stage.motif.extra) / stage.motif.length))
   rows
 }
 
-// Returns the rows of each stage. The first stage's count is cast on.
+// Returns the rows of each stage.
 pub fn plan(garment: Garment, counts: [Count]) -> List<List<Row>> {
   proved require is_solution(garment.stages, counts)
   claim never panics
   claim result.size == counts.size
-  claim every at in 0..counts.size { leads(counts[max(at - 1, 0)], result[at], counts[at]) }
+  claim every at in 0..counts.size {
+    leads(count_before(garment.stages, counts, at), result[at], counts[at])
+  }
+
   claim every at, stage in garment.stages {
-    starts_with_join(stage, counts[max(at - 1, 0)], result[at], counts[at])
+    starts_with_join(stage, count_before(garment.stages, counts, at), result[at], counts[at])
       and ends_with_motifs(stage, result[at])
       and is_shaped_evenly(stage, result[at])
   }
@@ -192,9 +266,17 @@ pub fn plan(garment: Garment, counts: [Count]) -> List<List<Row>> {
     }
   }
 
+  // Nor does any that follows the extra row.
+  claim every at, stage in garment.stages {
+    if stage.join is :extra_row(_, most) {
+      every row in result[at][1..] { -most <= stitches_left(row) - stitches_used(row) <= most }
+    }
+  }
+
   var planned = List<List<Row>>()
   for at, stage in garment.stages {
-    planned.push(stage_rows(stage, counts[max(at - 1, 0)], counts[at]))
+    before = if at == 0 or stage.join is :new_piece { counts[at] } else { counts[at - 1] }
+    planned.push(stage_rows(stage, before, counts[at]))
   }
 
   planned

@@ -12,6 +12,23 @@ test "an adjustment takes one extra row, and only when the count changes" {
   ]
 }
 
+test "the extra row comes before the adjustment, and a new piece has neither" {
+  row = ExtraRow { meeting: :join, underarm: 1, sleeve: 3 }
+  stages =
+    [:adjust(0), :extra_row(row, 1), pattern.Join.new_piece].map(join => stage(Motif {}, join, 1))
+  garment = Garment { size: "", stages }
+  extra: Row = :extra(Armholes { meeting: :join, back: 1, front: 2, share: 2, underarm: 1 })
+  expect plan(garment, [5, 7, 3])[1..]
+    == [[extra, :straight(Motif {}, 7)], [:straight(Motif {}, 3)]]
+  expect plan(garment, [5, 8, 3])[1] == [extra, adjusting_row(7, 8), :straight(Motif {}, 8)]
+}
+
+test "a split holds the sleeves' shares, and leaves the underarms in their place" {
+  holes = armholes(ExtraRow { meeting: :split, underarm: 8, sleeve: 60 }, 249)
+  expect holes == Armholes { meeting: :split, back: 72, front: 73, share: 52, underarm: 8 }
+  expect Row.extra(holes).stitch_count() == 161
+}
+
 test "a row can halve or double its stitches" {
   expect adjusting_row(4, 2) == :adjusting(:decrease, [true, true])
   expect adjusting_row(2, 4) == :adjusting(:increase, [true, true])
