@@ -1,6 +1,6 @@
 // Small generated patterns, and a slow model that solves them by trying every count. The model is
 // written from the spec's words, and calls none of the program's code.
-import ./pattern { Change, Count, Join, Motif, Stage, Thousandths, Wedges }
+import ./pattern { Change, Count, Garment, Join, Motif, Sleeves, Stage, Thousandths, Wedges }
 
 // Numbers this small often only just fit, or only just don't.
 type UpTo3 = Int where 0 <= it <= 3
@@ -134,6 +134,49 @@ pub fn every_solution(stages: [Stage]) -> List<List<Count>> {
   }
 
   solutions
+}
+
+// The stages before the extra row, those after it, and the sleeve's.
+pub fn parts(stages: [Stage], sleeves: Sleeves) -> List<List<Stage>> {
+  [stages[..sleeves.row_at], stages[sleeves.row_at..sleeves.start], stages[sleeves.start..]]
+}
+
+// What the extra row leaves after these counts, or none if there are too few stitches for it.
+pub fn after_extra_row(sleeves: Sleeves, before: [Count], sleeve: [Count]) -> Int? {
+  is_join = sleeves.meeting is :join
+  share: Int = sleeve[if is_join { sleeve.size - 1 } else { 0 }] - sleeves.underarm
+  (held, added) = if is_join {
+    (Int(sleeves.underarm), share)
+  } else {
+    (share, Int(sleeves.underarm))
+  }
+
+  back_and_front = before[before.size - 1] - held - held
+  if share < 1 or back_and_front < 2 { none } else { back_and_front + added + added }
+}
+
+// Every way to knit a size, with the narrower at the first line that differs coming first.
+pub fn every_way(garment: Garment) -> List<List<Count>> {
+  sleeves = garment.sleeves else return every_solution(garment.stages)
+  alone = parts(garment.stages, sleeves).map(stages => every_solution(stages))
+  var ways = List<List<Count>>()
+  for before in alone[0] {
+    for after in alone[1] {
+      for sleeve in alone[2] {
+        left = after_extra_row(sleeves, before, sleeve) else continue
+        if is_reachable(garment.stages[sleeves.row_at].join, left, after[0]) {
+          ways.push(before + after + sleeve)
+        }
+      }
+    }
+  }
+
+  ways
+}
+
+// Those of `ways` that are nowhere narrower than one of `smaller`.
+pub fn with_room_for(smaller: [List<Count>], ways: [List<Count>]) -> List<List<Count>> {
+  ways.filter(counts => smaller.any(other => is_nowhere_wider(other, counts)))
 }
 
 pub fn is_nowhere_wider(counts: [Count], other: [Count]) -> Bool {

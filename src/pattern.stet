@@ -1,7 +1,8 @@
 // What a designer asks for, and what it means for stitch counts to meet it.
 //
 // A garment is a chain of stages, each of which gets one stitch count. A straight section is one
-// stage. A section that's shaped in wedges is two: where it starts, and where it ends.
+// stage. A section that's shaped in wedges is two: where it starts, and where it ends. Sleeves
+// are a second chain, whose top meets the body at the extra row.
 
 // The largest number in a pattern, and the most stitches in a row. It keeps the arithmetic exact.
 pub const max_number = 1_000_000
@@ -52,10 +53,32 @@ pub fn is_countable(width: Inches, tolerance: Inches, gauge: Gauge) -> Bool {
   (width.units + tolerance.units) * gauge.units <= max_number * millionths
 }
 
-// One size of the pattern.
-pub data Garment { size: Text, stages: List<Stage> }
+// The extra row comes before stage `row_at`, and the stages from `start` on are the sleeves'.
+pub data Sleeves { meeting: Meeting, underarm: Positive, row_at: Size, start: Size }
+  where 0 < row_at < start
+
+// One size of the pattern. Its stages are in the table's order.
+pub data Garment { size: Text, stages: List<Stage>, sleeves: Sleeves? = none }
   where stages.first() is some(first) and first.join is :adjust(_),
-    every at in 1..stages.size { has_wedge_motif(stages[at - 1], stages[at]) }
+    every at in 1..stages.size { has_wedge_motif(stages[at - 1], stages[at]) },
+    has_parts(stages, sleeves)
+
+// The extra row and the sleeves each begin where a section does.
+pub fn has_parts(stages: [Stage], sleeves: Sleeves?) -> Bool {
+  Sleeves { row_at, start, .. } = sleeves else return true
+  start < stages.size and stages[row_at].join is :adjust(_) and stages[start].join is :adjust(_)
+}
+
+// The stage at which a sleeve meets the body.
+pub fn Sleeves.top(self, stages: [Stage]) -> Size {
+  require @start < stages.size
+
+  if @meeting is :join { stages.size - 1 } else { @start }
+}
+
+pub fn Sleeves.extra_row(self, sleeve: Count) -> ExtraRow {
+  ExtraRow { meeting: @meeting, underarm: @underarm, sleeve }
+}
 
 // Wedges are equal because the stages at both of their ends hold a whole number of stitches in
 // each.
@@ -67,7 +90,8 @@ pub fn has_wedge_motif(before: Stage, after: Stage) -> Bool {
 // The garments go from the smallest size to the largest, and all have the same sections.
 pub data Pattern { title: Text?, garments: List<Garment> }
   where not garments.is_empty(),
-    every garment in garments { garment.stages.size == garments[0].stages.size }
+    every garment in garments { garment.stages.size == garments[0].stages.size },
+    every garment in garments { (garment.sleeves is none) == (garments[0].sleeves is none) }
 
 pub fn Pattern.stage_count(self) -> Size { @garments[0].stages.size }
 
@@ -124,6 +148,25 @@ pub spec fn is_solution(stages: [Stage], counts: [Count]) -> Bool {
   counts.size == stages.size
     and every at in 0..stages.size { suits(stages[at], counts[at]) }
     and every at in 1..stages.size { can_join(stages[at].join, counts[at - 1], counts[at]) }
+}
+
+// Whether the counts are a way to knit the whole garment, with its sleeves if it has any.
+pub spec fn is_way(garment: Garment, counts: [Count]) -> Bool {
+  stages = garment.stages
+  sleeves = garment.sleeves else return is_solution(stages, counts)
+  counts.size == stages.size
+    and every at in 0..stages.size { suits(stages[at], counts[at]) }
+    and every at in 1..stages.size {
+      at == sleeves.row_at
+        or at == sleeves.start
+        or can_join(stages[at].join, counts[at - 1], counts[at])
+    }
+    and stages[sleeves.row_at].join is :adjust(most)
+    and can_join(
+      :extra_row(sleeves.extra_row(counts[sleeves.top(stages)]), most),
+      counts[sleeves.row_at - 1],
+      counts[sleeves.row_at],
+    )
 }
 
 // The fewest stitches that are within tolerance.
@@ -208,4 +251,24 @@ pub fn Join.allows(self, before: Count, after: Count) -> Bool {
   claim result == can_join(self, before, after)
 
   @fewest_after(before) <= after <= @most_after(before)
+}
+
+// Once it's settled that the sleeves have `sleeve` stitches at their top, a garment is one chain
+// again, in which each count only depends on the one before it.
+pub fn Garment.as_chain(self, sleeve: Count) -> Garment {
+  claim result.sleeves is none and result.stages.size == @stages.size
+  claim every at, stage in result.stages { stage == Stage { ..@stages[at], join: stage.join } }
+  claim every counts: List<Count> {
+    if @sleeves is some(sleeves) and counts.get(sleeves.top(@stages)) == sleeve {
+      is_solution(result.stages, counts) == is_way(self, counts)
+    }
+  }
+
+  var stages = copy @stages
+  if @sleeves is some(sleeves) and stages[sleeves.row_at].join is :adjust(most) {
+    stages[sleeves.row_at].join = :extra_row(sleeves.extra_row(sleeve), most)
+    stages[sleeves.start].join = :new_piece
+  }
+
+  Garment { size: @size, stages }
 }

@@ -1,0 +1,78 @@
+// Generates patterns with sleeves that are small enough for the model to list every way to knit
+// them. The sizes overlap and the parts nearly meet, so that they often only just fit.
+import random { Rng }
+import ./pattern { Change, Garment, Meeting, Motif, Pattern, Sleeves, Stage, Thousandths, Wedges }
+
+// What a section has in common in all the sizes. It has wedges if it has a `change`.
+data Outline { name: Text, gauge: Int, motif: Motif, change: Change? }
+
+// The sections of one part, which come to at most three stages.
+fn outlines(edit rng: Rng, name: Str) -> List<Outline> {
+  shaped_at = rng.below(6)
+  List.filled_by(rng.between(1, 2), at => {
+    is_shaped = at == shaped_at
+    change: Change = if rng.chance(0.5) { :decrease } else { :increase }
+    Outline {
+      name: "{name} {at + 1}",
+      gauge: rng.between(1, 2),
+      motif: Motif {
+        length: max(rng.between(-2, 3), 1),
+        extra: if is_shaped { 0 } else { rng.below(2) },
+      },
+      change: if is_shaped { change } else { none },
+    }
+  })
+}
+
+// A stage that's about `stitches` wide. Its measurements are in half stitches, which makes ties.
+fn Outline.stage(self, edit rng: Rng, stitches: Int) -> Stage {
+  half_stitch = 500 / @gauge
+  Stage {
+    name: @name,
+    width: Thousandths.units(max(2 * stitches + rng.between(-2, 2), 1) * half_stitch),
+    tolerance: Thousandths.units(rng.between(1, 5) * half_stitch),
+    gauge: Thousandths.units(@gauge * 1000),
+    motif: @motif,
+    join: :adjust(rng.below(4)),
+  }
+}
+
+fn stages_of(edit rng: Rng, sections: [Outline], stitches: Int) -> List<Stage> {
+  var stages = List<Stage>()
+  for section in sections {
+    start = section.stage(edit rng, stitches)
+    rows = rng.between(1, 3)
+    if section.change is some(change) {
+      join: pattern.Join = :wedges(Wedges { count: section.motif.length, change, rows })
+      end = Stage { ..section.stage(edit rng, stitches), name: "{section.name} (end)", join }
+      stages.append([start, end])
+    } else {
+      stages.push(Stage { ..start, rows })
+    }
+  }
+
+  stages
+}
+
+pub fn generate(seed: u64) -> Pattern {
+  var rng = random.new(seed)
+  meeting: Meeting = if rng.chance(0.5) { :join } else { :split }
+  parts = ["Before", "After", "Sleeve Arm"].map(name => outlines(edit rng, name))
+
+  var garments = List<Garment>(), body = rng.between(5, 11), arm = rng.between(3, 5)
+  for size in ["XS", "S", "M", "L"][..rng.between(2, 4)] {
+    underarm = if rng.chance(0.05) { 5 } else { rng.between(1, 2) }
+    yoke = body + 2 * arm - 4 * underarm + rng.between(-4, 4)
+    before = stages_of(edit rng, parts[0], if meeting is :join { body } else { yoke })
+    var after = stages_of(edit rng, parts[1], if meeting is :join { yoke } else { body })
+    if rng.chance(0.6) { after[0].join = :adjust(0) }
+
+    sleeves = Sleeves { meeting, underarm, row_at: before.size, start: before.size + after.size }
+    stages = before + after + stages_of(edit rng, parts[2], arm)
+    garments.push(Garment { size, stages, sleeves })
+    body += rng.below(2)
+    arm += Int(rng.chance(0.2))
+  }
+
+  Pattern { title: none, garments }
+}

@@ -1,0 +1,70 @@
+// Searches the ways to knit one size, with its sleeves if it has any.
+//
+// A wider sleeve can make up for a narrower body, so no one way need be narrowest everywhere. But
+// with the sleeves' top fixed, the garment is a single chain. So each count is tried there in turn.
+import ./narrowest { is_no_wider }
+import ./pattern { Count, Garment, is_way }
+
+// The counts are nowhere below one of `floors`.
+pub spec fn clears(floors: [List<Count>], counts: [Count]) -> Bool {
+  any floor in floors { is_no_wider(floor, counts) }
+}
+
+fn lies_under(counts: [Count], other: [Count]) -> Bool {
+  claim result == is_no_wider(counts, other)
+
+  if counts.size != other.size { return false }
+  for at, count in counts {
+    if count > other[at] { return false }
+  }
+
+  true
+}
+
+// Adds a floor, and keeps only those that have no other under them.
+fn add_floor(edit floors: List<List<Count>>, take added: List<Count>) {
+  claim every floor in floors { floor == old added or (old floors).has(floor) }
+  claim every counts: List<Count> {
+    clears(floors, counts) == (clears(old floors, counts) or is_no_wider(old added, counts))
+  }
+
+  if floors.any(floor => lies_under(floor, added)) { return }
+  floors.retain(floor => not lies_under(added, floor))
+  floors.push(added)
+}
+
+fn with_count(counts: [Count], at: Size, count: Count) -> List<Count> {
+  require at < counts.size
+
+  var changed = copy counts
+  changed[at] = count
+  changed
+}
+
+// Returns the narrowest of the ways that clear `floors`. Any other is at least as wide as one of
+// them everywhere.
+pub fn narrowest_over(garment: Garment, floors: [List<Count>]) -> List<List<Count>> {
+  proved require every floor in floors { floor.size == garment.stages.size }
+  claim every way in result { is_way(garment, way) and clears(floors, way) }
+  claim every other: List<Count> {
+    if is_way(garment, other) and clears(floors, other) { clears(result, other) }
+  }
+
+  claim if garment.sleeves is none { result.size <= floors.size }
+
+  stages = garment.stages
+  sleeves = garment.sleeves else return floors.filter_map(floor => narrowest.solve(stages, floor))
+
+  top = sleeves.top(stages)
+  var found = List<List<Count>>()
+  for sleeve in stages[top].fewest()..stages[top].most() + 1 {
+    chain = garment.as_chain(sleeve).stages
+    for floor in floors {
+      if floor[top] > sleeve { continue }
+      way = narrowest.solve(chain, with_count(floor, top, sleeve)) else continue
+      if way[top] == sleeve { add_floor(edit found, way) }
+    }
+  }
+
+  found
+}

@@ -1,0 +1,34 @@
+import ./model
+import ./pattern { Meeting, Sleeves, Stage }
+import ./sweater
+
+const body = Stage { name: "", width: 100, tolerance: 2, gauge: 1 }
+const yoke = Stage { ..body, width: 164, tolerance: 0 }
+const arm = Stage { ..body, width: 40 }
+
+fn garment_of(meeting: Meeting, stages: [Stage]) -> Garment {
+  Garment { size: "", stages, sleeves: Sleeves { meeting, underarm: 4, row_at: 1, start: 2 } }
+}
+
+fn no_floor(garment: Garment) -> List<List<Count>> { [List.filled(garment.stages.size, 0)] }
+
+test "a wider sleeve makes up for a narrower body" {
+  joined = garment_of(:join, [body, yoke, arm])
+  expect narrowest_over(joined, [[0, 0, 0]]) == [[102, 164, 39], [100, 164, 40], [98, 164, 41]]
+  expect narrowest_over(joined, [[101, 0, 0], [0, 0, 41]]) == [[102, 164, 39], [98, 164, 41]]
+  expect narrowest_over(joined, [[101, 0, 40]]).is_empty()
+  expect narrowest_over(garment_of(:split, [yoke, body, arm]), [[0, 99, 40]]) == [[164, 100, 40]]
+}
+
+test "the narrowest ways agree with listing every way" (seed: u64) {
+  garments = sweater.generate(seed).garments
+  var floors = no_floor(garments[0])
+  for garment in garments {
+    ways = model.with_room_for(floors, model.every_way(garment))
+    found = narrowest_over(garment, floors)
+    expect found.sorted() == ways.filter(
+      way => ways.all(other => other == way or not model.is_nowhere_wider(other, way))
+    )
+    if not found.is_empty() { floors = found }
+  }
+}
