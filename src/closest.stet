@@ -42,6 +42,31 @@ fn squared_error(stage: Stage, count: Count) -> i128 {
 // A stage costs at most 10^24, so it would take over 10^14 of them to overflow the total.
 pub fn too_many_stages() -> never { panic("the sum of the squared errors is too large") }
 
+fn total_cost(stages: [Stage], counts: [Count]) -> i128 {
+  require counts.size == stages.size
+  claim result == cost_from(stages, counts, 0)
+
+  var total: i128 = 0
+  for at, stage in reverse stages {
+    total = total.checked_add(squared_error(stage, counts[at])) else too_many_stages()
+  }
+
+  total
+}
+
+// Whether `counts` should be chosen over `other`.
+pub fn is_closer(stages: [Stage], counts: [Count], other: [Count]) -> Bool {
+  require counts.size == stages.size, other.size == stages.size
+  claim if result {
+    cost_from(stages, counts, 0) <= cost_from(stages, other, 0)
+  } else {
+    cost_from(stages, counts, 0) >= cost_from(stages, other, 0)
+  }
+
+  (own_cost, other_cost) = (total_cost(stages, counts), total_cost(stages, other))
+  if own_cost == other_cost { counts < other } else { own_cost < other_cost }
+}
+
 // The counts that one stage allows by itself, in rising order.
 fn candidates(stage: Stage, floor: Count, ceiling: Count) -> List<Candidate> {
   claim every found in result {

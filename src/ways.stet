@@ -2,12 +2,22 @@
 //
 // A wider sleeve can make up for a narrower body, so no one way need be narrowest everywhere. But
 // with the sleeves' top fixed, the garment is a single chain. So each count is tried there in turn.
+import ./closest { cost_from }
 import ./narrowest { is_no_wider }
 import ./pattern { Count, Garment, is_way }
 
 // The counts are nowhere below one of `floors`.
 pub spec fn clears(floors: [List<Count>], counts: [Count]) -> Bool {
   any floor in floors { is_no_wider(floor, counts) }
+}
+
+pub spec fn is_way_between(
+  garment: Garment,
+  counts: [Count],
+  floors: [List<Count>],
+  ceiling: [Count],
+) -> Bool {
+  is_way(garment, counts) and clears(floors, counts) and is_no_wider(counts, ceiling)
 }
 
 fn lies_under(counts: [Count], other: [Count]) -> Bool {
@@ -67,4 +77,38 @@ pub fn narrowest_over(garment: Garment, floors: [List<Count>]) -> List<List<Coun
   }
 
   found
+}
+
+// Returns the closest of the ways that clear `floors` and are nowhere above `ceiling`.
+pub fn closest_between(garment: Garment, floors: [List<Count>], ceiling: [Count]) -> List<Count>? {
+  proved require every floor in floors { floor.size == garment.stages.size }
+  proved require ceiling.size == garment.stages.size
+  proved require if garment.sleeves is none { floors.size == 1 }
+  claim if result is some(counts) { is_way_between(garment, counts, floors, ceiling) }
+
+  // If there's any such way then one is found, and no other is closer.
+  claim every other: List<Count> {
+    if is_way_between(garment, other, floors, ceiling) {
+      result is some(counts)
+        and cost_from(garment.stages, counts, 0) <= cost_from(garment.stages, other, 0)
+    }
+  }
+
+  stages = garment.stages
+  sleeves = garment.sleeves else return closest.solve(stages, floors[0], ceiling)
+
+  top = sleeves.top(stages)
+  var best: List<Count>? = none
+  for sleeve in stages[top].fewest()..min(stages[top].most(), ceiling[top]) + 1 {
+    chain = garment.as_chain(sleeve).stages
+    limits = with_count(ceiling, top, sleeve)
+    for floor in floors {
+      if floor[top] > sleeve { continue }
+      way = closest.solve(chain, with_count(floor, top, sleeve), limits) else continue
+      if best is some(kept) and not closest.is_closer(stages, way, kept) { continue }
+      best = way
+    }
+  }
+
+  best
 }

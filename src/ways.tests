@@ -32,3 +32,30 @@ test "the narrowest ways agree with listing every way" (seed: u64) {
     if not found.is_empty() { floors = found }
   }
 }
+
+fn closest_to(body_width: pattern.Inches, arm_width: pattern.Inches) -> List<Count>? {
+  stages = [Stage { ..body, width: body_width }, yoke, Stage { ..arm, width: arm_width }]
+  closest_between(garment_of(:join, stages), [[0, 0, 0]], [999, 999, 999])
+}
+
+test "a sleeve's line counts once" {
+  expect closest_to(100, 38) == [100, 164, 40]  // If both sleeves counted, it would be 102 and 39.
+}
+
+test "a tie goes to the narrower at the first line that differs" {
+  expect closest_to(101, 39.5) == [100, 164, 40]
+  expect closest_to(101, 39.499) == [102, 164, 39]
+}
+
+test "the closest way agrees with listing every way" (seed: u64) {
+  [small, large, ..] = sweater.generate(seed).garments else panic("there are at least two sizes")
+  ways = model.every_way(small)
+  for ceiling in model.every_way(large).last_items(3) {
+    under = ways.filter(way => model.is_nowhere_wider(way, ceiling))
+    expect closest_between(small, no_floor(small), ceiling) == model.closest_of(small.stages, under)
+  }
+
+  floors = narrowest_over(small, no_floor(small))
+  expect closest_between(large, floors, List.filled(large.stages.size, 99))
+    == model.closest_of(large.stages, model.with_room_for(floors, model.every_way(large)))
+}
