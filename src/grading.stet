@@ -1,19 +1,26 @@
 // Solves all of a pattern's sizes together, so that none is narrower than a smaller one.
+part grading_proof
+
 import ./closest { cost_from }
 import ./narrowest { is_no_wider }
-import ./pattern { Count, Pattern, is_solution }
+import ./pattern { Count, Pattern, is_solution, is_way }
+import ./ways { clears }
 
 // For each size, the count of each stage, or none if the size is impossible.
 pub type Grading = List<List<Count>?>
 
-// The counts to knit, and the fewest that each size could have along with the sizes below it.
+// For each size, its narrowest ways along with the sizes below it. An impossible size has none.
+type Floors = List<List<List<Count>>>
+
+// The counts to knit, and the fewest that each size could have along with the sizes below it. With
+// sleeves, a size may not be able to have its fewest in every stage at once.
 pub data Graded { chosen: Grading, fewest: Grading }
 
 // Every size that has counts meets its own stages, and is no wider than any larger size.
 pub spec fn is_sound(design: Pattern, grading: [List<Count>?]) -> Bool {
   grading.size <= design.garments.size
     and every size in 0..grading.size {
-      if grading[size] is some(counts) { is_solution(design.garments[size].stages, counts) }
+      if grading[size] is some(counts) { is_way(design.garments[size], counts) }
     }
     and every larger in 0..grading.size {
       every smaller in 0..larger {
@@ -85,13 +92,27 @@ spec fn is_narrowest(design: Pattern, grading: [List<Count>?], size: Int) -> Boo
   }
 }
 
-// `fewest` is a way to knit the same sizes as `chosen`, and no other way is narrower anywhere.
+// Each of the size's counts is that of some way to knit it that leaves room for the smaller sizes.
+spec fn is_reached(design: Pattern, grading: [List<Count>?], size: Int) -> Bool {
+  some(some(counts)) = grading.get(size) else return true
+  counts.size == design.stage_count() and every at in 0..counts.size {
+    any rival: Grading {
+      leaves_room(design, rival, grading, size)
+        and rival[size] is some(other)
+        and other.get(at) == counts[at]
+    }
+  }
+}
+
+// `fewest` has the same sizes as `chosen`. Each of its counts can be reached, and none can be
+// passed. Without sleeves, they can all be reached at once.
 pub spec fn has_fewest(design: Pattern, graded: Graded) -> Bool {
   graded.fewest.size == graded.chosen.size
-    and is_sound(design, graded.fewest)
+    and (design.has_sleeves() or is_sound(design, graded.fewest))
     and every size in 0..graded.chosen.size {
       (graded.fewest[size] is none) == (graded.chosen[size] is none)
         and is_narrowest(design, graded.fewest, size)
+        and is_reached(design, graded.fewest, size)
     }
 }
 
@@ -100,19 +121,21 @@ pub proof fn first_is_unsolvable(design: Pattern, grading: [List<Count>?], size:
   require 0 <= size < grading.size == design.garments.size,
     gives_up_only_when_forced(design, grading)
   require every smaller in 0..=size { grading[smaller] is none }
-  claim every counts: List<Count> { not is_solution(design.garments[size].stages, counts) } by {
+  claim every counts: List<Count> { not is_way(design.garments[size], counts) } by {
     spec rival = grading[..size] + [some(counts)]
-    prove if is_solution(design.garments[size].stages, counts) {
+    prove if is_way(design.garments[size], counts) {
       is_sound(design, rival) and keeps_up(rival, grading, size) and rival[size] is not none
     }
   }
 }
 
-// After that, an impossible size can't be as wide as the narrowest that the last solved one can be.
+// After that, an impossible size without sleeves can't be as wide as the narrowest that the last
+// solved one can be.
 pub proof fn later_is_held_back(design: Pattern, graded: Graded, smaller: Int, size: Int) {
   require 0 <= smaller < size < graded.chosen.size == design.garments.size,
     gives_up_only_when_forced(design, graded.chosen),
     has_fewest(design, graded)
+  require not design.has_sleeves()
   require every between in smaller + 1..=size { graded.chosen[between] is none }
   claim every counts: List<Count> {
     if graded.fewest[smaller] is some(floor) and is_solution(design.garments[size].stages, counts) {
@@ -129,34 +152,102 @@ pub proof fn later_is_held_back(design: Pattern, graded: Graded, smaller: Int, s
 }
 
 // Makes each size as narrow as it can be, which leaves the most room for the larger ones.
-fn narrowest_grading(design: Pattern) -> Grading {
-  claim result.size == design.garments.size and is_sound(design, result)
-  claim gives_up_only_when_forced(design, result)
-  claim every size in 0..result.size { is_narrowest(design, result, size) }
+fn narrowest_floors(design: Pattern) -> Floors {
+  claim result.size == design.garments.size
+  claim is_stacked(design, result) and is_complete(design, result)
+  claim design.has_sleeves() or every found in result { found.size <= 1 }
 
-  var grading: Grading = [], floor = List.filled(design.stage_count(), Count(0))
+  var floors: Floors = [], last: List<List<Count>> = [List.filled(design.stage_count(), 0)]
   for size, garment in design.garments {
-    invariant grading.size == size and floor.size == design.stage_count()
-    invariant every smaller in 0..size {
-      if grading[smaller] is some(counts) { is_no_wider(counts, floor) }
+    invariant floors.size == size and every floor in last { floor.size == design.stage_count() }
+    invariant design.has_sleeves() or last.size <= 1
+    invariant is_stacked(design, floors)
+    invariant is_complete(design, floors)
+    invariant every smaller in floors {
+      every floor in last { smaller.is_empty() or clears(smaller, floor) }
     }
 
-    invariant every smaller in 0..size { is_narrowest(design, grading, smaller) }
-
-    // Any other way to solve the sizes so far would force the larger ones up to `floor` too.
+    // Any other way to solve the sizes so far would force the larger ones up to one of `last` too.
     invariant every rival: Grading {
       every larger in size..rival.size {
         if is_sound(design, rival)
-            and keeps_up(rival, grading, size)
+            and solves_those(rival, floors, size)
             and rival[larger] is some(counts) {
-          is_no_wider(floor, counts)
+          clears(last, counts)
         }
       }
     }
 
-    found = narrowest.solve(garment.stages, floor)
-    if found is some(counts) { floor = counts }
-    grading.push(found)
+    found = ways.narrowest_over(garment, last)
+    if not found.is_empty() { last = found }
+    floors.push(found)
+  }
+
+  floors
+}
+
+// The fewest stitches that any of a size's floors has, in each stage.
+fn fewest_in(floors: [List<Count>]) -> List<Count>? {
+  proved require every floor in floors { floor.size == floors[0].size }
+  claim is_fewest_in(floors, result)
+
+  var fewest = copy try floors.first()
+  for floor in floors[1..] {
+    for at, edit count in fewest { count = min(count, floor[at]) }
+  }
+
+  fewest
+}
+
+// From the largest size down, each widens toward its measurements, as far as the one above allows.
+fn closest_grading(design: Pattern, floors: Floors) -> Grading {
+  proved require floors.size == design.garments.size
+  proved require is_stacked(design, floors) and is_complete(design, floors)
+  proved require design.has_sleeves() or every found in floors { found.size <= 1 }
+  claim result.size == floors.size and is_sound(design, result)
+  claim every size in 0..result.size { (result[size] is none) == floors[size].is_empty() }
+  claim every size in 0..result.size { is_closest(design, result, size) }
+
+  var grading: Grading = List.filled(floors.size, none)
+  var ceiling = List.filled(design.stage_count(), Count(pattern.max_number))
+  for size, garment in reverse design.garments {
+    invariant grading.size == floors.size and ceiling.size == design.stage_count()
+    invariant is_sound(design, grading)
+
+    // Widening a size never changes which sizes are possible.
+    invariant every other in 0..floors.size {
+      (grading[other] is none) == (other < size or floors[other].is_empty())
+    }
+
+    // The larger sizes alone set the ceiling.
+    invariant every larger in size..grading.size {
+      if grading[larger] is some(counts) { is_no_wider(ceiling, counts) }
+    }
+
+    invariant every counts: List<Count> {
+      if counts.size == ceiling.size and fits_under(counts, grading[size..]) {
+        is_no_wider(counts, ceiling)
+      }
+    }
+
+    // Each smaller size still has a way to be knitted under the ceiling.
+    invariant every smaller in 0..size {
+      floors[smaller].is_empty() or clears(floors[smaller], ceiling)
+    }
+
+    invariant every larger in size..grading.size {
+      is_closest_over(
+        design.garments[larger],
+        floors[larger],
+        grading[larger],
+        grading[larger + 1..],
+      )
+    }
+
+    if floors[size].is_empty() { continue }
+    ceiling = ways.closest_between(garment, floors[size], ceiling)
+      else panic("one of the narrowest ways lies under the ceiling")
+    grading[size] = ceiling
   }
 
   grading
@@ -170,42 +261,6 @@ pub fn grade(design: Pattern) -> Graded {
   claim never panics except [closest.too_many_stages]
   claim terminates
 
-  fewest = narrowest_grading(design)
-  var grading = copy fewest
-
-  // From the largest size down, each widens toward its measurements, as far as the one above
-  // allows.
-  var ceiling = List.filled(design.stage_count(), Count(pattern.max_number))
-  for size, garment in reverse design.garments {
-    invariant grading.size == fewest.size and ceiling.size == design.stage_count()
-    invariant is_sound(design, grading)
-
-    // Widening a size never changes which sizes are possible.
-    invariant every other in 0..fewest.size { (grading[other] is none) == (fewest[other] is none) }
-    invariant every larger in size..grading.size {
-      if grading[larger] is some(counts) { is_no_wider(ceiling, counts) }
-    }
-
-    // The smaller sizes are still at their narrowest, and the larger ones alone set the ceiling.
-    invariant grading[..size] == fewest[..size]
-    invariant every counts: List<Count> {
-      if counts.size == ceiling.size and fits_under(counts, grading[size..]) {
-        is_no_wider(counts, ceiling)
-      }
-    }
-
-    // So each smaller size still has a solution under the ceiling.
-    invariant every smaller in 0..size {
-      if grading[smaller] is some(counts) { is_no_wider(counts, ceiling) }
-    }
-
-    invariant every larger in size..grading.size { is_closest(design, grading, larger) }
-
-    floor = grading[size] else continue
-    ceiling = closest.solve(garment.stages, floor, ceiling)
-      else panic("the narrowest solution lies between the floor and the ceiling")
-    grading[size] = ceiling
-  }
-
-  Graded { chosen: grading, fewest }
+  floors = narrowest_floors(design)
+  Graded { chosen: closest_grading(design, floors), fewest: floors.map(found => fewest_in(found)) }
 }

@@ -1,5 +1,6 @@
 import ./model
 import ./pattern { Garment, Inches, Motif, Positive, Stage, Wedges }
+import ./sweater
 
 fn design_of(sizes: [List<Stage>]) -> Pattern {
   Pattern { title: none, garments: sizes.map(stages => Garment { size: "", stages }) }
@@ -100,4 +101,41 @@ test "from the largest size down, each is the closest that the others leave room
     expect grading[size] == model.closest_of(stages, fitting)
     if grading[size] is some(counts) { larger = counts }
   }
+}
+
+// Returns whether some size can't have its fewest stitches everywhere at once.
+fn check_against_every_way(design: Pattern) -> Bool {
+  // Every way to knit each size, together with the possible sizes before it.
+  var possible = List<List<List<Count>>>()
+  var last_kept: List<List<Count>> = [List.filled(design.stage_count(), 0)]
+  for garment in design.garments {
+    found = model.with_room_for(last_kept, model.every_way(garment))
+    if not found.is_empty() { last_kept = found }
+    possible.push(found)
+  }
+
+  Graded { chosen, fewest } = grade(design)
+  var larger = List.filled(design.stage_count(), Count(pattern.max_number)), has_trade = false
+  for size, garment in reverse design.garments {
+    fitting = possible[size].filter(counts => model.is_nowhere_wider(counts, larger))
+    expect chosen[size] == model.closest_of(garment.stages, fitting)
+    expect (chosen[size] is none) == possible[size].is_empty()
+    expect (fewest[size] is none) == possible[size].is_empty()
+    if chosen[size] is some(counts) { larger = counts }
+    if fewest[size] is some(counts) {
+      for at, count in counts { expect possible[size].map(way => way[at]).min() == count }
+      if not possible[size].has(counts) { has_trade = true }
+    }
+  }
+
+  has_trade
+}
+
+test "with sleeves, it agrees with listing every way to knit the sizes" (seed: u64) {
+  _ = check_against_every_way(sweater.generate(seed))
+}
+
+test "many of the generated sweaters have no single narrowest way" {
+  designs = List.filled_by(300, seed => sweater.generate(u64(seed)))
+  expect designs.count(design => check_against_every_way(design)) > 50
 }

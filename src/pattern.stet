@@ -95,6 +95,8 @@ pub data Pattern { title: Text?, garments: List<Garment> }
 
 pub fn Pattern.stage_count(self) -> Size { @garments[0].stages.size }
 
+pub spec fn Pattern.has_sleeves(self) -> Bool { @garments[0].sleeves is not none }
+
 // The rules, as the claims state them. The code that follows them is further down.
 
 pub spec fn is_within_tolerance(stage: Stage, count: Int) -> Bool {
