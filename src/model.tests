@@ -174,6 +174,21 @@ pub fn every_way(garment: Garment) -> List<List<Count>> {
   ways
 }
 
+// What the extra row leaves and what its section needs, where those are nearest.
+pub fn smallest_gap(stages: [Stage], sleeves: Sleeves) -> (Int, Int)? {
+  alone = parts(stages, sleeves).map(own => every_solution(own))
+  starts = Set.of(alone[1].map(after => after[0]))
+  var pairs = List<(Int, Int)>()
+  for before in alone[0] {
+    for sleeve in alone[2] {
+      left = after_extra_row(sleeves, before, sleeve) else continue
+      for start in starts { pairs.push((left, start)) }
+    }
+  }
+
+  pairs.min_by(((left, needed)) => ((left - needed).abs(), left, needed))
+}
+
 // Those of `ways` that are nowhere narrower than one of `smaller`.
 pub fn with_room_for(smaller: [List<Count>], ways: [List<Count>]) -> List<List<Count>> {
   ways.filter(counts => smaller.any(other => is_nowhere_wider(other, counts)))

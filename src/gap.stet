@@ -1,0 +1,96 @@
+// Finds how near the extra row comes to its section, when each part is knitted by itself.
+import ./narrowest
+import ./pattern { Count, Sleeves, Stage, has_room_for, is_solution, left_by }
+
+// The stitches that the extra row leaves, and those that its section starts with.
+pub data Gap { leaves: Int, needs: Count } where 0 <= leaves <= 3 * pattern.max_number
+
+// Some solution of the stages has `count` stitches in stage `at`.
+spec fn is_usable(stages: [Stage], at: Int, count: Int) -> Bool {
+  any counts: List<Count> { is_solution(stages, counts) and counts.get(at) == count }
+}
+
+// Some ways of knitting the sleeve and the sections before the extra row allow that row, and it
+// then leaves `left` stitches.
+pub spec fn can_leave(stages: [Stage], sleeves: Sleeves, left: Int) -> Bool {
+  sleeves.start < stages.size and any before: Count {
+    any sleeve: Count {
+      is_usable(stages[..sleeves.row_at], sleeves.row_at - 1, before)
+        and is_usable(stages[sleeves.start..], sleeves.top(stages) - sleeves.start, sleeve)
+        and has_room_for(sleeves.extra_row(sleeve), before)
+        and left_by(sleeves.extra_row(sleeve), before) == left
+    }
+  }
+}
+
+// Some way of knitting the sections after the extra row starts with `count` stitches.
+pub spec fn can_need(stages: [Stage], sleeves: Sleeves, count: Int) -> Bool {
+  sleeves.start < stages.size and is_usable(stages[sleeves.row_at..sleeves.start], 0, count)
+}
+
+// A tie goes to the smaller first number, and then the smaller second.
+pub spec fn is_as_near(gap: Gap, leaves: Int, needs: Int) -> Bool {
+  (own, other) = ((gap.leaves - gap.needs).abs(), (leaves - needs).abs())
+  own < other
+    or (own == other and (gap.leaves < leaves or (gap.leaves == leaves and gap.needs <= needs)))
+}
+
+fn usable_counts(stages: [Stage], at: Size) -> List<Count> {
+  require at < stages.size
+  claim every count: Count { result.has(count) == is_usable(stages, at, count) }
+
+  var usable = List<Count>()
+  for count in stages[at].fewest()..stages[at].most() + 1 {
+    var floor = List.filled(stages.size, Count(0))
+    floor[at] = count
+    if narrowest.solve(stages, floor) is some(counts) and counts[at] == count { usable.push(count) }
+  }
+
+  usable
+}
+
+fn counts_left(stages: [Stage], sleeves: Sleeves) -> Set<Int> {
+  require sleeves.start < stages.size
+  claim every left: Int { result.has(left) == can_leave(stages, sleeves, left) }
+
+  befores = usable_counts(stages[..sleeves.row_at], sleeves.row_at - 1)
+  var left = Set<Int>()
+  for sleeve in usable_counts(stages[sleeves.start..], sleeves.top(stages) - sleeves.start) {
+    row = sleeves.extra_row(sleeve)
+    for before in befores {
+      if row.fits(before) { left.add(row.leaves(before)) }
+    }
+  }
+
+  left
+}
+
+fn Gap.rank(self) -> (Int, Int, Int) { ((@leaves - @needs).abs(), @leaves, @needs) }
+
+// Returns none if no ways of knitting the three parts allow the extra row.
+pub fn smallest(stages: [Stage], sleeves: Sleeves) -> Gap? {
+  require sleeves.start < stages.size
+  claim if result is some(gap) {
+    can_leave(stages, sleeves, gap.leaves) and can_need(stages, sleeves, gap.needs)
+  }
+
+  claim every leaves: Int {
+    every needs: Count {
+      if can_leave(stages, sleeves, leaves) and can_need(stages, sleeves, needs) {
+        result is some(gap) and is_as_near(gap, leaves, needs)
+      }
+    }
+  }
+
+  needed = usable_counts(stages[sleeves.row_at..sleeves.start], 0)
+  var best: Gap? = none
+  for leaves in counts_left(stages, sleeves).keys() {
+    for needs in needed {
+      gap = Gap { leaves, needs }
+      if best is some(kept) and kept.rank() < gap.rank() { continue }
+      best = gap
+    }
+  }
+
+  best
+}

@@ -1,0 +1,29 @@
+import ./model
+import ./pattern { Motif }
+import ./sweater
+
+const body = Stage { name: "", width: 100, tolerance: 0, gauge: 1 }
+const arm = Stage { ..body, width: 40 }
+const joined = Sleeves { meeting: :join, underarm: 4, row_at: 1, start: 2 }
+
+test "a tie goes to the smaller first number, and then the smaller second" {
+  yoke = Stage { ..body, width: 164, tolerance: 4, motif: Motif { length: 8 } }
+  expect smallest([body, yoke, arm], joined) == Gap { leaves: 164, needs: 160 }
+  expect smallest([body, Stage { ..body, width: 165 }, Stage { ..arm, tolerance: 1 }], joined)
+    == Gap { leaves: 164, needs: 165 }
+}
+
+test "a sleeve that's too narrow for the extra row doesn't count, however near it would come" {
+  yoke = Stage { ..body, width: 90 }
+  expect smallest([body, yoke, Stage { ..arm, width: 4, tolerance: 1 }], joined)
+    == Gap { leaves: 94, needs: 90 }
+  expect smallest([body, yoke, Stage { ..arm, width: 4 }], joined) is none
+}
+
+test "agrees with listing every way to knit each part" (seed: u64) {
+  for garment in sweater.generate(seed).garments {
+    sleeves = garment.sleeves else panic("a sweater has sleeves")
+    expect smallest(garment.stages, sleeves).map(gap => (gap.leaves, Int(gap.needs)))
+      == model.smallest_gap(garment.stages, sleeves)
+  }
+}
