@@ -1,12 +1,15 @@
 // Explains why a size is impossible, so that the designer knows what to loosen.
+import ./gap
 import ./narrowest { is_no_wider }
-import ./pattern { Count, Join, Motif, Positive, Stage, holds_whole_motifs, is_solution, suits }
-import ./widest
+import ./pattern {
+  Count, Garment, Join, Motif, Positive, Sleeves, Stage, holds_whole_motifs, is_solution, suits,
+}
+import ./ways { has_way, is_most }
 import ./wording
 
-// Either the stages from `start` up to `end` conflict, or the size only conflicts with smaller
-// ones.
-type Obstacle = conflict(start: Size, end: Size) | smaller_sizes
+// Either the stages from `start` up to `end` conflict, or what's in their way is the extra row or a
+// smaller size.
+type Obstacle = conflict(start: Size, end: Size) | elsewhere
 
 // The counts on either side of a stage's width that hold whole motifs. There's no narrower one if
 // a single motif is already too wide.
@@ -27,15 +30,6 @@ pub spec fn has_solution(stages: [Stage]) -> Bool {
 
 pub spec fn has_solution_above(stages: [Stage], floor: [Count]) -> Bool {
   any counts: List<Count> { is_solution(stages, counts) and is_no_wider(floor, counts) }
-}
-
-// Some solution has `most` stitches in stage `at`, and none has more.
-spec fn is_most(stages: [Stage], at: Int, most: Int) -> Bool {
-  0 <= at < stages.size
-    and any counts: List<Count> { is_solution(stages, counts) and counts[at] == most }
-    and every counts: List<Count> {
-      if is_solution(stages, counts) { counts[at] <= most }
-    }
 }
 
 spec fn has_count(stage: Stage) -> Bool {
@@ -66,7 +60,7 @@ fn is_solvable(stages: [Stage]) -> Bool {
 fn find(stages: [Stage]) -> Obstacle {
   claim match result {
     :conflict(start, end) => start < end <= stages.size and not has_solution(stages[start..end])
-    :smaller_sizes => has_solution(stages)
+    :elsewhere => has_solution(stages)
   }
 
   // There's no earlier conflict, and this one would be gone without its first stage or its last.
@@ -76,7 +70,7 @@ fn find(stages: [Stage]) -> Obstacle {
       and has_solution(stages[start..end - 1])
   }
 
-  if is_solvable(stages) { return :smaller_sizes }
+  if is_solvable(stages) { return :elsewhere }
 
   // Each end of the conflict is found by halving, since every try solves the stages afresh.
   var too_early = 0, end = stages.size
@@ -103,26 +97,28 @@ fn find(stages: [Stage]) -> Obstacle {
 }
 
 // The stages in which a size can't be as wide as `floor`, however it's knitted.
-fn shortfalls(stages: [Stage], floor: [Count]) -> List<Shortfall> {
-  proved require floor.size == stages.size and has_solution(stages)
+fn shortfalls(garment: Garment, floor: [Count]) -> List<Shortfall> {
+  proved require floor.size == garment.stages.size and has_way(garment)
   claim every found in result {
-    is_most(stages, found.at, found.most) and found.most < found.least == floor[found.at]
+    is_most(garment, found.at, found.most) and found.most < found.least == floor[found.at]
   }
 
   // They come in order, and none is left out.
   claim every later in 1..result.size { result[later - 1].at < result[later].at }
-  claim every at in 0..stages.size {
+  claim every at in 0..floor.size {
     every most in 0..floor[at] {
-      if is_most(stages, at, most) {
+      if is_most(garment, at, most) {
         any found in result { found.at == at }
       }
     }
   }
 
-  // A size that's held back always has a stage to blame.
-  claim result.is_empty() == has_solution_above(stages, floor)
+  // Without sleeves, a size that's held back always has a stage to blame.
+  claim if garment.sleeves is none {
+    result.is_empty() == has_solution_above(garment.stages, floor)
+  }
 
-  counts = widest.solve(stages) else panic("a size that has a solution has a widest one")
+  counts = ways.most_counts(garment) else panic("a size that can be knitted has its most stitches")
   var short = List<Shortfall>()
   for at, most in counts {
     invariant short.is_empty() == is_no_wider(floor[..at], counts[..at])
@@ -212,22 +208,12 @@ fn join_limit(join: Join) -> Text {
   }
 }
 
-// Returns the lines to print for an impossible size.
-pub fn explain(stages: [Stage], smaller: Smaller?) -> List<Text> {
-  proved require match smaller {
-    some(kept) => kept.fewest.size == stages.size and not has_solution_above(stages, kept.fewest)
-    none => not has_solution(stages)
-  }
-
-  claim if has_solution(stages) { result.size > 1 }  // At least one place is named.
+// Says why the stages can't be knitted one after another. Returns none if they can.
+fn describe_conflict(stages: [Stage]) -> List<Text>? {
+  claim (result is none) == has_solution(stages)
   claim never panics
 
-  :conflict(start, end) = find(stages) else {
-    kept = smaller else panic("a size that can be solved alone was held back by a smaller one")
-    places = shortfalls(stages, kept.fewest).map(each => each.describe(stages[each.at], kept.size))
-    return ["It could only be knitted narrower than size {kept.size}."] + places
-  }
-
+  :conflict(start, end) = find(stages) else return none
   if stages[start..end] is [stage] {
     // Any count that suited the stage would be a solution by itself.
     prove every count: Count {
@@ -248,4 +234,55 @@ pub fn explain(stages: [Stage], smaller: Smaller?) -> List<Text> {
   }
 
   lines
+}
+
+// With sleeves, each of the three parts is taken alone.
+fn describe_first_conflict(garment: Garment) -> List<Text>? {
+  claim if result is not none { not has_way(garment) }
+  claim if result is none and garment.sleeves is none { has_way(garment) }
+
+  stages = garment.stages
+  Sleeves { row_at, start, .. } = garment.sleeves else return describe_conflict(stages)
+  describe_conflict(stages[..row_at])
+    else describe_conflict(stages[row_at..start])
+    else describe_conflict(stages[start..])
+}
+
+// Says why parts that can each be knitted can't be put together.
+fn describe_gap(stages: [Stage], sleeves: Sleeves) -> Text {
+  require sleeves.start < stages.size
+
+  meeting = sleeves.meeting.name
+  nearest =
+    gap.smallest(stages, sleeves) else return "There are too few stitches for the {meeting}."
+  (leaves, needs) = (wording.stitches(nearest.leaves), wording.stitches(nearest.needs))
+  "At the nearest, the {meeting} leaves {leaves}, but {stages[sleeves.row_at].name} needs {needs}."
+}
+
+// Returns the lines to print for an impossible size.
+pub fn explain(garment: Garment, smaller: Smaller?) -> List<Text> {
+  proved require match smaller {
+    some(kept) => kept.fewest.size == garment.stages.size
+      and (garment.sleeves is not none or not has_solution_above(garment.stages, kept.fewest))
+    none => not has_way(garment)
+  }
+
+  // A size that's held back always gets a reason, and no size is said to have a gap that it hasn't.
+  claim if has_way(garment) { result.size > 1 and describe_gap never called }
+  claim never panics
+
+  if describe_first_conflict(garment) is some(lines) { return lines }
+  if garment.sleeves is some(sleeves) and ways.most_counts(garment) is none {
+    return [describe_gap(garment.stages, sleeves)]
+  }
+
+  kept = smaller else panic("a size that can be solved alone was held back by a smaller one")
+  var reasons =
+    shortfalls(garment, kept.fewest).map(each => each.describe(garment.stages[each.at], kept.size))
+  if reasons.is_empty() and garment.sleeves is some(sleeves) {
+    meeting = sleeves.meeting.name
+    reasons.push("No one place is to blame: the {meeting} can't make them all wide enough at once.")
+  }
+
+  ["It could only be knitted narrower than size {kept.size}."] + reasons
 }

@@ -69,7 +69,7 @@ fn explanation(design: Pattern, graded: Graded, size: Size, last_solved: Size?) 
 
   // The size is measured against the fewest counts of the size that's named, and not those printed.
   claim before obstacle.explain(own, other) {
-    own == design.garments[size].stages
+    own == design.garments[size]
       and if last_solved is some(solved) {
         other is some(kept)
           and kept.size == design.garments[solved].size
@@ -78,15 +78,15 @@ fn explanation(design: Pattern, graded: Graded, size: Size, last_solved: Size?) 
       }
   }
 
-  stages = design.garments[size].stages
+  garment = design.garments[size]
   smaller = last_solved else {
     proof grading.first_is_unsolvable(design, graded.chosen, size)
-    return obstacle.explain(stages, none)
+    return obstacle.explain(garment, none)
   }
 
   fewest = graded.fewest[smaller] else panic("a size that was solved has its fewest counts")
   proof grading.later_is_held_back(design, graded, smaller, size)
-  obstacle.explain(stages, Smaller { size: design.garments[smaller].size, fewest })
+  obstacle.explain(garment, Smaller { size: design.garments[smaller].size, fewest })
 }
 
 pub fn write(design: Pattern, graded: Graded) -> Text {

@@ -5,6 +5,7 @@
 import ./closest { cost_from }
 import ./narrowest { is_no_wider }
 import ./pattern { Count, Garment, is_way }
+import ./widest
 
 // The counts are nowhere below one of `floors`.
 pub spec fn clears(floors: [List<Count>], counts: [Count]) -> Bool {
@@ -18,6 +19,22 @@ pub spec fn is_way_between(
   ceiling: [Count],
 ) -> Bool {
   is_way(garment, counts) and clears(floors, counts) and is_no_wider(counts, ceiling)
+}
+
+pub spec fn has_way(garment: Garment) -> Bool {
+  any counts: List<Count> { is_way(garment, counts) }
+}
+
+// Some way has `count` stitches in stage `at`.
+spec fn reaches(garment: Garment, at: Int, count: Int) -> Bool {
+  any counts: List<Count> { is_way(garment, counts) and counts.get(at) == count }
+}
+
+// Some way has `most` stitches in stage `at`, and none has more.
+pub spec fn is_most(garment: Garment, at: Int, most: Int) -> Bool {
+  0 <= at < garment.stages.size and reaches(garment, at, most) and every counts: List<Count> {
+    if is_way(garment, counts) { counts[at] <= most }
+  }
 }
 
 fn lies_under(counts: [Count], other: [Count]) -> Bool {
@@ -49,6 +66,14 @@ fn with_count(counts: [Count], at: Size, count: Count) -> List<Count> {
   var changed = copy counts
   changed[at] = count
   changed
+}
+
+fn wider_of(counts: [Count], other: [Count]) -> List<Count> {
+  require counts.size == other.size
+  claim result.size == counts.size
+  claim every at in 0..result.size { result[at] == max(counts[at], other[at]) }
+
+  List.filled_by(counts.size, at => max(counts[at], other[at]))
 }
 
 // Returns the narrowest of the ways that clear `floors`. Any other is at least as wide as one of
@@ -111,4 +136,30 @@ pub fn closest_between(garment: Garment, floors: [List<Count>], ceiling: [Count]
   }
 
   best
+}
+
+// Returns the most stitches that each stage can have, or none if there's no way to knit the size.
+pub fn most_counts(garment: Garment) -> List<Count>? {
+  claim (result is not none) == has_way(garment)
+  claim if result is some(most) {
+    most.size == garment.stages.size and every at in 0..most.size { is_most(garment, at, most[at]) }
+  }
+
+  // Without sleeves, a size can have them all at once.
+  claim if garment.sleeves is none and result is some(most) { is_way(garment, most) }
+
+  stages = garment.stages
+  ceiling = List.filled(stages.size, Count(pattern.max_number))
+  sleeves = garment.sleeves else return widest.solve(stages, ceiling)
+
+  top = sleeves.top(stages)
+  var most: List<Count>? = none
+  for sleeve in stages[top].fewest()..stages[top].most() + 1 {
+    chain = garment.as_chain(sleeve).stages
+    way = widest.solve(chain, with_count(ceiling, top, sleeve)) else continue
+    if way[top] < sleeve { continue }
+    most = if most is some(kept) { wider_of(kept, way) } else { way }
+  }
+
+  most
 }

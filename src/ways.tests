@@ -59,3 +59,13 @@ test "the closest way agrees with listing every way" (seed: u64) {
   expect closest_between(large, floors, List.filled(large.stages.size, 99))
     == model.closest_of(large.stages, model.with_room_for(floors, model.every_way(large)))
 }
+
+test "the most stitches agree with listing every way" (seed: u64) {
+  for garment in sweater.generate(seed).garments {
+    ways = model.every_way(garment)
+    found = most_counts(garment)
+    for at in 0..garment.stages.size {
+      expect found.map(most => most[at]) == ways.map(way => way[at]).max()
+    }
+  }
+}

@@ -17,18 +17,21 @@ fn most_up_to(stage: Stage, limit: Count) -> Count? {
   if count >= 0 and stage.allows(count) { count } else { none }
 }
 
-// Returns the widest counts that meet the stages.
-pub fn solve(stages: [Stage]) -> List<Count>? {
-  claim if result is some(counts) { is_solution(stages, counts) }
+// Returns the widest counts that meet the stages and are nowhere above `ceiling`.
+pub fn solve(stages: [Stage], ceiling: [Count]) -> List<Count>? {
+  require ceiling.size == stages.size
+  claim if result is some(counts) { is_solution(stages, counts) and is_no_wider(counts, ceiling) }
 
   // If there's any solution then one is found, and no other is wider anywhere.
   claim every other: List<Count> {
-    if is_solution(stages, other) { result is some(counts) and is_no_wider(other, counts) }
+    if is_solution(stages, other) and is_no_wider(other, ceiling) {
+      result is some(counts) and is_no_wider(other, counts)
+    }
   }
 
   // Each stage's limit is first carried back in one pass. Otherwise, if the limits fell from stage
   // to stage, the loop below would go back to the start for every one of them.
-  var counts = List.filled(stages.size, Count(pattern.max_number))
+  var counts = copy ceiling
   for at, stage in reverse stages {
     counts[at] = try most_up_to(stage, counts[at])
     if at > 0 {
@@ -41,7 +44,7 @@ pub fn solve(stages: [Stage]) -> List<Count>? {
     // The stages before `at` are settled, and no count has been lowered past a solution.
     invariant is_solution(stages[..at], counts[..at])
     invariant every other: List<Count> {
-      if is_solution(stages, other) { is_no_wider(other, counts) }
+      if is_solution(stages, other) and is_no_wider(other, ceiling) { is_no_wider(other, counts) }
     }
 
     // Each step lowers a count, or else moves on to the next stage.
