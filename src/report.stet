@@ -3,8 +3,8 @@ import unicode
 import ./grading { Graded, Grading }
 import ./instructions
 import ./obstacle { Smaller }
-import ./pattern { Count, Garment, Pattern }
-import ./rows
+import ./pattern { Count, Garment, Pattern, Stage }
+import ./rows { Row }
 import ./wording
 
 // A line for each stage, and a column for each size.
@@ -31,13 +31,13 @@ fn count_table(design: Pattern, graded: Grading) -> Text {
   unicode.format_table(lines, [])
 }
 
-// Rows are numbered from the cast-on, and a run of the same row takes one line.
-fn directions(garment: Garment, counts: [Count]) -> Text {
-  proved require pattern.is_solution(garment.stages, counts)
+// Rows are numbered from the start of the piece, and a run of the same row takes one line.
+fn add_rows(edit text: Text, stages: [Stage], planned: [List<Row>]) {
+  require planned.size == stages.size
 
-  var text = "Size {garment.size}\n  Cast on {wording.stitches(counts[0])}.\n", worked = 0
-  for at, stage_rows in rows.plan(garment, counts) {
-    stage = garment.stages[at]
+  var worked = 0
+  for at, stage_rows in planned {
+    stage = stages[at]
 
     // A yoke's end goes on under the heading of its start.
     if stage.join is :adjust(_) { text.add("  {stage.name}\n") }
@@ -54,9 +54,46 @@ fn directions(garment: Garment, counts: [Count]) -> Text {
       worked += run.size
     }
   }
+}
 
-  text.add("  Bind off {wording.stitches(counts[counts.size - 1])}.\n")
+fn cast_on(count: Count) -> Text { "  Cast on {wording.stitches(count)}.\n" }
+
+fn bind_off(count: Count) -> Text { "  Bind off {wording.stitches(count)}.\n" }
+
+fn body_directions(size: Str, stages: [Stage], counts: [Count], planned: [List<Row>]) -> Text {
+  var text = "Size {size}\n{cast_on(counts[0])}"
+  add_rows(edit text, stages, planned)
+  text.add(bind_off(counts[counts.size - 1]))
   text
+}
+
+// The pieces come in the order that they're knitted.
+fn directions(garment: Garment, counts: [Count]) -> Text {
+  proved require pattern.is_way(garment, counts)
+
+  stages = garment.stages
+  sleeves = garment.sleeves
+    else return body_directions(garment.size, stages, counts, rows.plan(garment, counts))
+
+  (planned, holes) = rows.plan_with_sleeves(garment, sleeves, counts)
+  start = sleeves.start
+  body = body_directions(garment.size, stages[..start], counts[..start], planned[..start])
+  (share, underarm) = (wording.stitches(holes.share), wording.stitches(holes.underarm))
+  var sleeve = "Size {garment.size}, sleeves (make 2)\n"
+  match sleeves.meeting {
+    :join => {
+      sleeve.add(cast_on(counts[start]))
+      add_rows(edit sleeve, stages[start..], planned[start..])
+      sleeve.add("  Hold {underarm} for the underarm, and set {share} aside.\n")
+      "{sleeve}\n{body}  Graft {underarm} at each underarm.\n"
+    }
+    :split => {
+      sleeve.add("  Take {share} off hold, and pick up {underarm} at the underarm.\n")
+      add_rows(edit sleeve, stages[start..], planned[start..])
+      sleeve.add(bind_off(counts[counts.size - 1]))
+      "{body}\n{sleeve}"
+    }
+  }
 }
 
 // Says why `size` is impossible. `last_solved` is the last size before it that has counts.

@@ -233,3 +233,56 @@ test "the places to blame agree with listing every way to knit the sizes" (sketc
     }
   }
 }
+
+const body = Stage { name: "Body", width: 7, tolerance: 0, gauge: 1, rows: 2 }
+const yoke = Stage { ..body, name: "Yoke", width: 9 }
+
+fn with_sleeves(meeting: pattern.Meeting, before: Stage, after: Stage) -> Garment {
+  sleeves = pattern.Sleeves { meeting, underarm: 1, row_at: 1, start: 2 }
+  Garment {
+    size: "Doll",
+    stages: [before, after, Stage { ..body, name: "Sleeve Arm", width: 3 }],
+    sleeves,
+  }
+}
+
+test "sleeves that are joined come before the body" {
+  expect directions(with_sleeves(:join, body, yoke), [7, 9, 3]) == """
+    Size Doll, sleeves (make 2)
+      Cast on 3 sts.
+      Sleeve Arm
+        Rows 1-2: k3. (3 sts)
+      Hold 1 st for the underarm, and set 2 sts aside.
+
+    Size Doll
+      Cast on 7 sts.
+      Body
+        Rows 1-2: k7. (7 sts)
+      Yoke
+        Row 3: k2, hold 1, k2 from a sleeve, k3, hold 1, k2 from a sleeve. (9 sts)
+        Rows 4-5: k9. (9 sts)
+      Bind off 9 sts.
+      Graft 1 st at each underarm.
+
+    """
+}
+
+test "sleeves that are split come after the body" {
+  expect directions(with_sleeves(:split, yoke, body), [9, 7, 3]) == """
+    Size Doll
+      Cast on 9 sts.
+      Yoke
+        Rows 1-2: k9. (9 sts)
+      Body
+        Row 3: k2, hold 2, cast on 1, k3, hold 2, cast on 1. (7 sts)
+        Rows 4-5: k7. (7 sts)
+      Bind off 7 sts.
+
+    Size Doll, sleeves (make 2)
+      Take 2 sts off hold, and pick up 1 st at the underarm.
+      Sleeve Arm
+        Rows 1-2: k3. (3 sts)
+      Bind off 3 sts.
+
+    """
+}

@@ -1,7 +1,8 @@
 // Turns a size's stitch counts into the rows that are knitted.
 import ./narrowest { is_no_wider }
 import ./pattern {
-  Change, Count, ExtraRow, Garment, Meeting, Motif, Positive, Stage, Wedges, can_join, is_solution,
+  Change, Count, ExtraRow, Garment, Meeting, Motif, Positive, Sleeves, Stage, Wedges, can_join,
+  is_solution,
 }
 import ./spread { is_even, marks_in, share }
 
@@ -280,6 +281,36 @@ pub fn plan(garment: Garment, counts: [Count]) -> List<List<Row>> {
   }
 
   planned
+}
+
+// Returns the rows of each stage of the body and the sleeves, and how the extra row divides them.
+pub fn plan_with_sleeves(
+  garment: Garment,
+  sleeves: Sleeves,
+  counts: [Count],
+) -> (List<List<Row>>, Armholes) {
+  proved require garment.sleeves == sleeves and pattern.is_way(garment, counts)
+  claim never panics
+  claim result.0 == plan(garment.as_chain(counts[sleeves.top(garment.stages)]), counts)
+  claim result.0[sleeves.row_at].first() == :extra(result.1)
+
+  // No stitch of the body or of a sleeve is lost or invented, and both have the same underarm.
+  claim leads(counts[sleeves.row_at - 1], result.0[sleeves.row_at], counts[sleeves.row_at])
+  claim result.1.share + result.1.underarm == counts[sleeves.top(garment.stages)]
+  claim result.1.underarm == sleeves.underarm and result.1.meeting == sleeves.meeting
+
+  // The first sleeve section is never adjusted, and every other stage goes on from the one before.
+  claim every row in result.0[sleeves.start] {
+    row is :straight(_, _) and stitches_used(row) == counts[sleeves.start]
+  }
+
+  claim every at in 1..counts.size {
+    at == sleeves.start or leads(counts[at - 1], result.0[at], counts[at])
+  }
+
+  sleeve = counts[sleeves.top(garment.stages)]
+  holes = armholes(sleeves.extra_row(sleeve), counts[sleeves.row_at - 1])
+  (plan(garment.as_chain(sleeve), counts), holes)
 }
 
 proof fn wider_wedge_stays_wider(
