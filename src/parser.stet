@@ -1,6 +1,8 @@
 // Reads a pattern file. README.md describes the format.
 import printf
-import ./pattern { Change, Count, Garment, Gauge, Inches, Motif, Pattern, Positive, Stage, Wedges }
+import ./pattern {
+  Change, Count, Garment, Gauge, Inches, Motif, Pattern, Positive, Sleeves, Stage, Wedges,
+}
 
 // `line` is none if the mistake is something that the whole file lacks.
 pub data Mistake { line: Int?, message: Text }
@@ -13,12 +15,15 @@ table Keyword | suits_top: Bool | suits_section: Bool {
   tolerance   | true            | true
   adjust      | true            | true
   section     | false           | false
+  sleeve      | false           | false
   width       | false           | true
   rows        | false           | true
   repeat      | false           | true
   wedges      | false           | true
   shrink      | false           | true
   grow        | false           | true
+  join        | false           | true
+  split       | false           | true
 }
 
 data Line { number: Int, keyword: Keyword, words: List<Text> } where not words.is_empty()
@@ -26,9 +31,17 @@ data Line { number: Int, keyword: Keyword, words: List<Text> } where not words.i
 // A section's lines, or those at the top of the file, which have no heading.
 data Block { heading: Line?, lines: Map<Keyword, Line> = Map() }
 
+// Section `row_at` has the 'join' or 'split' line, and those from `start` on are the sleeves'.
+data Layout { line: Line, row_at: Size, start: Size } where 0 < row_at < start
+
 fn Line.mistake(self, message: Str) -> Mistake { Mistake { line: @number, message } }
 
 fn Line.text(self) -> Text { @words.join(" ") }
+
+// What the section that starts with this heading is called.
+fn Line.section_name(self) -> Text {
+  if @keyword is :sleeve { "Sleeve {@text()}" } else { @text() }
+}
 
 // Returns none for a blank line or a comment.
 fn read_line(number: Int, text: Str) -> Line? {
@@ -75,7 +88,7 @@ fn read_blocks(text: Str) -> List<Block> {
   var blocks: List<Block> = [Block { heading: none }]
   for index, line_text in text.lines() {
     line = read_line(index + 1, line_text) else continue
-    if line.keyword is :section {
+    if line.keyword is :section | :sleeve {
       blocks.push(Block { heading: line })
     } else {
       blocks[blocks.size - 1].add(line)
@@ -88,7 +101,7 @@ fn read_blocks(text: Str) -> List<Block> {
 fn Block.required(self, keyword: Keyword) -> Line {
   @lines.get(keyword) else {
     heading = @heading else fail Mistake { line: none, message: "there's no '{keyword.name}' line" }
-    fail heading.mistake("{heading.text()} needs a '{keyword.name}' line")
+    fail heading.mistake("{heading.section_name()} needs a '{keyword.name}' line")
   }
 }
 
@@ -207,7 +220,7 @@ fn Block.stages(self, size: Int, size_count: Int) -> List<Stage> {
       and (result.size == 1 or pattern.has_wedge_motif(result[0], result[1]))
   }
 
-  name = (@heading else panic("only the top of the file has no heading")).text()
+  name = (@heading else panic("only the top of the file has no heading")).section_name()
   start = @stage(name, @required(:width), size, size_count)
   row_counts = @required(:rows)
   rows: Positive = row_counts.whole_number(row_counts.word_for(size, size_count), 1)
@@ -224,6 +237,102 @@ fn Block.stages(self, size: Int, size_count: Int) -> List<Stage> {
   [Stage { ..start, motif }, Stage { ..end, motif, join: :wedges(Wedges { count, change, rows }) }]
 }
 
+fn Block.is_sleeve(self) -> Bool { @heading?.keyword == :sleeve }
+
+// Returns the one 'join' or 'split' line, if there is one, and which of the sections has it.
+fn find_extra_row(sections: [Block]) -> (Size, Line)? {
+  claim if succeeds and result is some((at, _)) { at < sections.size }
+
+  var found: (Size, Line)? = none
+  for at, section in sections {
+    for keyword, line in section.lines {
+      if keyword is not :join | :split { continue }
+      if found is some((_, other)) {
+        fail line.mistake(
+          "there can only be one 'join' or 'split', and line {other.number} has one"
+        )
+      }
+
+      found = (at, line)
+    }
+  }
+
+  found
+}
+
+// Moves the sleeves' sections after the body's. Returns none if there are no sleeves.
+fn lay_out(edit sections: List<Block>) -> Layout? {
+  claim is_permutation(sections, old sections)
+  claim if succeeds and result is some(layout) { layout.start < sections.size }
+
+  if sections.any(section => section.is_sleeve()) {
+    sections.sort_by(section => section.is_sleeve())
+  }
+
+  first_sleeve = sections.find_where(section => section.is_sleeve())
+  (row_at, line) = find_extra_row(sections) else {
+    if first_sleeve is none { return none }
+    fail Mistake { line: none, message: "sleeves need a 'section' with a 'join' or a 'split' line" }
+  }
+
+  name = line.keyword.name
+  start =
+    first_sleeve else fail line.mistake("'{name}' needs sleeves, but there's no 'sleeve' line")
+  if row_at >= start {
+    fail line.mistake("'{name}' belongs in a 'section', and not in a 'sleeve'")
+  }
+
+  if row_at == 0 { fail line.mistake("'{name}' can't be in the first section") }
+  Layout { line, row_at, start }
+}
+
+fn stages_of(sections: [Block], size: Int, size_count: Int) -> List<Stage> {
+  proved require every section in sections { section.heading is not none }
+  require 0 <= size < size_count
+  claim never panics
+  claim if succeeds {
+    result.size == sections.sum(each => each.stage_count())
+      and result.size >= sections.size
+      and (result.is_empty() or result[0].join is :adjust(_))
+      and every at in 1..result.size { pattern.has_wedge_motif(result[at - 1], result[at]) }
+  }
+
+  var stages = List<Stage>()
+  for at, section in sections {
+    invariant stages.size == sections[..at].sum(done => done.stage_count()) and stages.size >= at
+    invariant stages.is_empty() or stages[0].join is :adjust(_)
+
+    stages.append(section.stages(size, size_count))
+  }
+
+  stages
+}
+
+fn read_garment(sections: [Block], layout: Layout?, sizes: [Text], size: Int) -> Garment {
+  proved require every section in sections { section.heading is not none }
+  require 0 <= size < sizes.size, (layout?.start else 0) < sections.size
+  claim never panics
+  claim if succeeds {
+    result.stages.size == sections.sum(each => each.stage_count())
+      and (result.sleeves is none) == (layout is none)
+  }
+
+  Layout { line, row_at, start } = layout
+    else return Garment { size: sizes[size], stages: stages_of(sections, size, sizes.size) }
+
+  before = stages_of(sections[..row_at], size, sizes.size)
+  after = stages_of(sections[row_at..start], size, sizes.size)
+  sleeve = stages_of(sections[start..], size, sizes.size)
+  sleeves = Sleeves {
+    meeting: if line.keyword is :join { :join } else { :split },
+    underarm: line.whole_number(line.word_for(size, sizes.size), 1),
+    row_at: before.size,
+    start: before.size + after.size,
+  }
+
+  Garment { size: sizes[size], stages: before + after + sleeve, sleeves }
+}
+
 pub fn parse(text: Str) -> Pattern {
   claim never panics
   claim terminates
@@ -235,6 +344,7 @@ pub fn parse(text: Str) -> Pattern {
     fail Mistake { line: none, message: "there's no 'section' line" }
   }
 
+  layout = lay_out(edit sections)
   for edit section in sections { section.inherit(top) }
 
   var garments = List<Garment>(), named = Set<Text>()
@@ -242,21 +352,13 @@ pub fn parse(text: Str) -> Pattern {
     // Every size gets the same number of stages, as a Pattern requires.
     invariant every garment in garments {
       garment.stages.size == sections.sum(each => each.stage_count())
+        and (garment.sleeves is none) == (layout is none)
     }
 
     if named.has(size) { fail sizes.mistake("two sizes are called {size}") }
     named.add(size)
     top.check_defaults(index, sizes.words.size)
-
-    var stages = List<Stage>()
-    for at, section in sections {
-      invariant stages.size == sections[..at].sum(done => done.stage_count()) and stages.size >= at
-      invariant stages.is_empty() or stages[0].join is :adjust(_)
-
-      stages.append(section.stages(index, sizes.words.size))
-    }
-
-    garments.push(Garment { size, stages })
+    garments.push(read_garment(sections, layout, sizes.words, index))
   }
 
   Pattern { title: top.lines.get(:title)?.text(), garments }

@@ -1,4 +1,5 @@
 import ./draft
+import ./sweater
 
 const top = "sizes S M\ngauge 5\ntolerance 1\n"
 const hem = "section Hem\nwidth 30 34\nrows 2\n"  // Lines 4 to 6.
@@ -139,4 +140,47 @@ test "wedges that don't make sense are refused" {
   expect complaint("{top}{hem}shrink to 9\ngrow to 50") == "8: a section can't both shrink and grow"
   expect complaint("{top}{hem}wedges 8\nshrink to 9\nrepeat 4")
     == "9: a section with wedges can't have a repeat, since each wedge is one"
+}
+
+const neck = "section Neck\nwidth 50\nrows 2\n"
+const cuff = "sleeve Cuff\nwidth 9\nrows 2\n"
+
+test "sleeves come last, wherever they're written" {
+  garment = parse("{top}{cuff}{hem}sleeve Upper arm\nwidth 9\nrows 2\n{neck}split 8 10").garments[1]
+  expect garment.stages.map(stage => stage.name)
+    == ["Hem", "Neck", "Sleeve Cuff", "Sleeve Upper arm"]
+  expect garment.sleeves == Sleeves { meeting: :split, underarm: 10, row_at: 1, start: 2 }
+}
+
+test "reads a generated pattern with sleeves as it was meant" (seed: u64) {
+  design = sweater.generate(seed)
+  expect parse(sweater.file_of(design, seed)) == design
+}
+
+test "sleeves need exactly one join or split, in a section after the first" {
+  neither = "0: sleeves need a 'section' with a 'join' or a 'split' line"
+  expect complaint("{top}{hem}{neck}{cuff}") == neither
+  expect complaint("{top}{cuff}") == neither
+
+  word = each("join", "split")
+  expect complaint("{top}{hem}{neck}{word} 8")
+    == "10: '{word}' needs sleeves, but there's no 'sleeve' line"
+  expect complaint("{top}{word} 8\n{hem}{neck}{cuff}") == "4: '{word}' belongs in a section"
+  expect complaint("{top}{cuff}{hem}{word} 8\n{neck}")
+    == "10: '{word}' can't be in the first section"
+  expect complaint("{top}{hem}{neck}{cuff}{word} 8")
+    == "13: '{word}' belongs in a 'section', and not in a 'sleeve'"
+
+  second = "there can only be one 'join' or 'split', and line 10 has one"
+  expect complaint("{top}{hem}{neck}join 8\n{neck}{word} 8\n{cuff}") == "14: {second}"
+  expect complaint("{top}{hem}{neck}join 8\n{cuff}{word} 8") == "14: {second}"
+  expect complaint("{top}{hem}{neck}join 8\nsplit 8\n{cuff}") == "11: {second}"
+}
+
+test "a bad underarm or sleeve is named" {
+  expect complaint("{top}{hem}{neck}join 8 0\n{cuff}")
+    == "10: '0' isn't a whole number from 1 to 1,000,000"
+  expect complaint("{top}{hem}{neck}join 1 2 3\n{cuff}") == "10: 'join' has 3 values for 2 sizes"
+  expect complaint("{top}{hem}{neck}join 8\nsleeve Cuff\nwidth 9")
+    == "11: Sleeve Cuff needs a 'rows' line"
 }

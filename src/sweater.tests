@@ -1,6 +1,7 @@
 // Generates patterns with sleeves that are small enough for the model to list every way to knit
 // them. The sizes overlap and the parts nearly meet, so that they often only just fit.
 import random { Rng }
+import ./model
 import ./pattern { Change, Garment, Meeting, Motif, Pattern, Sleeves, Stage, Thousandths, Wedges }
 
 // What a section has in common in all the sizes. It has wedges if it has a `change`.
@@ -44,8 +45,8 @@ fn stages_of(edit rng: Rng, sections: [Outline], stitches: Int) -> List<Stage> {
     rows = rng.between(1, 3)
     if section.change is some(change) {
       join: pattern.Join = :wedges(Wedges { count: section.motif.length, change, rows })
-      end = Stage { ..section.stage(edit rng, stitches), name: "{section.name} (end)", join }
-      stages.append([start, end])
+      width = section.stage(edit rng, stitches).width
+      stages.append([start, Stage { ..start, name: "{section.name} (end)", width, join }])
     } else {
       stages.push(Stage { ..start, rows })
     }
@@ -75,4 +76,58 @@ pub fn generate(seed: u64) -> Pattern {
   }
 
   Pattern { title: none, garments }
+}
+
+// A line that has a value for each size.
+fn line(design: Pattern, keyword: Str, value: fn(Garment) -> Text) -> Text {
+  "  {keyword} {design.garments.map(value).join(" ")}\n"
+}
+
+fn wedges_after(garment: Garment, at: Size) -> Wedges? {
+  if garment.stages.get(at + 1)?.join is some(:wedges(wedges)) { wedges } else { none }
+}
+
+// The lines of the section that starts with stage `at`.
+fn section_text(design: Pattern, at: Size) -> Text {
+  first = design.garments[0]
+  Stage { name, gauge, motif, .. } = first.stages[at]
+  var text = if name.strip_prefix("Sleeve ") is some(own) {
+    "sleeve {own}\n"
+  } else {
+    "section {name}\n"
+  }
+
+  text.add("  gauge {model.decimal(gauge.units)}\n")
+  text.add(line(design, "width", each => model.decimal(each.stages[at].width.units)))
+  text.add(line(design, "tolerance", each => model.decimal(each.stages[at].tolerance.units)))
+  text.add(line(design, "rows", each => "{wedges_after(each, at)?.rows else each.stages[at].rows}"))
+  text.add(line(design, "adjust", each => {
+    :adjust(most) = each.stages[at].join else panic("a section starts with an adjustment")
+    "{most}"
+  }))
+
+  if first.sleeves is some(sleeves) and sleeves.row_at == at {
+    text.add(line(design, sleeves.meeting.name, each => "{(each.sleeves else sleeves).underarm}"))
+  }
+
+  wedges = wedges_after(first, at) else return text + "  repeat {motif.length} + {motif.extra}\n"
+  keyword = if wedges.change is :decrease { "shrink to" } else { "grow to" }
+  text.add("  wedges {wedges.count}\n")
+  text + line(design, keyword, each => model.decimal(each.stages[at + 1].width.units))
+}
+
+// Writes a generated pattern as a file, with the sleeves' sections anywhere among the body's.
+pub fn file_of(design: Pattern, seed: u64) -> Text {
+  var rng = random.new(seed), sections = List<Text>(), after_sleeves = 0
+  for at, stage in design.garments[0].stages {
+    if stage.join is :wedges(_) { continue }
+    if stage.name.starts_with("Sleeve ") {
+      after_sleeves = rng.between(after_sleeves, sections.size) + 1
+      sections.insert(after_sleeves - 1, section_text(design, at))
+    } else {
+      sections.push(section_text(design, at))
+    }
+  }
+
+  "sizes {design.garments.map(garment => garment.size).join(" ")}\n{sections.join("")}"
 }
