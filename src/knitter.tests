@@ -16,13 +16,17 @@ fn unfold(text: Str, open: Str, close: Str) -> Text {
 }
 
 // Returns a letter for each thing that the hands do: k for a stitch that's worked as it is, d for a
-// decrease and i for an increase.
+// decrease, i for an increase, h for a stitch that's held, s for one from a sleeve and c for one
+// that's cast on.
 pub fn follow(instruction: Str) -> Text {
   var done = ""
   for step in unfold(unfold(instruction, "[", "]"), "(", ")").split(',') {
     done.add(match step.words().list() {
       ["k2tog"] => "d"
       ["kfb"] => "i"
+      ["hold", count] => "h".repeat(number(count))
+      ["cast", "on", count] => "c".repeat(number(count))
+      [plain, "from", "a", "sleeve"] => "s".repeat(number(plain[1..]))
       [plain] if plain.starts_with("k") => "k".repeat(number(plain[1..]))
       ["work", "the", length, "repeat", "once"] => "k".repeat(number(length.trim_suffix("-st")))
       ["work", "the", length, "repeat", times, "times"] => {
@@ -39,25 +43,29 @@ pub fn follow(instruction: Str) -> Text {
 // One row as it was knitted. `done` has the letters that `follow` gives.
 pub data Row { instruction: Text, done: Text }
 
-pub fn Row.used(self) -> Int { @done.size + @done.count("d") }
+pub fn Row.used(self) -> Int {
+  @done.size + @done.count("d") - @done.count("s") - @done.count("c")
+}
 
-pub fn Row.left(self) -> Int { @done.size + @done.count("i") }
+pub fn Row.left(self) -> Int { @done.size + @done.count("i") - @done.count("h") }
 
 // The rows under one heading.
 pub data Section { heading: Text, rows: List<Row> = [] }
 
-// Knits one size's printed directions, and returns what was done in each section. Panics if a row
+// Knits one piece's printed directions, and returns what was done in each section. Panics if a row
 // doesn't use just what's on the needle, or misstates what it leaves.
 pub fn knit(directions: Str) -> List<Section> {
   var needle = 0, worked = 0, sections = List<Section>()
   for at, line in directions.lines()[1..] {
-    match line.words().list() {
-      ["Cast", "on", count, _] => {
+    words = line.words().list()
+    count = words.filter_map(word => word.parse_digits(10)).sum()
+    match words {
+      ["Cast", "on", _, _] | ["Take", _, _, "off", "hold,", "and", "pick", "up", ..] => {
         if at > 0 { panic("'{line}' comes after the start") }
-        needle = number(count)
+        needle = count
       }
-      ["Bind", "off", count, _] => {
-        if number(count) != needle { panic("'{line}' finds {needle} stitches") }
+      ["Bind", "off", _, _] | ["Hold", .., "aside."] => {
+        if count != needle { panic("'{line}' finds {needle} stitches") }
         if line != directions.lines().last() { panic("there's more after '{line}'") }
         return sections
       }

@@ -2,7 +2,7 @@
 // the knitter work each size, and calls none of the program's code.
 import ./knitter { Row }
 import ./model
-import ./pattern { Count, Join, Motif, Pattern, Stage, Wedges }
+import ./pattern { Count, Garment, Join, Motif, Pattern, Sleeves, Stage, Wedges }
 
 // Whether, all the way around, no gap between two marks is more than one longer than another.
 fn has_even_gaps(marks: [Bool]) -> Bool {
@@ -47,9 +47,9 @@ fn check_yoke_rows(rows: [Row], wedges: Wedges) {
   expect has_even_gaps(rows.map(row => not is_plain(row)))
 }
 
-// Knits one size, and returns the stitches that were on the needle at each stage.
-fn check_directions(stages: [Stage], directions: Str) -> List<Count> {
-  sections = knitter.knit(directions)
+// Checks one piece as it was knitted, and returns the stitches that were on the needle at each
+// stage.
+fn check_piece(stages: [Stage], sections: [knitter.Section]) -> List<Count> {
   expect sections.map(section => section.heading)
     == stages.filter(stage => stage.join is :adjust(_)).map(stage => stage.name)
 
@@ -223,7 +223,7 @@ pub fn check(design: Pattern, output: Str) {
     }
 
     expect paragraph.lines()[0] == "Size {garment.size}"
-    counts = check_directions(garment.stages, paragraph)
+    counts = check_piece(garment.stages, knitter.knit(paragraph))
     expect model.is_nowhere_wider(smaller, counts)
     knitted.push(counts)
     smaller = counts
@@ -232,8 +232,111 @@ pub fn check(design: Pattern, output: Str) {
   }
 
   check_table(design, table, knitted)
+  check_ending(paragraphs, knitted)
+}
 
-  // All that's left is the key to the abbreviations, if any rows were printed.
+// All that's left is the key to the abbreviations, if any rows were printed.
+fn check_ending(paragraphs: [Str], knitted: [List<Count>?]) {
   has_rows = knitted.any(counts => counts is not none)
   expect paragraphs.map(rest => rest.starts_with("k = knit")) == List.filled(Int(has_rows), true)
+}
+
+// Knits a size's two pieces, and returns the stitches that were on the needle at each stage.
+fn check_sweater(garment: Garment, sleeves: Sleeves, first: Str, second: Str) -> List<Count> {
+  is_join = sleeves.meeting is :join
+  (body, sleeve) = if is_join { (second, first) } else { (first, second) }
+  expect body.lines()[0] == "Size {garment.size}" and body.lines()[1].starts_with("  Cast on ")
+  expect sleeve.lines()[0] == "Size {garment.size}, sleeves (make 2)"
+
+  sleeve_counts = check_piece(garment.stages[sleeves.start..], knitter.knit(sleeve))
+  share = sleeve_counts[if is_join { sleeve_counts.size - 1 } else { 0 }] - sleeves.underarm
+  underarm = stitches(sleeves.underarm)
+  graft = "\n  Graft {underarm} at each underarm."
+  expect body.ends_with(graft) == is_join
+  expect sleeve.ends_with("Hold {underarm} for the underarm, and set {stitches(share)} aside.")
+    == is_join
+  expect sleeve.contains("Take {stitches(share)} off hold, and pick up {underarm} at") != is_join
+
+  // With the extra row taken out, the body is checked like any other piece.
+  var sections = knitter.knit(body.trim_suffix(graft))
+  extra = sections[
+    garment.stages[..sleeves.row_at].count(stage => stage.join is :adjust(_))
+  ].rows.remove(0)
+  armhole = if is_join {
+    "h".repeat(sleeves.underarm) + "s".repeat(share)
+  } else {
+    "h".repeat(share) + "c".repeat(sleeves.underarm)
+  }
+
+  plain = extra.done.count("k")
+  expect share >= 1 and plain >= 2
+  expect extra.done == "k".repeat(plain / 2) + armhole + "k".repeat((plain + 1) / 2) + armhole
+  check_piece(garment.stages[..sleeves.start], sections) + sleeve_counts
+}
+
+// What should be said of a size with sleeves that can't be knitted even by itself.
+fn unknittable_lines(stages: [Stage], sleeves: Sleeves) -> List<Text> {
+  for own in model.parts(stages, sleeves) {
+    if not model.can_be_knitted(own) { return explanation(own, none, []) }
+  }
+
+  (left, needed) = model.smallest_gap(stages, sleeves)
+    else return ["There are too few stitches for the {sleeves.meeting.name}."]
+  section = "{stages[sleeves.row_at].name} needs {stitches(needed)}"
+  ["At the nearest, the {sleeves.meeting.name} leaves {stitches(left)}, but {section}."]
+}
+
+// What should be said of an impossible size with sleeves, given each way to knit size `smaller`.
+fn sweater_explanation(
+  garment: Garment,
+  sleeves: Sleeves,
+  smaller: Str,
+  kept: [List<Count>],
+) -> List<Text> {
+  alone = model.every_way(garment)
+  if alone.is_empty() { return unknittable_lines(garment.stages, sleeves) }
+
+  var lines: List<Text> = ["It could only be knitted narrower than size {smaller}."]
+  for at, stage in garment.stages {
+    most = alone.map(counts => counts[at]).sorted()[alone.size - 1]
+    least = kept.map(counts => counts[at]).sorted()[0]
+    if most < least { lines.push(blame_line(stage, most, smaller, least)) }
+  }
+
+  if lines.size == 1 {
+    meeting = sleeves.meeting.name
+    lines.push("No one place is to blame: the {meeting} can't make them all wide enough at once.")
+  }
+
+  lines
+}
+
+// Like `check`, for a pattern with sleeves that's small enough to list every way to knit it.
+pub fn check_with_sleeves(design: Pattern, output: Str) {
+  var paragraphs = output.trim_end().split_text("\n\n")
+  table = paragraphs.remove(0)
+
+  var knitted = List<List<Count>?>(), smaller = List.filled(design.stage_count(), Count(0))
+  var last_solved = "", kept: List<List<Count>> = [smaller]
+  for garment in design.garments {
+    sleeves = garment.sleeves else panic("a sweater has sleeves")
+    paragraph = paragraphs.remove(0)
+    ways = model.with_room_for(kept, model.every_way(garment))
+    if ways.is_empty() {
+      lines = sweater_explanation(garment, sleeves, last_solved, kept)
+      expect paragraph == "Size {garment.size} is impossible.\n  {lines.join("\n  ")}"
+      knitted.push(none)
+      continue
+    }
+
+    counts = check_sweater(garment, sleeves, paragraph, paragraphs.remove(0))
+    expect model.is_nowhere_wider(smaller, counts)
+    knitted.push(counts)
+    smaller = counts
+    last_solved = garment.size
+    kept = ways
+  }
+
+  check_table(design, table, knitted)
+  check_ending(paragraphs, knitted)
 }

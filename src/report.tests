@@ -3,6 +3,7 @@ import ./knitter
 import ./model
 import ./parser
 import ./proofreader
+import ./sweater
 
 fn printed(text: Str) -> Text {
   design = parser.parse(text)
@@ -285,4 +286,36 @@ test "sleeves that are split come after the body" {
       Bind off 3 sts.
 
     """
+}
+
+fn proofread_sweater(seed: u64) -> Text {
+  design = sweater.generate(seed)
+  output = printed(sweater.file_of(design, seed))
+  proofreader.check_with_sleeves(design, output)
+  output
+}
+
+test "a pattern with sleeves is printed right" (seed: u64) { _ = proofread_sweater(seed) }
+
+test "the generated sweaters reach each kind of block and of explanation" {
+  outputs = List.filled_by(1500, seed => proofread_sweater(u64(seed)))
+  for words in [
+    "Graft 1 st ",
+    "pick up 2 sts",
+    "Sleeve Arm 1 has no count",
+    "  Before 2 needs",
+    "  After 2 needs",
+    "  Sleeve Arm 2 needs",
+    "too few stitches for the join",
+    "too few stitches for the split",
+    "the join leaves",
+    "the split leaves",
+    "Sleeve Arm 1 can have at most",
+    "the join can't make them all",
+    "the split can't make them all",
+  ] {
+    expect outputs.any(output => output.contains(words))
+  }
+
+  expect outputs.count(output => output.contains("Cast on")) > outputs.size / 2
 }
