@@ -4,7 +4,7 @@
 // with the sleeves' top fixed, the garment is a single chain. So each count is tried there in turn.
 import ./closest { cost_from }
 import ./narrowest { is_no_wider }
-import ./pattern { Count, Garment, is_way }
+import ./pattern { Count, Garment, Stage, is_solution, is_way }
 import ./widest
 
 // The counts are nowhere below one of `floors`.
@@ -76,6 +76,31 @@ fn wider_of(counts: [Count], other: [Count]) -> List<Count> {
   List.filled_by(counts.size, at => max(counts[at], other[at]))
 }
 
+// Returns the floors that matter when the chain has `sleeve` stitches in stage `top`. Each is
+// raised to what that count needs anyway, after which most of them are the same.
+fn floors_at(chain: [Stage], top: Size, sleeve: Count, floors: [List<Count>]) -> List<List<Count>> {
+  proved require top < chain.size and every floor in floors { floor.size == chain.size }
+  claim every floor in result {
+    floor.size == chain.size and floor[top] == sleeve and clears(floors, floor)
+  }
+
+  claim every other: List<Count> {
+    if is_solution(chain, other) and other[top] == sleeve and clears(floors, other) {
+      clears(result, other)
+    }
+  }
+
+  least = narrowest.solve(chain, with_count(List.filled(chain.size, 0), top, sleeve)) else return []
+  if least[top] > sleeve { return [] }
+
+  var raised = List<List<Count>>()
+  for floor in floors {
+    if floor[top] <= sleeve { add_floor(edit raised, wider_of(floor, least)) }
+  }
+
+  raised
+}
+
 // Returns the narrowest of the ways that clear `floors`. Any other is at least as wide as one of
 // them everywhere.
 pub fn narrowest_over(garment: Garment, floors: [List<Count>]) -> List<List<Count>> {
@@ -94,9 +119,8 @@ pub fn narrowest_over(garment: Garment, floors: [List<Count>]) -> List<List<Coun
   var found = List<List<Count>>()
   for sleeve in stages[top].fewest()..stages[top].most() + 1 {
     chain = garment.as_chain(sleeve).stages
-    for floor in floors {
-      if floor[top] > sleeve { continue }
-      way = narrowest.solve(chain, with_count(floor, top, sleeve)) else continue
+    for floor in floors_at(chain, top, sleeve, floors) {
+      way = narrowest.solve(chain, floor) else continue
       if way[top] == sleeve { add_floor(edit found, way) }
     }
   }
@@ -127,9 +151,8 @@ pub fn closest_between(garment: Garment, floors: [List<Count>], ceiling: [Count]
   for sleeve in stages[top].fewest()..min(stages[top].most(), ceiling[top]) + 1 {
     chain = garment.as_chain(sleeve).stages
     limits = with_count(ceiling, top, sleeve)
-    for floor in floors {
-      if floor[top] > sleeve { continue }
-      way = closest.solve(chain, with_count(floor, top, sleeve), limits) else continue
+    for floor in floors_at(chain, top, sleeve, floors) {
+      way = closest.solve(chain, floor, limits) else continue
       if best is some(kept) and not closest.is_closer(stages, way, kept) { continue }
       best = way
     }
