@@ -49,20 +49,45 @@ fn usable_counts(stages: [Stage], at: Size) -> List<Count> {
   usable
 }
 
+spec fn has_all_left(left: Set<Int>, row: pattern.ExtraRow, befores: [Count]) -> Bool {
+  every before in befores {
+    if has_room_for(row, before) { left.has(left_by(row, before)) }
+  }
+}
+
 fn counts_left(stages: [Stage], sleeves: Sleeves) -> Set<Int> {
   require sleeves.start < stages.size
   claim every left: Int { result.has(left) == can_leave(stages, sleeves, left) }
 
   befores = usable_counts(stages[..sleeves.row_at], sleeves.row_at - 1)
+  tops = usable_counts(stages[sleeves.start..], sleeves.top(stages) - sleeves.start)
   var left = Set<Int>()
-  for sleeve in usable_counts(stages[sleeves.start..], sleeves.top(stages) - sleeves.start) {
+  for tried, sleeve in tops {
+    invariant every count: Int {
+      if left.has(count) { can_leave(stages, sleeves, count) }
+    }
+
+    invariant every done in tops[..tried] { has_all_left(left, sleeves.extra_row(done), befores) }
+
     row = sleeves.extra_row(sleeve)
-    for before in befores {
+    for at, before in befores {
+      invariant every count: Int {
+        if left.has(count) { can_leave(stages, sleeves, count) }
+      }
+
+      invariant every done in tops[..tried] { has_all_left(left, sleeves.extra_row(done), befores) }
+      invariant has_all_left(left, row, befores[..at])
+
+      prove befores.has(before) and tops.has(sleeve)
       if row.fits(before) { left.add(row.leaves(before)) }
     }
   }
 
   left
+}
+
+spec fn is_nearest(best: Gap?, leaves: Int, needed: [Count]) -> Bool {
+  every needs in needed { best is some(gap) and is_as_near(gap, leaves, needs) }
 }
 
 fn Gap.rank(self) -> (Int, Int, Int) { ((@leaves - @needs).abs(), @leaves, @needs) }
@@ -82,10 +107,16 @@ pub fn smallest(stages: [Stage], sleeves: Sleeves) -> Gap? {
     }
   }
 
+  left = counts_left(stages, sleeves).keys()
   needed = usable_counts(stages[sleeves.row_at..sleeves.start], 0)
   var best: Gap? = none
-  for leaves in counts_left(stages, sleeves).keys() {
-    for needs in needed {
+  for tried, leaves in left {
+    invariant every done in left[..tried] { is_nearest(best, done, needed) }
+
+    for at, needs in needed {
+      invariant every done in left[..tried] { is_nearest(best, done, needed) }
+      invariant is_nearest(best, leaves, needed[..at])
+
       gap = Gap { leaves, needs }
       if best is some(kept) and kept.rank() < gap.rank() { continue }
       best = gap

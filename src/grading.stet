@@ -135,15 +135,17 @@ pub proof fn later_is_held_back(design: Pattern, graded: Graded, smaller: Int, s
   require 0 <= smaller < size < graded.chosen.size == design.garments.size,
     gives_up_only_when_forced(design, graded.chosen),
     has_fewest(design, graded)
-  require not design.has_sleeves()
   require every between in smaller + 1..=size { graded.chosen[between] is none }
   claim every counts: List<Count> {
-    if graded.fewest[smaller] is some(floor) and is_solution(design.garments[size].stages, counts) {
+    if not design.has_sleeves()
+        and graded.fewest[smaller] is some(floor)
+        and is_solution(design.garments[size].stages, counts) {
       not is_no_wider(floor, counts)
     }
   } by {
     spec rival = graded.fewest[..size] + [some(counts)]
-    prove if graded.fewest[smaller] is some(floor)
+    prove if not design.has_sleeves()
+        and graded.fewest[smaller] is some(floor)
         and is_solution(design.garments[size].stages, counts)
         and is_no_wider(floor, counts) {
       is_sound(design, rival) and keeps_up(rival, graded.chosen, size) and rival[size] is not none
@@ -262,5 +264,14 @@ pub fn grade(design: Pattern) -> Graded {
   claim terminates
 
   floors = narrowest_floors(design)
-  Graded { chosen: closest_grading(design, floors), fewest: floors.map(found => fewest_in(found)) }
+  fewest = floors.map(found => fewest_in(found))
+  prove are_fewest(design, floors, fewest)
+  prove every size in 0..floors.size {
+    is_narrowest(design, fewest, size) and is_reached(design, fewest, size)
+  } by {
+    fewest_is_exact(design, floors, fewest, size)
+  }
+
+  proof single_floors_are_sound(design, floors, fewest)
+  Graded { chosen: closest_grading(design, floors), fewest }
 }

@@ -57,3 +57,102 @@ spec fn is_fewest_in(floors: [List<Count>], fewest: List<Count>?) -> Bool {
       any floor in floors { floor[at] == counts[at] }
     }
 }
+
+spec fn are_fewest(design: Pattern, floors: [List<List<Count>>], fewest: [List<Count>?]) -> Bool {
+  floors.size == fewest.size == design.garments.size
+    and is_stacked(design, floors)
+    and every size in 0..floors.size { is_fewest_in(floors[size], fewest[size]) }
+}
+
+// Picks a floor for each of the first `sizes` sizes, from the largest down, each under the last.
+spec fn traced(floors: [List<List<Count>>], sizes: Int, ceiling: [Count]) -> [List<Count>?] {
+  require 0 <= sizes <= floors.size
+  claim result.size == sizes
+  decreases sizes
+
+  if sizes == 0 { return [] }
+  found = floors[sizes - 1].find_where(floor => is_no_wider(floor, ceiling))
+    else return traced(floors, sizes - 1, ceiling) + [none]
+  traced(floors, sizes - 1, floors[sizes - 1][found]) + [some(floors[sizes - 1][found])]
+}
+
+proof fn traced_is_sound(
+  design: Pattern,
+  floors: [List<List<Count>>],
+  sizes: Int,
+  ceiling: [Count],
+) {
+  require is_stacked(design, floors), 0 <= sizes <= floors.size
+  require every size in 0..sizes { floors[size].is_empty() or clears(floors[size], ceiling) }
+  claim every solved in traced(floors, sizes, ceiling) {
+    if solved is some(counts) { is_no_wider(counts, ceiling) }
+  }
+
+  claim solves_those(traced(floors, sizes, ceiling), floors, sizes)
+  claim is_sound(design, traced(floors, sizes, ceiling))
+  decreases sizes
+
+  if sizes == 0 { return }
+  if floors[sizes - 1].find_where(floor => is_no_wider(floor, ceiling)) is some(found) {
+    traced_is_sound(design, floors, sizes - 1, floors[sizes - 1][found])
+  } else {
+    traced_is_sound(design, floors, sizes - 1, ceiling)
+  }
+}
+
+proof fn floor_leaves_room(
+  design: Pattern,
+  floors: [List<List<Count>>],
+  fewest: [List<Count>?],
+  size: Int,
+  way: List<Count>,
+) {
+  require are_fewest(design, floors, fewest), 0 <= size < floors.size, floors[size].has(way)
+  claim any rival: Grading {
+    leaves_room(design, rival, fewest, size) and rival[size] == some(way)
+  }
+
+  traced_is_sound(design, floors, size, way)
+  spec rival = traced(floors, size, way) + [some(way)]
+  prove is_sound(design, rival)
+  prove leaves_room(design, rival, fewest, size) and rival[size] == some(way)
+}
+
+proof fn fewest_is_exact(
+  design: Pattern,
+  floors: [List<List<Count>>],
+  fewest: [List<Count>?],
+  size: Int,
+) {
+  require are_fewest(design, floors, fewest), is_complete(design, floors), 0 <= size < floors.size
+  claim is_narrowest(design, fewest, size)
+  claim is_reached(design, fewest, size)
+
+  prove is_fewest_in(floors[size], fewest[size])
+  prove every rival: Grading {
+    if keeps_up(rival, fewest, size) { solves_those(rival, floors, size) }
+  }
+
+  prove every way in floors[size] {
+    any rival: Grading {
+      leaves_room(design, rival, fewest, size) and rival[size] == some(way)
+    }
+  } by {
+    floor_leaves_room(design, floors, fewest, size, way)
+  }
+}
+
+proof fn single_floors_are_sound(
+  design: Pattern,
+  floors: [List<List<Count>>],
+  fewest: [List<Count>?],
+) {
+  require are_fewest(design, floors, fewest)
+  claim if every found in floors { found.size <= 1 } { is_sound(design, fewest) }
+
+  prove every size in 0..floors.size {
+    if floors[size].size <= 1 and fewest[size] is some(counts) {
+      floors[size].size == 1 and counts == floors[size][0]
+    }
+  }
+}

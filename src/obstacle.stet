@@ -50,6 +50,29 @@ proof fn part_has_solution(stages: [Stage], start: Int, end: Int) {
   }
 }
 
+// The sections before the extra row, those after it and the sleeve can each be knitted alone.
+spec fn has_sound_parts(stages: [Stage], sleeves: Sleeves) -> Bool {
+  sleeves.start < stages.size
+    and has_solution(stages[..sleeves.row_at])
+    and has_solution(stages[sleeves.row_at..sleeves.start])
+    and has_solution(stages[sleeves.start..])
+}
+
+proof fn parts_have_solutions(garment: Garment) {
+  claim if garment.sleeves is some(sleeves) and has_way(garment) {
+    has_sound_parts(garment.stages, sleeves)
+  }
+
+  Sleeves { row_at, start, .. } = garment.sleeves else return
+  prove every counts: List<Count> {
+    if pattern.is_way(garment, counts) {
+      is_solution(garment.stages[..row_at], counts[..row_at])
+        and is_solution(garment.stages[row_at..start], counts[row_at..start])
+        and is_solution(garment.stages[start..], counts[start..])
+    }
+  }
+}
+
 fn is_solvable(stages: [Stage]) -> Bool {
   claim result == has_solution(stages)
 
@@ -62,6 +85,8 @@ fn find(stages: [Stage]) -> Obstacle {
     :conflict(start, end) => start < end <= stages.size and not has_solution(stages[start..end])
     :elsewhere => has_solution(stages)
   }
+
+  claim (result is :elsewhere) == has_solution(stages)
 
   // There's no earlier conflict, and this one would be gone without its first stage or its last.
   claim if result is :conflict(start, end) {
@@ -239,10 +264,14 @@ fn describe_conflict(stages: [Stage]) -> List<Text>? {
 // With sleeves, each of the three parts is taken alone.
 fn describe_first_conflict(garment: Garment) -> List<Text>? {
   claim if result is not none { not has_way(garment) }
-  claim if result is none and garment.sleeves is none { has_way(garment) }
+  claim (result is none) == match garment.sleeves {
+    some(sleeves) => has_sound_parts(garment.stages, sleeves)
+    none => has_way(garment)
+  }
 
   stages = garment.stages
   Sleeves { row_at, start, .. } = garment.sleeves else return describe_conflict(stages)
+  proof parts_have_solutions(garment)
   describe_conflict(stages[..row_at])
     else describe_conflict(stages[row_at..start])
     else describe_conflict(stages[start..])
@@ -250,7 +279,7 @@ fn describe_first_conflict(garment: Garment) -> List<Text>? {
 
 // Says why parts that can each be knitted can't be put together.
 fn describe_gap(stages: [Stage], sleeves: Sleeves) -> Text {
-  require sleeves.start < stages.size
+  proved require has_sound_parts(stages, sleeves)
 
   meeting = sleeves.meeting.name
   nearest =

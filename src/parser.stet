@@ -218,6 +218,7 @@ fn Block.stages(self, size: Int, size_count: Int) -> List<Stage> {
     result.size == @stage_count()
       and result[0].join is :adjust(_)
       and (result.size == 1 or pattern.has_wedge_motif(result[0], result[1]))
+      and every stage in result { stage.join is :adjust(_) | :wedges(_) }
   }
 
   name = (@heading else panic("only the top of the file has no heading")).section_name()
@@ -295,6 +296,7 @@ fn stages_of(sections: [Block], size: Int, size_count: Int) -> List<Stage> {
       and result.size >= sections.size
       and (result.is_empty() or result[0].join is :adjust(_))
       and every at in 1..result.size { pattern.has_wedge_motif(result[at - 1], result[at]) }
+      and every stage in result { stage.join is :adjust(_) | :wedges(_) }
   }
 
   var stages = List<Stage>()

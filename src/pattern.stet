@@ -63,10 +63,14 @@ pub data Garment { size: Text, stages: List<Stage>, sleeves: Sleeves? = none }
     every at in 1..stages.size { has_wedge_motif(stages[at - 1], stages[at]) },
     has_parts(stages, sleeves)
 
-// The extra row and the sleeves each begin where a section does.
+// The extra row and the sleeves each begin where a section does. Until `as_chain`, no stage's join
+// stands for either of them.
 pub fn has_parts(stages: [Stage], sleeves: Sleeves?) -> Bool {
   Sleeves { row_at, start, .. } = sleeves else return true
-  start < stages.size and stages[row_at].join is :adjust(_) and stages[start].join is :adjust(_)
+  start < stages.size
+    and stages[row_at].join is :adjust(_)
+    and stages[start].join is :adjust(_)
+    and stages.all(stage => stage.join is :adjust(_) | :wedges(_))
 }
 
 // The stage at which a sleeve meets the body.
@@ -152,6 +156,14 @@ pub spec fn is_solution(stages: [Stage], counts: [Count]) -> Bool {
     and every at in 1..stages.size { can_join(stages[at].join, counts[at - 1], counts[at]) }
 }
 
+// A join takes a sleeve's last count, and a split gives it its first.
+pub spec fn extra_row_of(sleeves: Sleeves, counts: [Count]) -> ExtraRow {
+  require sleeves.start < counts.size
+
+  sleeve = counts[if sleeves.meeting is :join { counts.size - 1 } else { sleeves.start }]
+  ExtraRow { meeting: sleeves.meeting, underarm: sleeves.underarm, sleeve }
+}
+
 // Whether the counts are a way to knit the whole garment, with its sleeves if it has any.
 pub spec fn is_way(garment: Garment, counts: [Count]) -> Bool {
   stages = garment.stages
@@ -165,7 +177,7 @@ pub spec fn is_way(garment: Garment, counts: [Count]) -> Bool {
     }
     and stages[sleeves.row_at].join is :adjust(most)
     and can_join(
-      :extra_row(sleeves.extra_row(counts[sleeves.top(stages)]), most),
+      :extra_row(extra_row_of(sleeves, counts), most),
       counts[sleeves.row_at - 1],
       counts[sleeves.row_at],
     )
@@ -260,6 +272,12 @@ pub fn Join.allows(self, before: Count, after: Count) -> Bool {
 pub fn Garment.as_chain(self, sleeve: Count) -> Garment {
   claim result.sleeves is none and result.stages.size == @stages.size
   claim every at, stage in result.stages { stage == Stage { ..@stages[at], join: stage.join } }
+  claim if @sleeves is some(sleeves) {
+    result.stages[sleeves.row_at].join is :extra_row(row, _)
+      and row == sleeves.extra_row(sleeve)
+      and every at, stage in result.stages { (stage.join is :new_piece) == (at == sleeves.start) }
+  }
+
   claim every counts: List<Count> {
     if @sleeves is some(sleeves) and counts.get(sleeves.top(@stages)) == sleeve {
       is_solution(result.stages, counts) == is_way(self, counts)

@@ -296,21 +296,25 @@ pub fn plan_with_sleeves(
 
   // No stitch of the body or of a sleeve is lost or invented, and both have the same underarm.
   claim leads(counts[sleeves.row_at - 1], result.0[sleeves.row_at], counts[sleeves.row_at])
-  claim result.1.share + result.1.underarm == counts[sleeves.top(garment.stages)]
-  claim result.1.underarm == sleeves.underarm and result.1.meeting == sleeves.meeting
+  claim is_divided(result.1, pattern.extra_row_of(sleeves, counts))
 
   // The first sleeve section is never adjusted, and every other stage goes on from the one before.
-  claim every row in result.0[sleeves.start] {
-    row is :straight(_, _) and stitches_used(row) == counts[sleeves.start]
-  }
-
+  claim every row in result.0[sleeves.start] { row is :straight(_, _) }
+  claim leads(counts[sleeves.start], result.0[sleeves.start], counts[sleeves.start])
   claim every at in 1..counts.size {
     at == sleeves.start or leads(counts[at - 1], result.0[at], counts[at])
   }
 
   sleeve = counts[sleeves.top(garment.stages)]
   holes = armholes(sleeves.extra_row(sleeve), counts[sleeves.row_at - 1])
-  (plan(garment.as_chain(sleeve), counts), holes)
+  chain = garment.as_chain(sleeve)
+  planned = plan(chain, counts)
+  prove every at in 1..counts.size {
+    at == sleeves.start or count_before(chain.stages, counts, at) == counts[at - 1]
+  }
+
+  prove chain.stages[sleeves.start].join is :new_piece
+  (planned, holes)
 }
 
 proof fn wider_wedge_stays_wider(

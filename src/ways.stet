@@ -37,6 +37,16 @@ pub spec fn is_most(garment: Garment, at: Int, most: Int) -> Bool {
   }
 }
 
+pub spec fn is_as_close(stages: [Stage], found: List<Count>?, other: [Count]) -> Bool {
+  found is some(counts) and cost_from(stages, counts, 0) <= cost_from(stages, other, 0)
+}
+
+// A search has covered the counts once it has got to `sleeve` in stage `top`, and tried `floors`
+// there.
+spec fn was_tried(counts: [Count], top: Int, sleeve: Int, floors: [List<Count>]) -> Bool {
+  counts.get(top) is some(own) and (own < sleeve or (own == sleeve and clears(floors, counts)))
+}
+
 fn lies_under(counts: [Count], other: [Count]) -> Bool {
   claim result == is_no_wider(counts, other)
 
@@ -118,8 +128,25 @@ pub fn narrowest_over(garment: Garment, floors: [List<Count>]) -> List<List<Coun
   top = sleeves.top(stages)
   var found = List<List<Count>>()
   for sleeve in stages[top].fewest()..stages[top].most() + 1 {
+    invariant every way in found { is_way(garment, way) and clears(floors, way) }
+    invariant every other: List<Count> {
+      if is_way(garment, other) and clears(floors, other) and other[top] < sleeve {
+        clears(found, other)
+      }
+    }
+
     chain = garment.as_chain(sleeve).stages
-    for floor in floors_at(chain, top, sleeve, floors) {
+    raised = floors_at(chain, top, sleeve, floors)
+    for at, floor in raised {
+      invariant every way in found { is_way(garment, way) and clears(floors, way) }
+      invariant every other: List<Count> {
+        if is_way(garment, other)
+            and clears(floors, other)
+            and was_tried(other, top, sleeve, raised[..at]) {
+          clears(found, other)
+        }
+      }
+
       way = narrowest.solve(chain, floor) else continue
       if way[top] == sleeve { add_floor(edit found, way) }
     }
@@ -138,8 +165,7 @@ pub fn closest_between(garment: Garment, floors: [List<Count>], ceiling: [Count]
   // If there's any such way then one is found, and no other is closer.
   claim every other: List<Count> {
     if is_way_between(garment, other, floors, ceiling) {
-      result is some(counts)
-        and cost_from(garment.stages, counts, 0) <= cost_from(garment.stages, other, 0)
+      is_as_close(garment.stages, result, other)
     }
   }
 
@@ -149,9 +175,31 @@ pub fn closest_between(garment: Garment, floors: [List<Count>], ceiling: [Count]
   top = sleeves.top(stages)
   var best: List<Count>? = none
   for sleeve in stages[top].fewest()..min(stages[top].most(), ceiling[top]) + 1 {
+    invariant if best is some(counts) { is_way_between(garment, counts, floors, ceiling) }
+    invariant every other: List<Count> {
+      if is_way_between(garment, other, floors, ceiling) and other[top] < sleeve {
+        is_as_close(stages, best, other)
+      }
+    }
+
     chain = garment.as_chain(sleeve).stages
+    prove every counts: List<Count> {
+      cost_from(chain, counts, 0) == cost_from(stages, counts, 0)
+    } by {
+      closest.cost_ignores_joins(stages, chain, counts, 0)
+    }
+
     limits = with_count(ceiling, top, sleeve)
-    for floor in floors_at(chain, top, sleeve, floors) {
+    raised = floors_at(chain, top, sleeve, floors)
+    for at, floor in raised {
+      invariant if best is some(counts) { is_way_between(garment, counts, floors, ceiling) }
+      invariant every other: List<Count> {
+        if is_way_between(garment, other, floors, ceiling)
+            and was_tried(other, top, sleeve, raised[..at]) {
+          is_as_close(stages, best, other)
+        }
+      }
+
       way = closest.solve(chain, floor, limits) else continue
       if best is some(kept) and not closest.is_closer(stages, way, kept) { continue }
       best = way
@@ -178,9 +226,23 @@ pub fn most_counts(garment: Garment) -> List<Count>? {
   top = sleeves.top(stages)
   var most: List<Count>? = none
   for sleeve in stages[top].fewest()..stages[top].most() + 1 {
+    invariant if most is some(counts) {
+      has_way(garment)
+        and counts.size == stages.size
+        and every at in 0..counts.size { reaches(garment, at, counts[at]) }
+    }
+
+    invariant every other: List<Count> {
+      if is_way(garment, other) and other[top] < sleeve {
+        most is some(counts) and is_no_wider(other, counts)
+      }
+    }
+
     chain = garment.as_chain(sleeve).stages
     way = widest.solve(chain, with_count(ceiling, top, sleeve)) else continue
     if way[top] < sleeve { continue }
+    prove is_way(garment, way)
+    prove every at in 0..way.size { reaches(garment, at, way[at]) }
     most = if most is some(kept) { wider_of(kept, way) } else { way }
   }
 
