@@ -62,13 +62,3 @@ proof fn cost_of_one_more(stages: [Stage], counts: [Count], count: Count, start:
 
   if start < counts.size { cost_of_one_more(stages, counts, count, start + 1) }
 }
-
-// The cost depends on the measurements, and not on how the stages are joined.
-pub proof fn cost_ignores_joins(stages: [Stage], other: [Stage], counts: [Count], start: Int) {
-  require 0 <= start <= stages.size == other.size
-  require every at, stage in other { stage == Stage { ..stages[at], join: stage.join } }
-  claim cost_from(other, counts, start) == cost_from(stages, counts, start)
-  decreases stages.size - start
-
-  if start < stages.size { cost_ignores_joins(stages, other, counts, start + 1) }
-}

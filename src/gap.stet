@@ -114,7 +114,6 @@ pub fn smallest(stages: [Stage], sleeves: Sleeves) -> Gap? {
     invariant every done in left[..tried] { is_nearest(best, done, needed) }
 
     for at, needs in needed {
-      invariant every done in left[..tried] { is_nearest(best, done, needed) }
       invariant is_nearest(best, leaves, needed[..at])
 
       gap = Gap { leaves, needs }

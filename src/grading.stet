@@ -163,8 +163,6 @@ fn narrowest_floors(design: Pattern) -> Floors {
   for size, garment in design.garments {
     invariant floors.size == size and every floor in last { floor.size == design.stage_count() }
     invariant design.has_sleeves() or last.size <= 1
-    invariant is_stacked(design, floors)
-    invariant is_complete(design, floors)
     invariant every smaller in floors {
       every floor in last { smaller.is_empty() or clears(smaller, floor) }
     }
@@ -213,9 +211,6 @@ fn closest_grading(design: Pattern, floors: Floors) -> Grading {
   var grading: Grading = List.filled(floors.size, none)
   var ceiling = List.filled(design.stage_count(), Count(pattern.max_number))
   for size, garment in reverse design.garments {
-    invariant grading.size == floors.size and ceiling.size == design.stage_count()
-    invariant is_sound(design, grading)
-
     // Widening a size never changes which sizes are possible.
     invariant every other in 0..floors.size {
       (grading[other] is none) == (other < size or floors[other].is_empty())
@@ -265,7 +260,6 @@ pub fn grade(design: Pattern) -> Graded {
 
   floors = narrowest_floors(design)
   fewest = floors.map(found => fewest_in(found))
-  prove are_fewest(design, floors, fewest)
   prove every size in 0..floors.size {
     is_narrowest(design, fewest, size) and is_reached(design, fewest, size)
   } by {

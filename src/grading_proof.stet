@@ -33,6 +33,8 @@ spec fn is_complete(design: Pattern, floors: [List<List<Count>>]) -> Bool {
   }
 }
 
+// No way that clears `floors` and fits under the larger sizes is closer than the one that was
+// chosen.
 spec fn is_closest_over(
   garment: pattern.Garment,
   floors: [List<Count>],
@@ -100,6 +102,7 @@ proof fn traced_is_sound(
   }
 }
 
+// A floor can be knitted along with all the smaller sizes, by tracing it back through their floors.
 proof fn floor_leaves_room(
   design: Pattern,
   floors: [List<List<Count>>],
@@ -115,7 +118,6 @@ proof fn floor_leaves_room(
   traced_is_sound(design, floors, size, way)
   spec rival = traced(floors, size, way) + [some(way)]
   prove is_sound(design, rival)
-  prove leaves_room(design, rival, fewest, size) and rival[size] == some(way)
 }
 
 proof fn fewest_is_exact(
@@ -127,11 +129,6 @@ proof fn fewest_is_exact(
   require are_fewest(design, floors, fewest), is_complete(design, floors), 0 <= size < floors.size
   claim is_narrowest(design, fewest, size)
   claim is_reached(design, fewest, size)
-
-  prove is_fewest_in(floors[size], fewest[size])
-  prove every rival: Grading {
-    if keeps_up(rival, fewest, size) { solves_those(rival, floors, size) }
-  }
 
   prove every way in floors[size] {
     any rival: Grading {

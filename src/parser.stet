@@ -300,12 +300,7 @@ fn stages_of(sections: [Block], size: Int, size_count: Int) -> List<Stage> {
   }
 
   var stages = List<Stage>()
-  for at, section in sections {
-    invariant stages.size == sections[..at].sum(done => done.stage_count()) and stages.size >= at
-    invariant stages.is_empty() or stages[0].join is :adjust(_)
-
-    stages.append(section.stages(size, size_count))
-  }
+  for section in sections { stages.append(section.stages(size, size_count)) }
 
   stages
 }
