@@ -4,7 +4,7 @@
 // stage. A section that's shaped in wedges is two: where it starts, and where it ends. Sleeves
 // are a second chain, whose top meets the body at the extra row.
 
-// The largest number in a pattern, and the most stitches in a row. It keeps the arithmetic exact.
+// The largest number in a pattern, and the most stitches in a stage. It keeps the arithmetic exact.
 pub const max_number = 1_000_000
 
 // Inches and gauges are in thousandths, so their product is in millionths of a stitch.
@@ -273,8 +273,12 @@ pub fn Garment.as_chain(self, sleeve: Count) -> Garment {
   claim result.sleeves is none and result.stages.size == @stages.size
   claim every at, stage in result.stages { stage == Stage { ..@stages[at], join: stage.join } }
   claim if @sleeves is some(sleeves) {
-    result.stages[sleeves.row_at].join is :extra_row(row, _)
+    result.stages[sleeves.row_at].join is :extra_row(row, most)
       and row == sleeves.extra_row(sleeve)
+      and @stages[sleeves.row_at].join == :adjust(most)
+      and every at, stage in result.stages {
+        at == sleeves.row_at or at == sleeves.start or stage == @stages[at]
+      }
       and every at, stage in result.stages { (stage.join is :new_piece) == (at == sleeves.start) }
   }
 
