@@ -4,7 +4,7 @@
 None.
 
 ## Rules that must always hold
-1. Every row uses exactly the stitches that the previous row left.
+1. Every row uses exactly the stitches that the previous row left, besides the sleeves' at a join.
 2. Each section holds whole motifs, and a yoke's wedges are equal.
 3. Each section is within its tolerance, and no adjustment is larger than the pattern allows.
 4. A larger size is never narrower than a smaller one: in a straight section, at either end of a

@@ -45,10 +45,15 @@ any is impossible, 2 if the pattern can't be read, and 3 if the output couldn't 
 | `repeat 11 + 3` | A multiple of 11 stitches, and 3 more. Without it, the section is plain. |
 | `wedges 8` | Shapes the section in 8 equal wedges, from its `width` to the width on the next line. |
 | `shrink to 19 20 21` | Where the wedges end. For a yoke that's knitted from the neck down, write `grow to`. |
+| `sleeve Cuff` | Starts a section of both sleeves, called "Sleeve Cuff". It goes wherever `section` could, and takes the same lines. |
+| `join 8` | Joins the sleeves at the start of this section, with 8 stitches held at each underarm. From the neck down, write `split 8`. |
+
+A pattern with sleeves has exactly one `join` or `split`, in a `section` that isn't the first. Sleeve
+sections are knitted in order, so start with the cuff for a join, and with the upper arm for a split.
 
 `gauge`, `tolerance` and `adjust` may go at the top, and a section may give its own. Widths, `rows`,
-`tolerance` and `adjust` take one value for all the sizes, or one for each. A `#` at the start of a
-line, or by itself after a line's words, begins a comment.
+`tolerance`, `adjust`, `join` and `split` take one value for all the sizes, or one for each. A `#` at
+the start of a line, or by itself after a line's words, begins a comment.
 
 ## What it prints
 
@@ -88,10 +93,38 @@ that's to blame gets a line. With a neck of 29 for 19 in size XS of examples/fer
 Where several sets of counts would do, it takes the one that's closest to the measurements. The rows
 are written for the right side, as in the round. On a wrong-side row of flat knitting, purl instead.
 
+## Sleeves
+
+The section that joins or splits starts with an extra row, and is adjusted from what that leaves. With
+161 stitches in the body, 60 in a sleeve and 8 at each underarm, that's one of these:
+
+    k72, hold 8, k52 from a sleeve, k73, hold 8, k52 from a sleeve. (249 sts)
+    k72, hold 52, cast on 8, k73, hold 52, cast on 8. (161 sts)
+
+The sleeves' lines come last in the table. Each size gets a block called "Size S, sleeves (make 2)",
+before the body's for a join and after it for a split.
+
+If a size can't be knitted by itself, three parts are taken alone: the sections before the extra row,
+those after it, and the sleeve. The first that can't be knitted is explained. If all can, it says one
+of these:
+
+    There are too few stitches for the join.
+    At the nearest, the join leaves 248 sts, but Yoke needs 264 sts.
+
+A wider sleeve can make up for a narrower body, so a size that's held back by a smaller one may have no
+place to list. It then says:
+
+    No one place is to blame: the join can't make them all wide enough at once.
+
+Twelve sizes of twelve sections, at 8 stitches per inch with 2 inches of tolerance, usually take well
+under a second. The time grows with the square of the stitches in tolerance. It can also grow steeply,
+to minutes or more, if several sections of both body and sleeve each stop growing at a different size,
+and their `adjust` jumps at just that size.
+
 ## What's proved, and what's tested
 
 These are proved for every pattern, once it has been read. The proofs are about the counts and the
-planned rows, and stop where those are put into words.
+planned rows, and stop where those are put into words. "Section" includes a sleeve's.
 
 - Each section holds whole motifs and is within its tolerance, and so are both ends of a yoke. No
   adjustment is larger than allowed.
@@ -102,20 +135,26 @@ planned rows, and stop where those are put into words.
   size or be wider than a larger one.
 - Every planned row uses exactly the stitches that the previous row left, and each section's rows end
   on its count.
-- A section has just the rows that were asked for, after one adjusting row if the count changes. A
-  straight section's rows are all in its motif. Each of a yoke's rows is plain, or is made of the
-  number of equal wedges that was asked for.
+- No stitch is lost or invented at a join or a split. The extra row uses just what's on the needle, and
+  a sleeve's stitches are just its share and an underarm like the body's. Back, front and share each
+  have a stitch, and the front gets any odd one. The first sleeve section is never adjusted.
+- A section has just the rows that were asked for, after any extra row, and one adjusting row if the
+  count changes. A straight section's rows are all in its motif. Each of a yoke's rows is plain, or is
+  made of the number of equal wedges that was asked for.
 - Every stretch of an adjusting row has its exact share of the increases or decreases, rounded up or
   down. So does every run of a yoke's rows, of the shaping rows. Each of a yoke's rows is as near to
   a straight slope between its ends as whole wedges allow.
-- A size is called impossible only if no counts could solve it along with the smaller sizes that were
-  solved. The sections or yoke ends that are blamed really can't be knitted together, and could be
-  without the first of them or the last.
+- A size is called impossible only if no counts, for its body and sleeves together, could solve it
+  along with the smaller sizes that were solved. The sections or yoke ends that are blamed really can't
+  be knitted together, and could be without the first of them or the last.
+- A join or a split is only said to have a gap, or too few stitches, if each of the three parts can be
+  knitted alone and the whole can't. A gap is found just when some ways of knitting them allow the
+  extra row, and it's the smallest, with ties going to the smaller first number and then the second.
 - The counts that a blamed section needs are exactly those that suit it. If none does, the nearest
   counts are the closest on either side of its width that hold whole motifs.
-- A size that's impossible only because of smaller ones has at least one place to blame. The places
-  that are found are just those where its "at most" is below the "at least" of the last smaller size
-  that was solved, in the table's order.
+- If a size is impossible only because of smaller ones, the places that are found to blame are just
+  those where its "at most" is below the "at least" of the last smaller size that was solved, in the
+  table's order. Without sleeves, there's at least one.
 - Both of those counts can be reached, and neither can be passed: "at most" by any way of knitting the
   size alone, and "at least" by any way of knitting the smaller size with the solved sizes below it.
 
@@ -131,8 +170,11 @@ These are only tested:
 - Putting the rows and the table into words, and that this doesn't crash. A simulated knitter follows
   the printed rows of those patterns, stitch by stitch. What it knits is checked for the rules above
   on motifs, tolerances, adjustments, rows and sizes, and against the table's counts and inches.
+  That includes the lines that set a sleeve aside, pick it up and graft the underarms.
 - The wording of an explanation, with its inches, the limits that it quotes, and a line for each place
-  that was found to blame. It's compared with one that's found by trying every count.
-- That a long pattern is solved and explained quickly, which is tried with 200,000 sections.
+  that was found to blame or one that says there's none. So is which of the three parts is explained
+  first. It's compared with one that's found by trying every count.
+- That a long pattern is solved and explained quickly, which is tried with 200,000 sections, and with
+  twelve sizes that have sleeves.
 - Which counts a tie goes to, which is compared with trying every count on small patterns.
 - The command line and the exit codes.
