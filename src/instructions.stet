@@ -1,6 +1,6 @@
 // Words a row as a knitting instruction, such as "k3, k2tog, (k5, k2tog) 4 times, k2".
 import ./pattern { Change, Motif }
-import ./rows { Armholes, Row }
+import ./rows { Armholes, Pairs, Row }
 import ./wording
 
 pub const abbreviations =
@@ -75,6 +75,14 @@ fn motifs(motif: Motif, times: Int) -> Text {
   "work the {motif.length}-st repeat {how_often}{extra}"
 }
 
+// An ssk leans the other way from a k2tog, and so mirrors it.
+fn pair(pairs: Pairs) -> Text {
+  mirrored = if pairs.change is :decrease { "ssk" } else { "kfb" }
+  middle = if pairs.inner == 0 { "" } else { "k{2 * pairs.inner}, " }
+  edge = if pairs.margin == 0 { "" } else { ", k{pairs.margin}" }
+  "{step(pairs.margin, pairs.change)}, {middle}{mirrored}{edge}"
+}
+
 fn extra_row(holes: Armholes) -> Text {
   armhole = match holes.meeting {
     :join => "hold {holes.underarm}, k{holes.share} from a sleeve"
@@ -89,6 +97,7 @@ pub fn for_row(row: Row) -> Text {
     :straight(motif, times) => motifs(motif, times)
     :adjusting(change, places) => adjustment(change, places)
     :shaping(change, wedges, plain) => repeated(step(plain, change), wedges)
+    :paired(pairs) => repeated(pair(pairs), pairs.count)
     :extra(holes) => extra_row(holes)
   }
 }

@@ -11,6 +11,19 @@ test for_row {
   :shaping(:decrease, 1, 5)                     => "k5, k2tog"
 }
 
+fn paired(change: Change, count: Int, margin: Int, inner: Int) -> Text {
+  for_row(:paired(Pairs { change, count, margin, inner }))
+}
+
+test paired {
+  :increase, 1, 1, 20 => "k1, kfb, k40, kfb, k1"
+  :decrease, 1, 1, 27 => "k1, k2tog, k54, ssk, k1"
+  :decrease, 2, 1, 12 => "(k1, k2tog, k24, ssk, k1) 2 times"
+  :increase, 3, 0, 7  => "(kfb, k14, kfb) 3 times"
+  :decrease, 1, 2, 0  => "k2, k2tog, ssk, k2"
+  :decrease, 4, 0, 0  => "(k2tog, ssk) 4 times"
+}
+
 test "the extra row starts with the back" {
   holes = Armholes { meeting: :join, back: 72, front: 73, share: 52, underarm: 8 }
   expect for_row(:extra(holes)) == "k72, hold 8, k52 from a sleeve, k73, hold 8, k52 from a sleeve"

@@ -22,7 +22,9 @@ pub data Motif { length: Positive = 1, extra: Count = 0 }
 pub type Change = decrease | increase
 
 // Each shaping row makes one change in each wedge, and there are at most `rows` such rows.
-pub data Wedges { count: Positive, change: Change, rows: Positive }
+// Wedges that are paired have a `margin`: the plain stitches between a pair's edge and its shaping.
+pub data Wedges { count: Positive, change: Change, rows: Positive, margin: Count? = none }
+  where margin is none or count % 2 == 0
 
 // Sleeves are joined to a body that's knitted from the hem up, or split from one that's knitted
 // from the neck down.
@@ -230,7 +232,7 @@ pub fn ExtraRow.leaves(self, before: Count) -> Int {
 pub fn Join.fewest_after(self, before: Count) -> Int {
   match self {
     :adjust(most) => max(before - most, before.ceil_div(2))
-    :wedges(Wedges { change: :decrease, count, rows }) => before - count * rows
+    :wedges(Wedges { change: :decrease, count, rows, .. }) => before - count * rows
     :wedges(Wedges { change: :increase, .. }) => before
     :extra_row(row, _) if not row.fits(before) => 1  // This is over `most_after`, so none will do.
     :extra_row(row, most) => max(row.leaves(before) - most, row.leaves(before).ceil_div(2))
@@ -243,7 +245,7 @@ pub fn Join.most_after(self, before: Count) -> Int {
   match self {
     :adjust(most) => min(before + most, before * 2)
     :wedges(Wedges { change: :decrease, .. }) => before
-    :wedges(Wedges { change: :increase, count, rows }) => before + count * rows
+    :wedges(Wedges { change: :increase, count, rows, .. }) => before + count * rows
     :extra_row(row, _) if not row.fits(before) => 0
     :extra_row(row, most) => min(row.leaves(before) + most, row.leaves(before) * 2)
     :new_piece => max_number
@@ -254,7 +256,7 @@ pub fn Join.most_after(self, before: Count) -> Int {
 pub fn Join.most_before(self, after: Count) -> Int {
   match self {
     :adjust(most) => min(after + most, after * 2)
-    :wedges(Wedges { change: :decrease, count, rows }) => after + count * rows
+    :wedges(Wedges { change: :decrease, count, rows, .. }) => after + count * rows
     :wedges(Wedges { change: :increase, .. }) => after
     :extra_row(row, most) => max(min(after + most, after * 2) + 2 * (row.held() - row.added()), 0)
     :new_piece => max_number

@@ -132,7 +132,7 @@ fn join_line(join: Join) -> Text {
   match join {
     :adjust(0) => "    then no adjustment is allowed"
     :adjust(most) => "    then one row may adjust by {stitches(most)}, and at most halve or double"
-    :wedges(Wedges { count, change, rows }) => {
+    :wedges(Wedges { count, change, rows, .. }) => {
       verb = if change is :decrease { "shrink" } else { "grow" }
       amount = "{stitches(count * rows)} in {rows.with_noun("row", "rows")}"
       "    then the wedges can {verb} by up to {amount}"

@@ -15,12 +15,18 @@ pub data Armholes {
   underarm: Positive,
 }
 
-// A decrease (k2tog) uses two stitches and leaves one. An increase (kfb) uses one and leaves two.
+// Wedges that are taken two at a time. From its edge to its middle, a pair has `margin` plain
+// stitches, a change and `inner` plain stitches. Its second half is the first in reverse.
+pub data Pairs { change: Change, count: Positive, margin: Count, inner: Count }
+
+// A decrease (k2tog or ssk) uses two stitches and leaves one. An increase (kfb) uses one and leaves
+// two.
 pub type Row =
   | straight(motif: Motif, times: Count)
   | adjusting(change: Change, places: List<Bool>)  // A place is a change, or else a plain stitch.
   // Each wedge is `plain`, then a change.
   | shaping(change: Change, wedges: Positive, plain: Count)
+  | paired(Pairs)
   | extra(Armholes)
 
 // The stitches around the body, below the armholes.
@@ -28,6 +34,11 @@ spec fn in_body(holes: Armholes) -> Int { holes.back + holes.front + 2 * holes.u
 
 // The stitches around the yoke, above them.
 spec fn in_yoke(holes: Armholes) -> Int { holes.back + holes.front + 2 * holes.share }
+
+// The stitches in all the pairs, if each change counts as `per_change`.
+spec fn in_pairs(pairs: Pairs, per_change: Int) -> Int {
+  2 * pairs.count * (pairs.margin + per_change + pairs.inner)
+}
 
 // This counts what's taken from the previous row, so it leaves out the sleeves that a join adds.
 pub spec fn stitches_used(row: Row) -> Int {
@@ -37,6 +48,7 @@ pub spec fn stitches_used(row: Row) -> Int {
     :adjusting(:increase, places) => places.size
     :shaping(:decrease, wedges, plain) => wedges * (plain + 2)
     :shaping(:increase, wedges, plain) => wedges * (plain + 1)
+    :paired(pairs) => in_pairs(pairs, if pairs.change is :decrease { 2 } else { 1 })
     :extra(holes) => if holes.meeting is :join { in_body(holes) } else { in_yoke(holes) }
   }
 }
@@ -48,6 +60,7 @@ pub spec fn stitches_left(row: Row) -> Int {
     :adjusting(:increase, places) => places.size + marks_in(places)
     :shaping(:decrease, wedges, plain) => wedges * (plain + 1)
     :shaping(:increase, wedges, plain) => wedges * (plain + 2)
+    :paired(pairs) => in_pairs(pairs, if pairs.change is :decrease { 1 } else { 2 })
     :extra(holes) => if holes.meeting is :join { in_yoke(holes) } else { in_body(holes) }
   }
 }
@@ -100,6 +113,8 @@ pub spec fn ends_with_motifs(stage: Stage, rows: [Row]) -> Bool {
   }
 }
 
+spec fn is_shaping(row: Row) -> Bool { row is :shaping(_, _, _) | :paired(_) }
+
 // An adjustment is spread evenly along its row, and a yoke's shaping evenly among its rows.
 pub spec fn is_shaped_evenly(stage: Stage, rows: [Row]) -> Bool {
   match stage.join {
@@ -107,7 +122,7 @@ pub spec fn is_shaped_evenly(stage: Stage, rows: [Row]) -> Bool {
       if row is :adjusting(_, places) { is_even(places) }
     }
     :wedges(wedges) => wedges.rows <= rows.size
-      and is_even(rows[..wedges.rows].map(row => row is :shaping(_, _, _)))
+      and is_even(rows[..wedges.rows].map(row => is_shaping(row)))
       and every row in rows[..wedges.rows] { is_in_wedges(row, wedges) }
   }
 }
@@ -116,8 +131,21 @@ pub spec fn is_in_wedges(row: Row, wedges: Wedges) -> Bool {
   match row {
     :straight(motif, _) => motif == Motif {}
     :adjusting(_, _) | :extra(_) => false
-    :shaping(change, count, _) => change == wedges.change and count == wedges.count
+    :shaping(change, count, _) => {
+      change == wedges.change and count == wedges.count and wedges.margin is none
+    }
+    :paired(pairs) => {
+      pairs.change == wedges.change
+        and 2 * pairs.count == wedges.count
+        and has_margin(pairs, wedges)
+    }
   }
+}
+
+// The margin is the one that was asked for. It's only ever less if it has all the plain stitches.
+spec fn has_margin(pairs: Pairs, wedges: Wedges) -> Bool {
+  wedges.margin is some(asked)
+    and (pairs.margin == asked or (pairs.margin < asked and pairs.inner == 0))
 }
 
 // A wedge's stitches after `worked` rows, on the straight line from `first` stitches to `last`.
@@ -145,6 +173,9 @@ pub fn Row.stitch_count(self) -> Int {
     :adjusting(:decrease, places) => places.size
     :adjusting(:increase, places) => places.size + places.count(is_change => is_change)
     :shaping(change, wedges, plain) => wedges * (plain + if change is :decrease { 1 } else { 2 })
+    :paired(Pairs { change, count, margin, inner }) => {
+      2 * count * (margin + inner + if change is :decrease { 1 } else { 2 })
+    }
     :extra(holes) => {
       holes.back
         + holes.front
@@ -177,27 +208,37 @@ fn adjusting_row(before: Int, after: Positive) -> Row {
   :adjusting(change, spread.evenly((after - before).abs(), min(before, after)))
 }
 
+// Makes one change in each wedge, which has `plain` other stitches.
+fn shaping_row(wedges: Wedges, plain: Count) -> Row {
+  Wedges { change, count, .. } = wedges
+  asked = wedges.margin else return :shaping(change, count, plain)
+
+  // Near the tip of a crown, the whole margin would take more stitches than the row has.
+  margin = min(asked, plain)
+  :paired(Pairs { change, count: count / 2, margin, inner: plain - margin })
+}
+
 // Works all of a yoke's rows, from `first` stitches in each wedge to `last`.
 fn wedge_rows(wedges: Wedges, first: Positive, last: Positive) -> List<Row> {
   require 0 <= (if wedges.change is :decrease { first - last } else { last - first }) <= wedges.rows
   claim result.size == wedges.rows and leads(first * wedges.count, result, last * wedges.count)
-  claim is_even(result.map(row => row is :shaping(_, _, _)))
+  claim is_even(result.map(row => is_shaping(row)))
   claim every row in result { is_in_wedges(row, wedges) }
   claim keeps_to_slope(wedges, first, result, last)
 
   step = if wedges.change is :decrease { -1 } else { 1 }
   schedule = spread.evenly((last - first).abs(), wedges.rows)
   var rows = List<Row>(), width: Int = first
-  for at, is_shaping in schedule {
+  for at, is_due in schedule {
     invariant width == first + step * marks_in(schedule[..at])
-    invariant rows.map(row => row is :shaping(_, _, _)) == schedule[..at]
+    invariant rows.map(row => is_shaping(row)) == schedule[..at]
     invariant leads(first * wedges.count, rows, width * wedges.count)
     invariant every done in 0..at {
       stitches_left(rows[done]) == wedge_width(wedges, first, last, done + 1) * wedges.count
     }
 
-    if is_shaping {
-      rows.push(:shaping(wedges.change, wedges.count, min(width, width + step) - 1))
+    if is_due {
+      rows.push(shaping_row(wedges, min(width, width + step) - 1))
       width += step
     } else {
       rows.push(:straight(Motif {}, width * wedges.count))

@@ -49,6 +49,26 @@ test "a yoke can grow on every row" {
     == [:shaping(:increase, 8, 0), :shaping(:increase, 8, 1)]
 }
 
+test "paired wedges are shaped on the same rows, two at a time" {
+  pairs = Pairs { change: :decrease, count: 2, margin: 1, inner: 12 }
+  expect wedge_rows(Wedges { count: 4, change: :decrease, rows: 5, margin: 1 }, 15, 13) == [
+    :straight(Motif {}, 60),
+    :paired(pairs),
+    :straight(Motif {}, 56),
+    :paired(Pairs { ..pairs, inner: 11 }),
+    :straight(Motif {}, 52),
+  ]
+}
+
+test "only a row that's too narrow for the margin has less of it" {
+  wedges = Wedges { count: 2, change: :increase, rows: 4, margin: 2 }
+  rows = wedge_rows(wedges, 1, 5)
+  expect rows.map(row => row.stitch_count()) == [4, 6, 8, 10]
+  expect rows == [(0, 0), (1, 0), (2, 0), (2, 1)].map(((margin, inner)) => {
+    Row.paired(Pairs { change: :increase, count: 1, margin, inner })
+  })
+}
+
 // NOTES.md puts this to the owner.
 test "a larger yoke with more rows can be the narrower one partway" {
   wedges = Wedges { count: 8, change: :increase, rows: 40 }
