@@ -24,6 +24,7 @@ table Keyword | suits_top: Bool | suits_section: Bool {
   grow        | false           | true
   join        | false           | true
   split       | false           | true
+  paired      | false           | true
 }
 
 data Line { number: Int, keyword: Keyword, words: List<Text> } where not words.is_empty()
@@ -207,6 +208,22 @@ fn Block.shaping(self) -> (Change, Line)? {
   (change, Line { ..line, words: copy line.words[1..] })
 }
 
+fn Line.wedge_count(self) -> Positive { @whole_number(@text(), 1) }
+
+// Returns the number on a section's 'paired' line, if it has one.
+fn Block.margin(self) -> Count? {
+  line = try @lines.get(:paired)
+  wedges = @lines.get(:wedges) else fail line.mistake("'paired' needs a section with wedges")
+  count = wedges.wedge_count()
+  if count % 2 != 0 {
+    fail line.mistake("'paired' needs an even number of wedges, and not {count}")
+  }
+
+  line.whole_number(line.text(), 0) catch _ {
+    fail line.mistake("'paired' takes one whole number from 0 to 1,000,000 for all the sizes")
+  }
+}
+
 spec fn Block.stage_count(self) -> Int {
   if @lines.has(:shrink) or @lines.has(:grow) { 2 } else { 1 }
 }
@@ -225,17 +242,18 @@ fn Block.stages(self, size: Int, size_count: Int) -> List<Stage> {
   start = @stage(name, @required(:width), size, size_count)
   row_counts = @required(:rows)
   rows: Positive = row_counts.whole_number(row_counts.word_for(size, size_count), 1)
+  margin = @margin()
 
   (change, final_widths) = @shaping() else {
     motif = if @lines.get(:repeat) is some(line) { line.motif() } else { Motif {} }
     return [Stage { ..start, motif, rows }]
   }
 
-  wedge_counts = @required(:wedges)
-  count: Positive = wedge_counts.whole_number(wedge_counts.text(), 1)
+  count = @required(:wedges).wedge_count()
+  wedges = Wedges { count, change, rows, margin }
   motif = Motif { length: count }
   end = @stage("{name} (end)", final_widths, size, size_count)
-  [Stage { ..start, motif }, Stage { ..end, motif, join: :wedges(Wedges { count, change, rows }) }]
+  [Stage { ..start, motif }, Stage { ..end, motif, join: :wedges(wedges) }]
 }
 
 fn Block.is_sleeve(self) -> Bool { @heading?.keyword == :sleeve }

@@ -142,6 +142,34 @@ test "wedges that don't make sense are refused" {
     == "9: a section with wedges can't have a repeat, since each wedge is one"
 }
 
+const crown = "{hem}wedges 8\nshrink to 9\n"  // Lines 4 to 8.
+
+test "every size gets the margin of its own section's 'paired' line" {
+  margin = each(0, 1, 1_000_000)
+  wedges = Wedges { count: 8, change: :decrease, rows: 2 }
+  for garment in parse("{top}{crown}paired {margin}\n{crown}").garments {
+    expect garment.stages[1].join == :wedges(Wedges { ..wedges, margin })
+    expect garment.stages[3].join == :wedges(wedges)
+  }
+}
+
+test "a 'paired' line that doesn't belong is named" {
+  expect complaint("{top}paired 1\n{crown}") == "4: 'paired' belongs in a section"
+  expect complaint("{top}{crown}paired 1\npaired 1") == "10: 'paired' was already given on line 9"
+  expect complaint("{top}{hem}paired 1\n{each("", "repeat 4", "shrink to 9", crown)}")
+    == "7: 'paired' needs a section with wedges"
+
+  odd = each(1, 7)
+  expect complaint("{top}{hem}paired 0\nwedges {odd}\ngrow to 50")
+    == "7: 'paired' needs an even number of wedges, and not {odd}"
+}
+
+test "a 'paired' line has one whole number" {
+  expect complaint("{top}{crown}paired") == "9: 'paired' needs something after it"
+  expect complaint("{top}{crown}paired {each("1 2", "1 1", "-1", "+1", "1.5", "x", "1000001")}")
+    == "9: 'paired' takes one whole number from 0 to 1,000,000 for all the sizes"
+}
+
 const neck = "section Neck\nwidth 50\nrows 2\n"
 const cuff = "sleeve Cuff\nwidth 9\nrows 2\n"
 
