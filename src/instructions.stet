@@ -3,8 +3,12 @@ import ./pattern { Change, Motif }
 import ./rows { Armholes, Pairs, Row }
 import ./wording
 
-pub const abbreviations =
-  "k = knit, k2tog = knit two together, kfb = knit into the front and the back of one stitch"
+pub fn abbreviations(with_ssk: Bool) -> Text {
+  usual =
+    "k = knit, k2tog = knit two together, kfb = knit into the front and the back of one stitch"
+  if not with_ssk { return usual }
+  "{usual}, ssk = slip two knitwise and knit them together through the back"
+}
 
 // A bracket that holds more steps than this is too hard to follow while knitting.
 const longest_bracket = 8
@@ -81,6 +85,10 @@ fn pair(pairs: Pairs) -> Text {
   middle = if pairs.inner == 0 { "" } else { "k{2 * pairs.inner}, " }
   edge = if pairs.margin == 0 { "" } else { ", k{pairs.margin}" }
   "{step(pairs.margin, pairs.change)}, {middle}{mirrored}{edge}"
+}
+
+pub fn has_ssk(planned: [List<Row>]) -> Bool {
+  planned.any(rows => rows.any(row => row is :paired(Pairs { change: :decrease, .. })))
 }
 
 fn extra_row(holes: Armholes) -> Text {

@@ -7,6 +7,9 @@ import ./pattern { Count, Garment, Pattern, Stage }
 import ./rows { Row }
 import ./wording
 
+// How to knit one size, and whether any of its rows has an ssk.
+data Directions { text: Text, has_ssk: Bool }
+
 // A line for each stage, and a column for each size.
 fn count_table(design: Pattern, graded: Grading) -> Text {
   var header: List<Text> = ["Stitches"]
@@ -68,19 +71,22 @@ fn body_directions(size: Str, stages: [Stage], counts: [Count], planned: [List<R
 }
 
 // The pieces come in the order that they're knitted.
-fn directions(garment: Garment, counts: [Count]) -> Text {
+fn directions(garment: Garment, counts: [Count]) -> Directions {
   proved require pattern.is_way(garment, counts)
 
   stages = garment.stages
-  sleeves = garment.sleeves
-    else return body_directions(garment.size, stages, counts, rows.plan(garment, counts))
+  sleeves = garment.sleeves else {
+    planned = rows.plan(garment, counts)
+    text = body_directions(garment.size, stages, counts, planned)
+    return Directions { text, has_ssk: instructions.has_ssk(planned) }
+  }
 
   (planned, holes) = rows.plan_with_sleeves(garment, sleeves, counts)
   start = sleeves.start
   body = body_directions(garment.size, stages[..start], counts[..start], planned[..start])
   (share, underarm) = (wording.stitches(holes.share), wording.stitches(holes.underarm))
   var sleeve = "Size {garment.size}, sleeves (make 2)\n"
-  match sleeves.meeting {
+  text = match sleeves.meeting {
     :join => {
       sleeve.add(cast_on(counts[start]))
       add_rows(edit sleeve, stages[start..], planned[start..])
@@ -94,6 +100,8 @@ fn directions(garment: Garment, counts: [Count]) -> Text {
       "{body}\n{sleeve}"
     }
   }
+
+  Directions { text, has_ssk: instructions.has_ssk(planned) }
 }
 
 // Says why `size` is impossible. `last_solved` is the last size before it that has counts.
@@ -136,12 +144,14 @@ pub fn write(design: Pattern, graded: Graded) -> Text {
   var text = if design.title is some(title) { "{title}\n\n" } else { "" }
   text.add(count_table(design, graded.chosen))
 
-  var last_solved: Size? = none
+  var last_solved: Size? = none, has_ssk = false
   for size, garment in design.garments {
     invariant last_solved == graded.chosen[..size].find_last_where(counts => counts is not none)
 
     if graded.chosen[size] is some(counts) {
-      text.add("\n{directions(garment, counts)}")
+      written = directions(garment, counts)
+      text.add("\n{written.text}")
+      has_ssk = has_ssk or written.has_ssk
       last_solved = size
     } else {
       text.add("\nSize {garment.size} is impossible.\n")
@@ -150,7 +160,7 @@ pub fn write(design: Pattern, graded: Graded) -> Text {
   }
 
   if graded.chosen.any(counts => counts is not none) {
-    text.add("\n{instructions.abbreviations}\n")
+    text.add("\n{instructions.abbreviations(has_ssk)}\n")
   }
 
   text

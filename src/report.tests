@@ -66,6 +66,22 @@ test "each impossible size says why" {
   ]
 }
 
+// Whether the last line explains ssk, for two sizes that start with 8 stitches in 2 wedges.
+fn explains_ssk(shaping: Str) -> Bool {
+  top = "title ssk\nsizes S M\ngauge 1\ntolerance 0\n"
+  output = printed("{top}section k2tog, ssk, k1\nwidth 8\nwedges 2\nrows 1\n{shaping}")
+  output.ends_with("stitch, ssk = slip two knitwise and knit them together through the back\n")
+}
+
+test explains_ssk {
+  "paired 1\nshrink to 6"   => true
+  "paired 1\nshrink to 6 8" => true   // Only the first size has a shaping row.
+  "paired 1\nshrink to 8 6" => false  // The only size that has one is too narrow.
+  "paired 1\nshrink to 8"   => false
+  "paired 1\ngrow to 10"    => false
+  "shrink to 6"             => false  // The word is only in names.
+}
+
 // A pattern with one size and one section. The inches and the gauge are in thousandths.
 fn swatch(gauge: Int, width: Int, tolerance: Int) -> Text {
   printed("""
@@ -248,7 +264,7 @@ fn with_sleeves(meeting: pattern.Meeting, before: Stage, after: Stage) -> Garmen
 }
 
 test "sleeves that are joined come before the body" {
-  expect directions(with_sleeves(:join, body, yoke), [7, 9, 3]) == """
+  expect directions(with_sleeves(:join, body, yoke), [7, 9, 3]).text == """
     Size Doll, sleeves (make 2)
       Cast on 3 sts.
       Sleeve Arm
@@ -269,7 +285,7 @@ test "sleeves that are joined come before the body" {
 }
 
 test "sleeves that are split come after the body" {
-  expect directions(with_sleeves(:split, yoke, body), [9, 7, 3]) == """
+  expect directions(with_sleeves(:split, yoke, body), [9, 7, 3]).text == """
     Size Doll
       Cast on 9 sts.
       Yoke
