@@ -5,7 +5,7 @@
 // be possible, and values that are generated one by one seldom are.
 import random { Rng }
 import ./model
-import ./pattern { Change, Garment, Motif, Pattern, Stage, Thousandths, Wedges }
+import ./pattern { Change, Count, Garment, Motif, Pattern, Stage, Thousandths, Wedges }
 
 pub data Draft { text: Text, design: Pattern }
 
@@ -89,13 +89,16 @@ fn Writer.section(
 
   count = @rng.between(1, 10)
   @text.add("wedges {count}\n")
+  margin: Count? = if count % 2 == 0 and @rng.chance(0.6) { @rng.below(5) } else { none }
+  if margin is some(plain) { @text.add("paired {plain}\n") }
+
   change: Change = if @rng.chance(0.5) { :decrease } else { :increase }
   (keyword, direction) = if change is :decrease { ("shrink to", -1) } else { ("grow to", 1) }
   shift = direction * @rng.between(0, 8000)
   widths = @inches(keyword, widths, shift - 500, shift + 500)
   List.filled_by(@size_count, size => {
     start = Stage { ..starts[size], motif: Motif { length: count } }
-    join: pattern.Join = :wedges(Wedges { count, change, rows: rows[size] })
+    join: pattern.Join = :wedges(Wedges { count, change, rows: rows[size], margin })
     [start, Stage { ..start, name: "{name} (end)", width: Thousandths.units(widths[size]), join }]
   })
 }

@@ -16,13 +16,14 @@ fn unfold(text: Str, open: Str, close: Str) -> Text {
 }
 
 // Returns a letter for each thing that the hands do: k for a stitch that's worked as it is, d for a
-// decrease, i for an increase, h for a stitch that's held, s for one from a sleeve and c for one
-// that's cast on.
+// decrease, b for one that leans the other way, i for an increase, h for a stitch that's held, s
+// for one from a sleeve and c for one that's cast on.
 pub fn follow(instruction: Str) -> Text {
   var done = ""
   for step in unfold(unfold(instruction, "[", "]"), "(", ")").split(',') {
     done.add(match step.words().list() {
       ["k2tog"] => "d"
+      ["ssk"] => "b"
       ["kfb"] => "i"
       ["hold", count] => "h".repeat(number(count))
       ["cast", "on", count] => "c".repeat(number(count))
@@ -44,7 +45,7 @@ pub fn follow(instruction: Str) -> Text {
 pub data Row { instruction: Text, done: Text }
 
 pub fn Row.used(self) -> Int {
-  @done.size + @done.count("d") - @done.count("s") - @done.count("c")
+  @done.size + @done.count("d") + @done.count("b") - @done.count("s") - @done.count("c")
 }
 
 pub fn Row.left(self) -> Int { @done.size + @done.count("i") - @done.count("h") }

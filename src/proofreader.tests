@@ -21,7 +21,7 @@ fn is_plain(row: Row) -> Bool { row.done == "k".repeat(row.done.size) }
 
 fn check_adjustment(row: Row, most: Int) {
   changes = row.done.count("d") + row.done.count("i")
-  expect 1 <= changes <= most
+  expect 1 <= changes <= most and not row.done.has('b')
   expect changes == (row.left() - row.used()).abs()  // It doesn't both add and remove stitches.
   expect has_even_gaps(row.done.bytes.map(letter => letter != 'k'))
 }
@@ -37,10 +37,30 @@ fn check_straight_rows(rows: [Row], motif: Motif) {
   }
 }
 
+// Each pair reads the same from either edge, except that its decreases lean opposite ways.
+fn check_pairs(row: Row, change: Str, pair_count: Int, margin: Int) {
+  pair = row.done[..row.done.size / pair_count]
+  expect row.done == pair.repeat(pair_count)
+  expect pair.replace("k", "") == if change == "d" { "db" } else { "ii" }
+
+  stitches = pair.replace("b", "d").into_bytes()
+  expect stitches == stitches.reversed()
+
+  // The shaping is only nearer to the edge than was asked if it can't be any further in.
+  (edge, some(rest)) = pair.cut_text(change) else panic("a pair has shaping")
+  expect edge.size == margin or (edge.size < margin and not rest.starts_with("k"))
+  expect not row.instruction.contains("k0")
+}
+
 fn check_yoke_rows(rows: [Row], wedges: Wedges) {
   change = if wedges.change is :decrease { "d" } else { "i" }
   for row in rows {
     if is_plain(row) { continue }
+    if wedges.margin is some(margin) {
+      check_pairs(row, change, wedges.count / 2, margin)
+      continue
+    }
+
     expect row.done == ("k".repeat(row.done.size / wedges.count - 1) + change).repeat(wedges.count)
   }
 
@@ -232,13 +252,19 @@ pub fn check(design: Pattern, output: Str) {
   }
 
   check_table(design, table, knitted)
-  check_ending(paragraphs, knitted)
+  check_ending(output, paragraphs)
 }
 
 // All that's left is the key to the abbreviations, if any rows were printed.
-fn check_ending(paragraphs: [Str], knitted: [List<Count>?]) {
-  has_rows = knitted.any(counts => counts is not none)
-  expect paragraphs.map(rest => rest.starts_with("k = knit")) == List.filled(Int(has_rows), true)
+fn check_ending(output: Str, paragraphs: [Str]) {
+  rows = output.lines().filter(line => line.starts_with("    Row"))
+  var key =
+    "k = knit, k2tog = knit two together, kfb = knit into the front and the back of one stitch"
+  if rows.any(row => row.contains("ssk")) {
+    key.add(", ssk = slip two knitwise and knit them together through the back")
+  }
+
+  expect paragraphs.map(rest => rest == key) == List.filled(Int(not rows.is_empty()), true)
 }
 
 // Knits a size's two pieces, and returns the stitches that were on the needle at each stage.
@@ -338,5 +364,5 @@ pub fn check_with_sleeves(design: Pattern, output: Str) {
   }
 
   check_table(design, table, knitted)
-  check_ending(paragraphs, knitted)
+  check_ending(output, paragraphs)
 }

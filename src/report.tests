@@ -182,6 +182,20 @@ test "a pattern with fractions, and its own values for each size and section, is
   proofreader.check(written.design, printed(written.text))
 }
 
+// What's printed, without the instructions for shaping rows and the key that explains them.
+fn outline(output: Str) -> List<Text> {
+  output.lines().filter(line => not line.starts_with("k = ")).map(line => {
+    is_shaping = line.contains("k2tog") or line.contains("kfb")
+    if is_shaping { "{line.cut(':').0} ({line.cut_last('(').1 else ""}" } else { "{line}" }
+  })
+}
+
+test "pairing changes no count, no explanation and no shaping row's number" (seed: u64) {
+  for text in [draft.generate(seed).text, sweater.file_of(sweater.generate(seed), seed)] {
+    expect outline(printed(text)) == outline(printed(text.replace("paired ", "#paired ")))
+  }
+}
+
 // If few generated sizes were possible, the test above would pass without checking any rows.
 test "the generated patterns reach each kind of row and of explanation" {
   outputs = List.filled_by(400, seed => {
@@ -197,6 +211,10 @@ test "the generated patterns reach each kind of row and of explanation" {
     "k2tog) ",
     "kfb) ",
     "[",
+    "ssk) ",
+    "ssk, k4",
+    "k2tog, ssk",
+    "kfb, k1) ",
     "The nearest is",
     "The nearest are",
     "in steps of",
@@ -318,6 +336,7 @@ test "the generated sweaters reach each kind of block and of explanation" {
   for words in [
     "Graft 1 st ",
     "pick up 2 sts",
+    "ssk, k1",
     "Sleeve Arm 1 has no count",
     "  Before 2 needs",
     "  After 2 needs",

@@ -2,10 +2,12 @@
 // them. The sizes overlap and the parts nearly meet, so that they often only just fit.
 import random { Rng }
 import ./model
-import ./pattern { Change, Garment, Meeting, Motif, Pattern, Sleeves, Stage, Thousandths, Wedges }
+import ./pattern {
+  Change, Count, Garment, Meeting, Motif, Pattern, Sleeves, Stage, Thousandths, Wedges,
+}
 
 // What a section has in common in all the sizes. It has wedges if it has a `change`.
-data Outline { name: Text, gauge: Int, motif: Motif, change: Change? }
+data Outline { name: Text, gauge: Int, motif: Motif, change: Change?, margin: Count? }
 
 // The sections of one part, which come to at most three stages.
 fn outlines(edit rng: Rng, name: Str) -> List<Outline> {
@@ -13,14 +15,13 @@ fn outlines(edit rng: Rng, name: Str) -> List<Outline> {
   List.filled_by(rng.between(1, 2), at => {
     is_shaped = at == shaped_at
     change: Change = if rng.chance(0.5) { :decrease } else { :increase }
+    length = max(rng.between(-2, 3), 1)
     Outline {
       name: "{name} {at + 1}",
       gauge: rng.between(1, 2),
-      motif: Motif {
-        length: max(rng.between(-2, 3), 1),
-        extra: if is_shaped { 0 } else { rng.below(2) },
-      },
+      motif: Motif { length, extra: if is_shaped { 0 } else { rng.below(2) } },
       change: if is_shaped { change } else { none },
+      margin: if is_shaped and length == 2 and rng.chance(0.7) { rng.below(3) } else { none },
     }
   })
 }
@@ -44,7 +45,8 @@ fn stages_of(edit rng: Rng, sections: [Outline], stitches: Int) -> List<Stage> {
     start = section.stage(edit rng, stitches)
     rows = rng.between(1, 3)
     if section.change is some(change) {
-      join: pattern.Join = :wedges(Wedges { count: section.motif.length, change, rows })
+      wedges = Wedges { count: section.motif.length, change, rows, margin: section.margin }
+      join: pattern.Join = :wedges(wedges)
       width = section.stage(edit rng, stitches).width
       stages.append([start, Stage { ..start, name: "{section.name} (end)", width, join }])
     } else {
@@ -113,6 +115,7 @@ fn section_text(design: Pattern, at: Size) -> Text {
   wedges = wedges_after(first, at) else return text + "  repeat {motif.length} + {motif.extra}\n"
   keyword = if wedges.change is :decrease { "shrink to" } else { "grow to" }
   text.add("  wedges {wedges.count}\n")
+  if wedges.margin is some(margin) { text.add("  paired {margin}\n") }
   text + line(design, keyword, each => model.decimal(each.stages[at + 1].width.units))
 }
 
