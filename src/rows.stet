@@ -210,6 +210,14 @@ fn adjusting_row(before: Int, after: Positive) -> Row {
 
 // Makes one change in each wedge, which has `plain` other stitches.
 fn shaping_row(wedges: Wedges, plain: Count) -> Row {
+  claim is_shaping(result) and is_in_wedges(result, wedges)
+
+  // Paired or not, and whatever the margin, the row has the same stitches.
+  claim (stitches_used(result), stitches_left(result)) == match wedges.change {
+    :decrease => ((plain + 2) * wedges.count, (plain + 1) * wedges.count)
+    :increase => ((plain + 1) * wedges.count, (plain + 2) * wedges.count)
+  }
+
   Wedges { change, count, .. } = wedges
   asked = wedges.margin else return :shaping(change, count, plain)
 
