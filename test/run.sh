@@ -25,6 +25,24 @@ END
 expect_line "    Row 1: k999998, k2tog. (999999 sts)"
 expect_line "    Row 1000000: k2tog. (1 st)"
 
+# The same in pairs, with a margin that only the first half of the rows have room for.
+cat > paired.knit <<END
+sizes Giant
+gauge 1
+tolerance 0
+section Yoke
+  width 1000000
+  wedges 2
+  paired 250000
+  shrink to 2
+  rows 499999
+END
+"$PROGRAM" paired.knit > out
+expect_line "    Row 1: k250000, k2tog, k499996, ssk, k250000. (999998 sts)"
+expect_line "    Row 249999: k250000, k2tog, ssk, k250000. (500002 sts)"
+expect_line "    Row 250000: k249999, k2tog, ssk, k249999. (500000 sts)"
+expect_line "    Row 499999: k2tog, ssk. (2 sts)"
+
 # Every count up to a million is a candidate, and any may follow almost any other.
 cat > wide.knit <<END
 sizes A B
