@@ -45,6 +45,7 @@ any is impossible, 2 if the pattern can't be read, and 3 if the output couldn't 
 | `repeat 11 + 3` | A multiple of 11 stitches, and 3 more. Without it, the section is plain. |
 | `wedges 8` | Shapes the section in 8 equal wedges, from its `width` to the width on the next line. |
 | `shrink to 19 20 21` | Where the wedges end. For a yoke that's knitted from the neck down, write `grow to`. |
+| `paired 1` | Takes an even number of wedges two at a time, with the shaping 1 plain stitch in from each edge of a pair. It's one number for all the sizes, 0 or more. |
 | `sleeve Cuff` | Starts a section of both sleeves, called "Sleeve Cuff". It goes wherever `section` could, and takes the same lines. |
 | `join 8` | Joins the sleeves at the start of this section, with 8 stitches held at each underarm. From the neck down, write `split 8`. |
 
@@ -92,6 +93,21 @@ that's to blame gets a line. With a neck of 29 for 19 in size XS of examples/fer
 
 Where several sets of counts would do, it takes the one that's closest to the measurements. The rows
 are written for the right side, as in the round. On a wrong-side row of flat knitting, purl instead.
+
+## Paired shaping
+
+With `paired`, the second wedge of each two mirrors the first. So a sleeve with `wedges 2` is shaped on
+either side of the underarm. The counts stay the same, and so do the rows that the shaping falls on.
+
+| Without it | With `paired 1` |
+|-|-|
+| `(k21, kfb) 2 times` | `k1, kfb, k40, kfb, k1` |
+| `(k28, k2tog) 2 times` | `k1, k2tog, k54, ssk, k1` |
+| `(k13, k2tog) 4 times` | `(k1, k2tog, k24, ssk, k1) 2 times` |
+| `(k2tog) 8 times` | `(k2tog, ssk) 4 times` |
+
+A row that's too narrow for the plain stitches that were asked for, like that last one, has as many as
+fit. If any row has an `ssk`, the last line of the output explains it.
 
 ## Sleeves
 
@@ -141,6 +157,9 @@ planned rows, and stop where those are put into words. "Section" includes a slee
 - A section has just the rows that were asked for, after any extra row, and one adjusting row if the
   count changes. A straight section's rows are all in its motif. Each of a yoke's rows is plain, or is
   made of the number of equal wedges that was asked for.
+- A yoke's shaping rows are planned in pairs just when it's `paired`. The plain stitches at a pair's edge
+  are as many as were asked for, or all that the wedge has if that's fewer. Only half of a pair is
+  planned, and it stands for both. That the words mirror it is only tested.
 - Every stretch of an adjusting row has its exact share of the increases or decreases, rounded up or
   down. So does every run of a yoke's rows, of the shaping rows. Each of a yoke's rows is as near to
   a straight slope between its ends as whole wedges allow.
@@ -170,7 +189,10 @@ These are only tested:
 - Putting the rows and the table into words, and that this doesn't crash. A simulated knitter follows
   the printed rows of those patterns, stitch by stitch. What it knits is checked for the rules above
   on motifs, tolerances, adjustments, rows and sizes, and against the table's counts and inches.
-  That includes the lines that set a sleeve aside, pick it up and graft the underarms.
+  That includes the lines that set a sleeve aside, pick it up and graft the underarms. The knitter's
+  pairs are checked to read the same from either edge, with an `ssk` opposite each `k2tog`.
+- That `paired` changes no count or explanation, and that the last line explains `ssk` just when a row
+  has one.
 - The wording of an explanation, with its inches, the limits that it quotes, and a line for each place
   that was found to blame or one that says there's none. So is which of the three parts is explained
   first. It's compared with one that's found by trying every count.
