@@ -139,8 +139,11 @@ and their `adjust` jumps at just that size.
 
 ## What's proved, and what's tested
 
-These are proved for every pattern, once it has been read. The proofs are about the counts and the
-planned rows, and stop where those are put into words. "Section" includes a sleeve's.
+These are proved for every pattern. The proofs are about the counts and the rows that the program works
+out. Reading the file correctly, and putting the answer into words, are only tested. Here a "section"
+may be a sleeve's, and a "yoke" is any section with wedges.
+
+**Counts**
 
 - Each section holds whole motifs and is within its tolerance, and so are both ends of a yoke. No
   adjustment is larger than allowed.
@@ -148,39 +151,52 @@ planned rows, and stop where those are put into words. "Section" includes a slee
   of a yoke. If two sizes' yokes have the same number of rows, that holds after each of those rows
   too. If they don't, the larger size can be the narrower one partway through.
 - No other counts for a size are closer to its measurements, unless they'd leave no room for a smaller
-  size or be wider than a larger one.
-- Every planned row uses exactly the stitches that the previous row left, and each section's rows end
-  on its count.
-- No stitch is lost or invented at a join or a split. The extra row uses just what's on the needle, and
-  a sleeve's stitches are just its share and an underarm like the body's. Back, front and share each
-  have a stitch, and the front gets any odd one. The first sleeve section is never adjusted.
-- A section has just the rows that were asked for, after any extra row, and one adjusting row if the
-  count changes. A straight section's rows are all in its motif. Each of a yoke's rows is plain, or is
-  made of the number of equal wedges that was asked for.
-- A yoke's shaping rows are planned in pairs just when it's `paired`. The plain stitches at a pair's edge
-  are as many as were asked for, or all that the wedge has if that's fewer. Only half of a pair is
-  planned, and it stands for both. That the words mirror it is only tested.
-- Every stretch of an adjusting row has its exact share of the increases or decreases, rounded up or
-  down. So does every run of a yoke's rows, of the shaping rows. Each of a yoke's rows is as near to
-  a straight slope between its ends as whole wedges allow.
-- A size is called impossible only if no counts, for its body and sleeves together, could solve it
-  along with the smaller sizes that were solved. The sections or yoke ends that are blamed really can't
-  be knitted together, and could be without the first of them or the last.
-- A join or a split is only said to have a gap, or too few stitches, if each of the three parts can be
-  knitted alone and the whole can't. A gap is found just when some ways of knitting them allow the
-  extra row, and it's the smallest, with ties going to the smaller first number and then the second.
-- The counts that a blamed section needs are exactly those that suit it. If none does, the nearest
-  counts are the closest on either side of its width that hold whole motifs.
-- If a size is impossible only because of smaller ones, the places that are found to blame are just
-  those where its "at most" is below the "at least" of the last smaller size that was solved, in the
-  table's order. Without sleeves, there's at least one.
-- Both of those counts can be reached, and neither can be passed: "at most" by any way of knitting the
-  size alone, and "at least" by any way of knitting the smaller size with the solved sizes below it.
+  size or be wider than a larger one. "Closer" goes by all the lines of the table together: each
+  line's error in stitches is squared, and those are added up.
 
-It's also proved that reading a pattern's text, solving it and wording the result always finish, and
-that reading, solving, planning the rows and explaining an impossible size don't crash. That supposes
-that there's enough memory. One limit is checked at run time: the sum of the squared errors has to fit
-in 128 bits, which it does for up to 10^14 sections.
+Those rules cover the table's counts, and not the extra row of a join or a split. Until the next row
+adjusts it, what that row leaves can be outside the tolerance, or narrower in a larger size.
+
+**Rows**
+
+- Every row uses exactly the stitches that the previous row left, besides the sleeves' at a join. Each
+  section's rows end on its count.
+- No stitch is lost or invented at a join or a split, and each underarm has as many stitches on the
+  sleeve as on the body. The back, the front and each sleeve keep at least one stitch besides the
+  underarms, and the front gets any odd one. The first sleeve section is never adjusted.
+- A section has just the rows that were asked for. Before them come the extra row, if it joins or
+  splits, and one adjusting row, if the count changes. A straight section's rows are all in its motif.
+  Each of a yoke's rows is plain, or is made of the number of equal wedges that was asked for.
+- A yoke's shaping rows are in pairs just when it's `paired`. A pair's shaping is as far from its edge
+  as was asked, or as far as fits if the row is too narrow. That the printed halves mirror each other
+  is only tested.
+- Increases and decreases are spread evenly: any stretch of an adjusting row has its fair share of
+  them, rounded up or down. Shaping rows are spread among a yoke's rows in the same way. Each of a
+  yoke's rows is as near to a straight slope between its ends as whole wedges allow.
+
+**Impossible sizes**
+
+- A size is called impossible only if no counts, for its body and sleeves together, could solve it
+  along with the smaller sizes that were solved. That's within this program's way of knitting: an
+  adjustment is one row, which can at most halve or double the stitches, and a shaping row changes
+  each wedge by one stitch.
+- Sections that "can't be joined" really can't, and could be without the first one listed or the last.
+  The counts that each "needs" are exactly those within its tolerance that hold whole motifs.
+- If a section has no such count, "the nearest" are the closest on either side of its width that hold
+  whole motifs.
+- A join or a split is only blamed if the sections before it, those after it and the sleeve can each be
+  knitted alone, but not together. "Too few stitches" means that no counts for them allow the extra
+  row. Otherwise, "At the nearest" gives the smallest gap that any such counts leave.
+- If a size is impossible only because of smaller ones, the places to blame are just those where its
+  "at most" is below the "at least" of the last smaller size that was solved, in the table's order.
+  Without sleeves, there's at least one.
+- Both of those counts are exact. "At most" is the most that the size could have there by itself. "At
+  least" is the fewest that the smaller size could have, along with the solved sizes below it.
+
+It's also proved that reading a pattern's text, solving it and wording the result always finish, though
+not how soon. Reading, solving, working out the rows and explaining an impossible size don't crash, if
+there's enough memory. One limit is checked at run time: the sum of the squared errors has to fit in
+128 bits, which it does for a table of up to 10^14 lines.
 
 These are only tested:
 
