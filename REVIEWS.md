@@ -40,3 +40,42 @@ None of these breaks a written rule, but each could hurt a user. The worst is fi
 
 A larger size with a different number of rows can still be the narrower one partway through a yoke or
 a sleeve. The owner has already settled that.
+
+## 2027-01-09, of 2e3e6f4 (the same code, where the review above didn't look)
+
+**No bug found.** What README.md calls proved wasn't checked again, as the issue asked.
+
+### What was tried
+- Against earlier builds: 6,000 twelve-size patterns with sleeves print just what they did before
+  `paired` was added, and 6,000 without sleeves print just what they did before sleeves were.
+- Every adjusting row to or from a count of 1 to 500, with its brackets written out. Each uses and
+  leaves the right stitches, and is even across the join of the round too.
+- 2,000 patterns with their sleeve sections moved among the body's and their lines shuffled: no change.
+- 4,826 sizes that say "At the nearest", with `adjust` set to the gap and to one less. One less solved
+  none, and the gap solved all but the four of gap 4 below.
+- A search for slow patterns, which kept altering the slowest so far: 400,000 tries of twelve sizes
+  with sleeves and one `adjust` for all sizes, and 0.03 s at worst. A nine-size sweater with
+  `tolerance 999` took 5 s, and 2,000 sizes or 180,000 sections with sleeves about 1 s at most.
+- Pasted text (other line breaks, no-break spaces, UTF-16, Latin-1), repeated names, numbers past 64
+  bits, odd file names, a named pipe, a pipe that stalls, and closed input or output.
+
+### More gaps for the owner to decide
+None of these breaks a written rule. The worst is first, and the four above are still open.
+
+1. **A `gauge` between two sections goes to the one above it, and the table still looks right.** Take
+   `gauge 6`, `tolerance 0.5` and `adjust 50` at the top, a Rib and a Body of `width 40`, and
+   `gauge 5` by itself, not indented, just before `section Body`. A designer who changes needles there
+   means 240 and then 200 stitches. She gets "Rib 200 (40 in)" and "Body 240 (40 in)", with exit code
+   0, and a body that knits up at 48 in. The output never shows a gauge. Should it?
+2. **A comment can swallow the next line.** Only a line feed ends a line. If `# k2, p2` is followed by
+   a lone carriage return or by U+2028, which some editors show as a line break, a `repeat 4` after it
+   is dropped with no warning. At `gauge 5`, `tolerance 1` and `width 35`, that gives 175 plain
+   stitches in place of 176 in fours. Should those end a line, or be refused?
+3. **`shrink to` a larger width is accepted if the tolerances overlap, and nothing is shaped.** At
+   `gauge 5` and `tolerance 1`, take `width 8`, `wedges 2`, `rows 60` and `shrink to 9.5`, a slip for
+   `grow to`. It prints "Rows 1-60: k44." with exit code 0. NOTES.md lets a yoke end on the count that
+   it started with, and the table shows it. Should widths that go the wrong way be refused?
+4. **"At the nearest" doesn't say when no `adjust` could close the gap.** At `gauge 5`, `tolerance 0`
+   and `adjust 200`, take a 36 in yoke, a 40 in body with `split 8`, and 12 in sleeves. It says "the
+   split leaves 92 sts, but Body needs 200 sts", though 108 is well within 200. The reason is that a
+   row can at most double, which the explanation for two ordinary sections does mention.
