@@ -1194,3 +1194,67 @@ test "a crown's last rows have as much of the margin as fits" with scenarios {
 
     """)
 }
+
+test "a gauge between two sections is refused, and not given to the one above" with scenarios {
+  input = """
+    sizes S
+    gauge 6
+    tolerance 0.5
+    adjust 50
+
+    section Rib
+      width 40
+      rows 4
+
+    gauge 5
+    section Body
+      width 40
+      rows 10
+    """
+
+  with_tool(() => {
+    expect run_command("-", input: input) == refusal(
+      "line 10: 'gauge' would belong to Rib here, so indent it under the section it's meant for"
+    )
+  })
+}
+
+test "a section that isn't indented keeps its gauge, and a name keeps its #" with scenarios {
+  input = """
+    sizes S
+    gauge 5
+    tolerance 0
+    adjust 50
+
+    section Rib
+    width 40
+    rows 4
+    gauge 6
+
+    section Chart #2
+      width 40
+      wedges 2
+      shrink to 40
+      rows 10
+      gauge 5.5
+    """
+
+  expect_run(input, 0, """
+    Stitches        S
+    Rib             240 (40 in)
+    Chart #2        220 (40 in)
+    Chart #2 (end)  220 (40 in)
+
+    Size S
+      Cast on 240 sts.
+      Rib
+        Rows 1-4: k240. (240 sts)
+      Chart #2
+        Row 5: k5, k2tog, (k10, k2tog) 19 times, k5. (220 sts)
+        Rows 6-15: k220. (220 sts)
+      Bind off 220 sts.
+
+    k = knit, k2tog = knit two together, kfb = knit into the front and the back of one stitch
+
+    """)
+}
