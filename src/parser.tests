@@ -1,4 +1,5 @@
-import ./draft
+import random
+import ./draft { Draft }
 import ./sweater
 
 const top = "sizes S M\ngauge 5\ntolerance 1\n"
@@ -211,4 +212,59 @@ test "a bad underarm or sleeve is named" {
   expect complaint("{top}{hem}{neck}join 1 2 3\n{cuff}") == "10: 'join' has 3 values for 2 sizes"
   expect complaint("{top}{hem}{neck}join 8\nsleeve Cuff\nwidth 9")
     == "11: Sleeve Cuff needs a 'rows' line"
+}
+
+// A generated pattern without sleeves, and one with them.
+fn drafts(seed: u64) -> List<Draft> {
+  design = sweater.generate(seed)
+  [draft.generate(seed), Draft { text: sweater.file_of(design, seed), design }]
+}
+
+fn is_heading(line: Str) -> Bool { line.cut(' ').0 is "section" | "sleeve" }
+
+// What should be said of the setting at index `at`, if it isn't under the heading above it.
+fn stray_complaint(lines: [Str], depths: [Int], at: Size) -> Text? {
+  keyword = lines[at].cut(' ').0
+  if keyword is not "gauge" | "tolerance" | "adjust" { return none }
+
+  heading = try lines[..at].find_last_where(is_heading)
+  width = heading + try lines[heading..].find_where(line => line.starts_with("width "))
+  if depths[at] > depths[heading] or depths[width] <= depths[heading] { return none }
+
+  name = lines[heading].trim_prefix("section ").replace("sleeve ", "Sleeve ")
+  advice = "so indent it under the section it's meant for"
+  "{at + 1}: '{keyword}' would belong to {name} here, {advice}"
+}
+
+test "however a pattern is indented, it's read as it was meant or a stray setting is named" (
+  seed: u64,
+) {
+  var rng = random.new(seed)
+  for written in drafts(seed) {
+    lines = written.text.lines().map(line => line.trim())
+    (heading_depth, usual_depth) = (rng.below(3), rng.below(4))
+    depths = lines.map(line => {
+      if rng.chance(0.15) { return rng.below(4) }
+      if is_heading(line) { heading_depth } else { usual_depth }
+    })
+
+    var text = "", strays = List<Text>()
+    for at, line in lines {
+      for _ in 0..depths[at] { text.add([" ", "\t"][rng.below(2)]) }
+      text.add("{line}\n")
+      if stray_complaint(lines, depths, at) is some(stray) { strays.push(stray) }
+    }
+
+    expect complaint(text) == (strays.first() else "accepted")
+    if strays.is_empty() { expect parse(text) == written.design }
+  }
+}
+
+test "a stray setting is named even if its section has its own, or is the last" {
+  setting = each("gauge 4", "tolerance 2", "adjust 3")
+  own = each("", "  {setting}\n")
+  (heading, name) = each(("section Rib", "Rib"), ("sleeve Cuff", "Sleeve Cuff"))
+  text = "{top}{heading}\n  width 9\n  rows 2\n{own}{setting}\n{each("", hem)}"
+  line = if own.is_empty() { 7 } else { 8 }
+  expect complaint(text).starts_with("{line}: '{setting.cut(' ').0}' would belong to {name} here")
 }
