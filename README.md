@@ -56,6 +56,11 @@ sections are knitted in order, so start with the cuff for a join, and with the u
 `tolerance`, `adjust`, `join` and `split` take one value for all the sizes, or one for each. A `#` at
 the start of a line, or by itself after a line's words, begins a comment.
 
+A section's or sleeve's `gauge`, `tolerance` or `adjust` belongs to the heading above it. If the
+section's `width` is indented further than that heading, these lines have to be too, or they're refused.
+Each space or tab counts as one. If the `width` isn't indented further, there's no such check, and a
+`gauge` that's written just above the next heading goes to the section before, with no warning.
+
 ## What it prints
 
 For that pattern, in part:

@@ -27,7 +27,11 @@ table Keyword | suits_top: Bool | suits_section: Bool {
   paired      | false           | true
 }
 
-data Line { number: Int, keyword: Keyword, words: List<Text> } where not words.is_empty()
+const indentation = ascii_set(" \t")
+
+// `indent` is how many spaces and tabs the line starts with.
+data Line { number: Int, indent: Size, keyword: Keyword, words: List<Text> }
+  where not words.is_empty()
 
 // A section's lines, or those at the top of the file, which have no heading.
 data Block { heading: Line?, lines: Map<Keyword, Line> = Map() }
@@ -60,7 +64,18 @@ fn read_line(number: Int, text: Str) -> Line? {
     fail Mistake { line: number, message: "'{first}' needs something after it" }
   }
 
-  Line { number, keyword, words }
+  Line { number, indent: text.bytes.skip(0, indentation), keyword, words }
+}
+
+// If a section's width is indented under its heading, a setting that isn't may well be meant for
+// the next section.
+fn Block.check_indent(self, line: Line, width: Line) {
+  heading = @heading else return
+  if line.keyword is :gauge | :tolerance | :adjust
+      and line.indent <= heading.indent < width.indent {
+    place = "'{line.keyword.name}' would belong to {heading.section_name()} here"
+    fail line.mistake("{place}, so indent it under the section it's meant for")
+  }
 }
 
 fn Block.add(edit self, line: Line) {
@@ -71,6 +86,12 @@ fn Block.add(edit self, line: Line) {
 
   if @heading is not none and not line.keyword.suits_section {
     fail line.mistake("'{name}' belongs before the first section")
+  }
+
+  if @lines.get(:width) is some(width) {
+    @check_indent(line, width)
+  } else if line.keyword is :width {
+    for _, earlier in @lines { @check_indent(earlier, line) }
   }
 
   if @lines.get(line.keyword) is some(earlier) {
