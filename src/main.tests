@@ -1258,3 +1258,158 @@ test "a section that isn't indented keeps its gauge, and a name keeps its #" wit
 
     """)
 }
+
+test "a sleeve that's picked up starts its round at the underarm's middle" with scenarios {
+  input = """
+    sizes S M
+    gauge 5
+    tolerance 0
+
+    section Yoke
+      width 52.8 57.6
+      rows 2
+
+    section Body
+      split 8 7
+      width 35.2 38
+      rows 2
+
+    sleeve Arm
+      width 12 12.6
+      rows 1
+
+    sleeve Taper
+      width 12 12.8
+      adjust 1
+      wedges 2
+      paired 1
+      shrink to 11.2 12
+      rows 4
+    """
+
+  expect_run(input, 0, """
+    Stitches            S              M
+    Yoke                264 (52.8 in)  288 (57.6 in)
+    Body                176 (35.2 in)  190 (38 in)
+    Sleeve Arm          60 (12 in)     63 (12.6 in)
+    Sleeve Taper        60 (12 in)     64 (12.8 in)
+    Sleeve Taper (end)  56 (11.2 in)   60 (12 in)
+
+    Size S
+      Cast on 264 sts.
+      Yoke
+        Rows 1-2: k264. (264 sts)
+      Body
+        Row 3: k80, hold 52, cast on 8, k80, hold 52, cast on 8. (176 sts)
+        Rows 4-5: k176. (176 sts)
+      Bind off 176 sts.
+
+    Size S, sleeves (make 2)
+      Take 52 sts off hold, and pick up 8 sts at the underarm (4 before the round's start and 4 after).
+      Sleeve Arm
+        Row 1: k60. (60 sts)
+      Sleeve Taper
+        Row 2: k1, k2tog, k54, ssk, k1. (58 sts)
+        Row 3: k58. (58 sts)
+        Row 4: k1, k2tog, k52, ssk, k1. (56 sts)
+        Row 5: k56. (56 sts)
+      Bind off 56 sts.
+
+    Size M
+      Cast on 288 sts.
+      Yoke
+        Rows 1-2: k288. (288 sts)
+      Body
+        Row 3: k88, hold 56, cast on 7, k88, hold 56, cast on 7. (190 sts)
+        Rows 4-5: k190. (190 sts)
+      Bind off 190 sts.
+
+    Size M, sleeves (make 2)
+      Take 56 sts off hold, and pick up 7 sts at the underarm (4 before the round's start and 3 after).
+      Sleeve Arm
+        Row 1: k63. (63 sts)
+      Sleeve Taper
+        Row 2: k31, kfb, k31. (64 sts)
+        Row 3: k1, k2tog, k58, ssk, k1. (62 sts)
+        Row 4: k62. (62 sts)
+        Row 5: k1, k2tog, k56, ssk, k1. (60 sts)
+        Row 6: k60. (60 sts)
+      Bind off 60 sts.
+
+    k = knit, k2tog = knit two together, kfb = knit into the front and the back of one stitch, ssk = slip two knitwise and knit them together through the back
+
+    """)
+}
+
+test "a sleeve that's set aside holds stitches on both sides of its round's start" with scenarios {
+  input = """
+    sizes S M
+    gauge 5
+    tolerance 0
+
+    section Body
+      width 35.2 38
+      rows 2
+
+    sleeve Arm
+      width 11.2 12
+      wedges 2
+      paired 1
+      grow to 12 12.8
+      rows 4
+
+    section Yoke
+      join 8 5
+      width 52.8 59.6
+      rows 2
+    """
+
+  expect_run(input, 0, """
+    Stitches          S              M
+    Body              176 (35.2 in)  190 (38 in)
+    Yoke              264 (52.8 in)  298 (59.6 in)
+    Sleeve Arm        56 (11.2 in)   60 (12 in)
+    Sleeve Arm (end)  60 (12 in)     64 (12.8 in)
+
+    Size S, sleeves (make 2)
+      Cast on 56 sts.
+      Sleeve Arm
+        Row 1: k1, kfb, k52, kfb, k1. (58 sts)
+        Row 2: k58. (58 sts)
+        Row 3: k1, kfb, k54, kfb, k1. (60 sts)
+        Row 4: k60. (60 sts)
+      Hold 8 sts for the underarm (4 before the round's start and 4 after), and set 52 sts aside.
+
+    Size S
+      Cast on 176 sts.
+      Body
+        Rows 1-2: k176. (176 sts)
+      Yoke
+        Row 3: k80, hold 8, k52 from a sleeve, k80, hold 8, k52 from a sleeve. (264 sts)
+        Rows 4-5: k264. (264 sts)
+      Bind off 264 sts.
+      Graft 8 sts at each underarm.
+
+    Size M, sleeves (make 2)
+      Cast on 60 sts.
+      Sleeve Arm
+        Row 1: k1, kfb, k56, kfb, k1. (62 sts)
+        Row 2: k62. (62 sts)
+        Row 3: k1, kfb, k58, kfb, k1. (64 sts)
+        Row 4: k64. (64 sts)
+      Hold 5 sts for the underarm (3 before the round's start and 2 after), and set 59 sts aside.
+
+    Size M
+      Cast on 190 sts.
+      Body
+        Rows 1-2: k190. (190 sts)
+      Yoke
+        Row 3: k90, hold 5, k59 from a sleeve, k90, hold 5, k59 from a sleeve. (298 sts)
+        Rows 4-5: k298. (298 sts)
+      Bind off 298 sts.
+      Graft 5 sts at each underarm.
+
+    k = knit, k2tog = knit two together, kfb = knit into the front and the back of one stitch
+
+    """)
+}
