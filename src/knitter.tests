@@ -50,6 +50,20 @@ pub fn Row.used(self) -> Int {
 
 pub fn Row.left(self) -> Int { @done.size + @done.count("i") - @done.count("h") }
 
+// How many of the underarm's stitches a sleeve's directions put before its round's start, and how
+// many after.
+pub fn round_start(directions: Str) -> (Int, Int) {
+  (left, some(right)) = directions.cut_text(" before the round's start and ")
+    else panic("a knitter can't tell where the sleeve's round starts")
+  (number(left.cut_last('(').1 else left), number(right.cut(' ').0))
+}
+
+// Adds up the counts, such as "52 sts", that a line gives outside its parentheses.
+fn stitches_in(line: Str) -> Int {
+  outside = line.split('(').map(part => part.cut(')').1 else part).join("")
+  outside.words().filter_map(word => word.parse_digits(10)).sum()
+}
+
 // The rows under one heading.
 pub data Section { heading: Text, rows: List<Row> = [] }
 
@@ -59,7 +73,7 @@ pub fn knit(directions: Str) -> List<Section> {
   var needle = 0, worked = 0, sections = List<Section>()
   for at, line in directions.lines()[1..] {
     words = line.words().list()
-    count = words.filter_map(word => word.parse_digits(10)).sum()
+    count = stitches_in(line)
     match words {
       ["Cast", "on", _, _] | ["Take", _, _, "off", "hold,", "and", "pick", "up", ..] => {
         if at > 0 { panic("'{line}' comes after the start") }

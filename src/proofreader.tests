@@ -279,9 +279,15 @@ fn check_sweater(garment: Garment, sleeves: Sleeves, first: Str, second: Str) ->
   underarm = stitches(sleeves.underarm)
   graft = "\n  Graft {underarm} at each underarm."
   expect body.ends_with(graft) == is_join
-  expect sleeve.ends_with("Hold {underarm} for the underarm, and set {stitches(share)} aside.")
-    == is_join
-  expect sleeve.contains("Take {stitches(share)} off hold, and pick up {underarm} at") != is_join
+
+  // The round starts at the underarm's middle, or half a stitch past it.
+  (before, after) = knitter.round_start(sleeve)
+  expect before + after == sleeves.underarm and 0 <= before - after <= 1
+
+  place = "the underarm ({before} before the round's start and {after} after)"
+  expect sleeve.ends_with("Hold {underarm} for {place}, and set {stitches(share)} aside.") == is_join
+  expect sleeve.contains("Take {stitches(share)} off hold, and pick up {underarm} at {place}.\n")
+    != is_join
 
   // With the extra row taken out, the body is checked like any other piece.
   var sections = knitter.knit(body.trim_suffix(graft))
