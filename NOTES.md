@@ -25,7 +25,9 @@
 9. No stitch is lost or invented at a join or a split, and each underarm's two sides match.
 10. Sleeves keep every rule that sections have, so a larger size's sleeve is never narrower.
 11. The two halves of a pair mirror each other, with their shaping equally far from the edges.
-12. A pattern without `paired` prints exactly what it did before that line was added.
+12. A section without `paired` is shaped exactly as it was before that line was added.
+13. A sleeve's round starts at the middle of its underarm, to within half a stitch, and the two parts
+    add up to the underarm.
 
 ## Other rules
 - "Closest" means the least sum of squared errors, in stitches. Each line of the table counts once,

@@ -123,7 +123,11 @@ The section that joins or splits starts with an extra row, and is adjusted from 
     k72, hold 52, cast on 8, k73, hold 52, cast on 8. (161 sts)
 
 The sleeves' lines come last in the table. Each size gets a block called "Size S, sleeves (make 2)",
-before the body's for a join and after it for a split.
+before the body's for a join and after it for a split. A sleeve's round starts at the middle of its
+underarm, with any odd stitch before it, so the block ends or begins with one of these:
+
+    Hold 8 sts for the underarm (4 before the round's start and 4 after), and set 52 sts aside.
+    Take 52 sts off hold, and pick up 8 sts at the underarm (4 before the round's start and 4 after).
 
 If a size can't be knitted by itself, three parts are taken alone: the sections before the extra row,
 those after it, and the sleeve. The first that can't be knitted is explained. If all can, it says one

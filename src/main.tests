@@ -381,7 +381,7 @@ test "a sweater is knitted from the hem up" with scenarios {
         Rows 39-47: k58. (58 sts)
         Row 48: (k28, kfb) 2 times. (60 sts)
         Rows 49-53: k60. (60 sts)
-      Hold 8 sts for the underarm, and set 52 sts aside.
+      Hold 8 sts for the underarm (4 before the round's start and 4 after), and set 52 sts aside.
 
     Size S
       Cast on 160 sts.
@@ -417,7 +417,7 @@ test "a sweater is knitted from the hem up" with scenarios {
         Rows 41-49: k62. (62 sts)
         Row 50: (k30, kfb) 2 times. (64 sts)
         Rows 51-55: k64. (64 sts)
-      Hold 10 sts for the underarm, and set 54 sts aside.
+      Hold 10 sts for the underarm (5 before the round's start and 5 after), and set 54 sts aside.
 
     Size M
       Cast on 180 sts.
@@ -500,7 +500,7 @@ test "a sweater is knitted from the neck down" with scenarios {
       Bind off 160 sts.
 
     Size S, sleeves (make 2)
-      Take 51 sts off hold, and pick up 8 sts at the underarm.
+      Take 51 sts off hold, and pick up 8 sts at the underarm (4 before the round's start and 4 after).
       Sleeve Arm
         Rows 1-70: k59. (59 sts)
       Sleeve Ribbing
@@ -527,7 +527,7 @@ test "a sweater is knitted from the neck down" with scenarios {
       Bind off 184 sts.
 
     Size M, sleeves (make 2)
-      Take 57 sts off hold, and pick up 8 sts at the underarm.
+      Take 57 sts off hold, and pick up 8 sts at the underarm (4 before the round's start and 4 after).
       Sleeve Arm
         Rows 1-74: k65. (65 sts)
       Sleeve Ribbing
@@ -569,7 +569,7 @@ test "a sleeve is widened so that the yoke's motif comes out even" with scenario
       Cast on 60 sts.
       Sleeve Arm
         Rows 1-60: k60. (60 sts)
-      Hold 8 sts for the underarm, and set 52 sts aside.
+      Hold 8 sts for the underarm (4 before the round's start and 4 after), and set 52 sts aside.
 
     Size One
       Cast on 161 sts.
@@ -616,7 +616,7 @@ test "a smaller size takes a wider body, to leave room for a larger one's sleeve
       Cast on 38 sts.
       Sleeve Arm
         Rows 1-40: k38. (38 sts)
-      Hold 4 sts for the underarm, and set 34 sts aside.
+      Hold 4 sts for the underarm (2 before the round's start and 2 after), and set 34 sts aside.
 
     Size S
       Cast on 140 sts.
@@ -632,7 +632,7 @@ test "a smaller size takes a wider body, to leave room for a larger one's sleeve
       Cast on 39 sts.
       Sleeve Arm
         Rows 1-40: k39. (39 sts)
-      Hold 4 sts for the underarm, and set 35 sts aside.
+      Hold 4 sts for the underarm (2 before the round's start and 2 after), and set 35 sts aside.
 
     Size M
       Cast on 144 sts.
@@ -678,7 +678,7 @@ test "a size with sleeves may have a place to blame, or none" with scenarios {
       Cast on 40 sts.
       Sleeve Arm
         Rows 1-40: k40. (40 sts)
-      Hold 4 sts for the underarm, and set 36 sts aside.
+      Hold 4 sts for the underarm (2 before the round's start and 2 after), and set 36 sts aside.
 
     Size S
       Cast on 136 sts.
@@ -781,7 +781,7 @@ test "an underarm can be one stitch, and a yoke can be too small to split" with 
       Bind off 72 sts.
 
     Size Baby, sleeves (make 2)
-      Take 25 sts off hold, and pick up 1 st at the underarm.
+      Take 25 sts off hold, and pick up 1 st at the underarm (1 before the round's start and 0 after).
       Sleeve Arm
         Rows 1-24: k26. (26 sts)
       Bind off 26 sts.
@@ -863,7 +863,7 @@ test "a sleeve's increases are paired at the underarm" with scenarios {
         Rows 24-30: k48. (48 sts)
         Row 31: k1, kfb, k44, kfb, k1. (50 sts)
         Rows 32-35: k50. (50 sts)
-      Hold 8 sts for the underarm, and set 42 sts aside.
+      Hold 8 sts for the underarm (4 before the round's start and 4 after), and set 42 sts aside.
 
     Size S
       Cast on 160 sts.
@@ -890,7 +890,7 @@ test "a sleeve's increases are paired at the underarm" with scenarios {
         Rows 27-31: k52. (52 sts)
         Row 32: k1, kfb, k48, kfb, k1. (54 sts)
         Rows 33-35: k54. (54 sts)
-      Hold 8 sts for the underarm, and set 46 sts aside.
+      Hold 8 sts for the underarm (4 before the round's start and 4 after), and set 46 sts aside.
 
     Size M
       Cast on 180 sts.
@@ -945,7 +945,7 @@ test "a sleeve's decreases are paired, and ssk is explained" with scenarios {
       Bind off 176 sts.
 
     Size M, sleeves (make 2)
-      Take 52 sts off hold, and pick up 8 sts at the underarm.
+      Take 52 sts off hold, and pick up 8 sts at the underarm (4 before the round's start and 4 after).
       Sleeve Arm
         Rows 1-2: k60. (60 sts)
         Row 3: k2, k2tog, k52, ssk, k2. (58 sts)

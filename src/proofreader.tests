@@ -285,7 +285,8 @@ fn check_sweater(garment: Garment, sleeves: Sleeves, first: Str, second: Str) ->
   expect before + after == sleeves.underarm and 0 <= before - after <= 1
 
   place = "the underarm ({before} before the round's start and {after} after)"
-  expect sleeve.ends_with("Hold {underarm} for {place}, and set {stitches(share)} aside.") == is_join
+  expect sleeve.ends_with("Hold {underarm} for {place}, and set {stitches(share)} aside.")
+    == is_join
   expect sleeve.contains("Take {stitches(share)} off hold, and pick up {underarm} at {place}.\n")
     != is_join
 

@@ -85,16 +85,18 @@ fn directions(garment: Garment, counts: [Count]) -> Directions {
   start = sleeves.start
   body = body_directions(garment.size, stages[..start], counts[..start], planned[..start])
   (share, underarm) = (wording.stitches(holes.share), wording.stitches(holes.underarm))
+  (before, after) = holes.round_start()
+  place = "the underarm ({before} before the round's start and {after} after)"
   var sleeve = "Size {garment.size}, sleeves (make 2)\n"
   text = match sleeves.meeting {
     :join => {
       sleeve.add(cast_on(counts[start]))
       add_rows(edit sleeve, stages[start..], planned[start..])
-      sleeve.add("  Hold {underarm} for the underarm, and set {share} aside.\n")
+      sleeve.add("  Hold {underarm} for {place}, and set {share} aside.\n")
       "{sleeve}\n{body}  Graft {underarm} at each underarm.\n"
     }
     :split => {
-      sleeve.add("  Take {share} off hold, and pick up {underarm} at the underarm.\n")
+      sleeve.add("  Take {share} off hold, and pick up {underarm} at {place}.\n")
       add_rows(edit sleeve, stages[start..], planned[start..])
       sleeve.add(bind_off(counts[counts.size - 1]))
       "{body}\n{sleeve}"

@@ -287,7 +287,7 @@ test "sleeves that are joined come before the body" {
       Cast on 3 sts.
       Sleeve Arm
         Rows 1-2: k3. (3 sts)
-      Hold 1 st for the underarm, and set 2 sts aside.
+      Hold 1 st for the underarm (1 before the round's start and 0 after), and set 2 sts aside.
 
     Size Doll
       Cast on 7 sts.
@@ -314,7 +314,7 @@ test "sleeves that are split come after the body" {
       Bind off 7 sts.
 
     Size Doll, sleeves (make 2)
-      Take 2 sts off hold, and pick up 1 st at the underarm.
+      Take 2 sts off hold, and pick up 1 st at the underarm (1 before the round's start and 0 after).
       Sleeve Arm
         Rows 1-2: k3. (3 sts)
       Bind off 3 sts.

@@ -184,6 +184,13 @@ pub fn Row.stitch_count(self) -> Int {
   }
 }
 
+// How many of the underarm's stitches come before a sleeve's round starts, and how many after.
+pub fn Armholes.round_start(self) -> (Count, Count) {
+  claim result.0 + result.1 == @underarm and 0 <= result.0 - result.1 <= 1
+
+  (@underarm.ceil_div(2), @underarm / 2)
+}
+
 fn armholes(row: ExtraRow, before: Count) -> Armholes {
   require row.fits(before)
   claim is_divided(result, row) and leads(before, [:extra(result)], pattern.left_by(row, before))
