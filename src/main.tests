@@ -1413,3 +1413,41 @@ test "a sleeve that's set aside holds stitches on both sides of its round's star
 
     """)
 }
+
+test "a section can't shrink to a larger width, even within its tolerance" with scenarios {
+  input = """
+    sizes Baby Child
+    gauge 5
+    tolerance 1
+
+    section Arm
+      width 8
+      wedges 2
+      shrink to 8 9.5
+      rows 60
+    """
+
+  with_tool(() => {
+    expect run_command("-", input: input)
+      == refusal("line 8: size Child can't shrink from 8 in to 9.5 in")
+  })
+}
+
+test "a section can't grow to a smaller width" with scenarios {
+  input = """
+    sizes Baby Child
+    gauge 5
+    tolerance 0
+
+    section Arm
+      width 12 14
+      wedges 2
+      grow to 8 16
+      rows 60
+    """
+
+  with_tool(() => {
+    expect run_command("-", input: input)
+      == refusal("line 8: size Baby can't grow from 12 in to 8 in")
+  })
+}
