@@ -372,6 +372,9 @@ fn read_garment(sections: [Block], layout: Layout?, sizes: [Text], size: Int) ->
 pub fn parse(text: Str) -> Pattern {
   claim never panics
   claim terminates
+  claim if succeeds {
+    every garment in result.garments { pattern.is_shaped_toward_widths(garment.stages) }
+  }
 
   var sections = read_blocks(text)
   top = sections.remove(0)

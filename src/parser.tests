@@ -1,5 +1,6 @@
 import random
 import ./draft { Draft }
+import ./model
 import ./sweater
 
 const top = "sizes S M\ngauge 5\ntolerance 1\n"
@@ -143,6 +144,23 @@ test "wedges that don't make sense are refused" {
     == "9: a section with wedges can't have a repeat, since each wedge is one"
 }
 
+test "a final width is refused just when it goes the wrong way, and the first such size is named" {
+  (verb, wrong_way) = each(("shrink", 1), ("grow", -1))
+  names = ["S", "M", "L"]
+  widths = [8000, 9500, 9000]
+  steps = [each(-1, 0, 1), each(-1, 0, 1), each(-1, 0, 1)]
+  ends = List.filled_by(3, size => model.decimal(widths[size] + steps[size]))
+  text =
+    "sizes S M L\ngauge 5\ntolerance {each(0, 2)}\nsection Arm\nwidth 8 9.5 9\nrows 9\nwedges 2"
+  expected = if steps.find(wrong_way) is some(size) {
+    "8: size {names[size]} can't {verb} from {model.decimal(widths[size])} in to {ends[size]} in"
+  } else {
+    "accepted"
+  }
+
+  expect complaint("{text}\n{verb} to {ends.join(" ")}") == expected
+}
+
 const crown = "{hem}wedges 8\nshrink to 9\n"  // Lines 4 to 8.
 
 test "every size gets the margin of its own section's 'paired' line" {
@@ -207,6 +225,8 @@ test "sleeves need exactly one join or split, in a section after the first" {
 }
 
 test "a bad underarm or sleeve is named" {
+  expect complaint("{top}{hem}{neck}join 8\n{cuff}wedges 2\ngrow to 10 8")
+    == "15: size M can't grow from 9 in to 8 in"
   expect complaint("{top}{hem}{neck}join 8 0\n{cuff}")
     == "10: '0' isn't a whole number from 1 to 1,000,000"
   expect complaint("{top}{hem}{neck}join 1 2 3\n{cuff}") == "10: 'join' has 3 values for 2 sizes"

@@ -105,6 +105,17 @@ pub spec fn Pattern.has_sleeves(self) -> Bool { @garments[0].sleeves is not none
 
 // The rules, as the claims state them. The code that follows them is further down.
 
+// Wedges that shrink never end at a larger width, and those that grow never end at a smaller one.
+pub spec fn is_shaped_toward_widths(stages: [Stage]) -> Bool {
+  every at in 1..stages.size {
+    match stages[at].join {
+      :wedges(Wedges { change: :decrease, .. }) => stages[at].width <= stages[at - 1].width
+      :wedges(Wedges { change: :increase, .. }) => stages[at].width >= stages[at - 1].width
+      else => true
+    }
+  }
+}
+
 pub spec fn is_within_tolerance(stage: Stage, count: Int) -> Bool {
   error = count * millionths - stage.width.units * stage.gauge.units
   allowed = stage.tolerance.units * stage.gauge.units
