@@ -44,7 +44,7 @@ any is impossible, 2 if the pattern can't be read, and 3 if the output couldn't 
 | `rows 12` | How many rows the section has. |
 | `repeat 11 + 3` | A multiple of 11 stitches, and 3 more. Without it, the section is plain. |
 | `wedges 8` | Shapes the section in 8 equal wedges, from its `width` to the width on the next line. |
-| `shrink to 19 20 21` | Where the wedges end. For a yoke that's knitted from the neck down, write `grow to`. |
+| `shrink to 19 20 21` | Where the wedges end. For a yoke that's knitted from the neck down, write `grow to`. Whatever the tolerance, no size may shrink to a larger width or grow to a smaller one, but the two may be equal. |
 | `paired 1` | Takes an even number of wedges two at a time, with the shaping 1 plain stitch in from each edge of a pair. It's one number for all the sizes, 0 or more. |
 | `sleeve Cuff` | Starts a section of both sleeves, called "Sleeve Cuff". It goes wherever `section` could, and takes the same lines. |
 | `join 8` | Joins the sleeves at the start of this section, with 8 stitches held at each underarm. From the neck down, write `split 8`. |

@@ -22,8 +22,14 @@ fn Writer.thousandths(edit self, low: Int, high: Int) -> Int {
 }
 
 // Writes a line that has one value for all the sizes or one for each, and returns each size's.
-fn Writer.line(edit self, keyword: Str, values: [Int], show: fn(Int) -> Text) -> List<Int> {
-  is_shared = @rng.chance(0.25)
+fn Writer.line(
+  edit self,
+  keyword: Str,
+  values: [Int],
+  show: fn(Int) -> Text,
+  can_share: Bool = true,
+) -> List<Int> {
+  is_shared = @rng.chance(0.25) and can_share
   @text.add("{keyword} {(if is_shared { values[..1] } else { values }).map(show).join(" ")}\n")
   if is_shared { List.filled(values.size, values[0]) } else { copy values }
 }
@@ -33,10 +39,22 @@ fn Writer.whole_numbers(edit self, keyword: Str, low: Int, high: Int) -> List<In
   @line(keyword, values, value => "{value}")
 }
 
-// Writes inches that are from `low` to `high` thousandths more than each of `base`.
-fn Writer.inches(edit self, keyword: Str, base: [Int], low: Int, high: Int) -> List<Int> {
-  values = base.map(each => @thousandths(max(each + low, 1), max(each + high, 1)))
-  @line(keyword, values, model.decimal)
+// Draws inches that are from `low` to `high` thousandths more than each of `base`.
+fn Writer.inches(edit self, base: [Int], low: Int, high: Int) -> List<Int> {
+  base.map(each => @thousandths(max(each + low, 1), max(each + high, 1)))
+}
+
+// Writes a 'shrink to' or a 'grow to' line, on which no size goes the other way from its width.
+fn Writer.final_widths(edit self, change: Change, widths: [Int]) -> List<Int> {
+  (keyword, direction) = if change is :decrease { ("shrink to", -1) } else { ("grow to", 1) }
+  shift = direction * @rng.between(0, 8000)
+  var ends = @inches(widths, shift - 500, shift + 500)
+  for size, edit end in ends {
+    if direction * (end - widths[size]) < 0 { end = widths[size] }
+  }
+
+  can_share = widths.all(width => direction * (ends[0] - width) >= 0)
+  @line(keyword, ends, model.decimal, can_share)
 }
 
 // Writes each of the settings' lines with the given chance, and otherwise keeps what's inherited.
@@ -67,7 +85,7 @@ fn Writer.section(
 ) -> List<List<Stage>> {
   @text.add("\nsection {name}\n")
   settings = @settings(top, 0.25)
-  widths = @inches("width", widths, -1000, 750)
+  widths = @line("width", @inches(widths, -1000, 750), model.decimal)
   rows = @whole_numbers("rows", 1, 24)
   starts = List.filled_by(@size_count, size => Stage {
     name,
@@ -93,9 +111,7 @@ fn Writer.section(
   if margin is some(plain) { @text.add("paired {plain}\n") }
 
   change: Change = if @rng.chance(0.5) { :decrease } else { :increase }
-  (keyword, direction) = if change is :decrease { ("shrink to", -1) } else { ("grow to", 1) }
-  shift = direction * @rng.between(0, 8000)
-  widths = @inches(keyword, widths, shift - 500, shift + 500)
+  widths = @final_widths(change, widths)
   List.filled_by(@size_count, size => {
     start = Stage { ..starts[size], motif: Motif { length: count } }
     join: pattern.Join = :wedges(Wedges { count, change, rows: rows[size], margin })

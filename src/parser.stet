@@ -3,6 +3,7 @@ import printf
 import ./pattern {
   Change, Count, Garment, Gauge, Inches, Motif, Pattern, Positive, Sleeves, Stage, Wedges,
 }
+import ./wording
 
 // `line` is none if the mistake is something that the whole file lacks.
 pub data Mistake { line: Int?, message: Text }
@@ -249,20 +250,21 @@ spec fn Block.stage_count(self) -> Int {
   if @lines.has(:shrink) or @lines.has(:grow) { 2 } else { 1 }
 }
 
-fn Block.stages(self, size: Int, size_count: Int) -> List<Stage> {
-  require @heading is not none, 0 <= size < size_count
+fn Block.stages(self, sizes: [Text], size: Int) -> List<Stage> {
+  require @heading is not none, 0 <= size < sizes.size
   claim never panics
   claim if succeeds {
     result.size == @stage_count()
       and result[0].join is :adjust(_)
       and (result.size == 1 or pattern.has_wedge_motif(result[0], result[1]))
+      and pattern.is_shaped_toward_widths(result)
       and every stage in result { stage.join is :adjust(_) | :wedges(_) }
   }
 
   name = (@heading else panic("only the top of the file has no heading")).section_name()
-  start = @stage(name, @required(:width), size, size_count)
+  start = @stage(name, @required(:width), size, sizes.size)
   row_counts = @required(:rows)
-  rows: Positive = row_counts.whole_number(row_counts.word_for(size, size_count), 1)
+  rows: Positive = row_counts.whole_number(row_counts.word_for(size, sizes.size), 1)
   margin = @margin()
 
   (change, final_widths) = @shaping() else {
@@ -273,7 +275,13 @@ fn Block.stages(self, size: Int, size_count: Int) -> List<Stage> {
   count = @required(:wedges).wedge_count()
   wedges = Wedges { count, change, rows, margin }
   motif = Motif { length: count }
-  end = @stage("{name} (end)", final_widths, size, size_count)
+  end = @stage("{name} (end)", final_widths, size, sizes.size)
+  is_wrong_way = if change is :decrease { end.width > start.width } else { end.width < start.width }
+  if is_wrong_way {
+    widths = "from {wording.inches(start.width)} to {wording.inches(end.width)}"
+    fail final_widths.mistake("size {sizes[size]} can't {final_widths.keyword.name} {widths}")
+  }
+
   [Stage { ..start, motif }, Stage { ..end, motif, join: :wedges(wedges) }]
 }
 
@@ -326,20 +334,21 @@ fn lay_out(edit sections: List<Block>) -> Layout? {
   Layout { line, row_at, start }
 }
 
-fn stages_of(sections: [Block], size: Int, size_count: Int) -> List<Stage> {
+fn stages_of(sections: [Block], sizes: [Text], size: Int) -> List<Stage> {
   proved require every section in sections { section.heading is not none }
-  require 0 <= size < size_count
+  require 0 <= size < sizes.size
   claim never panics
   claim if succeeds {
     result.size == sections.sum(each => each.stage_count())
       and result.size >= sections.size
       and (result.is_empty() or result[0].join is :adjust(_))
       and every at in 1..result.size { pattern.has_wedge_motif(result[at - 1], result[at]) }
+      and pattern.is_shaped_toward_widths(result)
       and every stage in result { stage.join is :adjust(_) | :wedges(_) }
   }
 
   var stages = List<Stage>()
-  for section in sections { stages.append(section.stages(size, size_count)) }
+  for section in sections { stages.append(section.stages(sizes, size)) }
 
   stages
 }
@@ -351,14 +360,15 @@ fn read_garment(sections: [Block], layout: Layout?, sizes: [Text], size: Int) ->
   claim if succeeds {
     result.stages.size == sections.sum(each => each.stage_count())
       and (result.sleeves is none) == (layout is none)
+      and pattern.is_shaped_toward_widths(result.stages)
   }
 
   Layout { line, row_at, start } = layout
-    else return Garment { size: sizes[size], stages: stages_of(sections, size, sizes.size) }
+    else return Garment { size: sizes[size], stages: stages_of(sections, sizes, size) }
 
-  before = stages_of(sections[..row_at], size, sizes.size)
-  after = stages_of(sections[row_at..start], size, sizes.size)
-  sleeve = stages_of(sections[start..], size, sizes.size)
+  before = stages_of(sections[..row_at], sizes, size)
+  after = stages_of(sections[row_at..start], sizes, size)
+  sleeve = stages_of(sections[start..], sizes, size)
   sleeves = Sleeves {
     meeting: if line.keyword is :join { :join } else { :split },
     underarm: line.whole_number(line.word_for(size, sizes.size), 1),

@@ -122,7 +122,7 @@ test "every short word is either read as the plain number that it is, or refused
       expect last_stage("width 1\ntolerance {word}")?.tolerance.units == number
       expect last_stage("width 1\ngauge {word}")?.gauge.units == positive
       expect last_stage("width {word}")?.width.units == positive
-      expect last_stage("width 1\nwedges 1\ngrow to {word}")?.width.units == positive
+      expect last_stage("width 0.001\nwedges 1\ngrow to {word}")?.width.units == positive
     }
   }
 }

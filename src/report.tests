@@ -129,6 +129,12 @@ type Sections = List<Section> where 1 <= it.size <= 4
 // Sizes after the first are wider by `growth` inches, except for the last, which may be narrower.
 fn widths(first: Int, growth: Int) -> List<Int> { [first, first + growth, first + 6] }
 
+// A size that's already wider than the width that its section grows to stays as it is.
+fn final_widths(section: Section, final_width: Int) -> List<Int> {
+  if final_width < section.width { return [final_width, final_width, final_width] }
+  widths(section.width, section.growth).map(width => max(width, final_width))
+}
+
 fn pattern_text(gauge: Int, tolerance: Int, sections: [Section]) -> Text {
   var text = "sizes S M L\ngauge {gauge}\ntolerance {tolerance}\n"
   for section in sections {
@@ -138,7 +144,8 @@ fn pattern_text(gauge: Int, tolerance: Int, sections: [Section]) -> Text {
       :motif(length, extra) => "repeat {length} + {extra - 1}\n"
       :wedges(count, final_width) => {
         direction = if final_width < section.width { "shrink" } else { "grow" }
-        "wedges {count}\n{direction} to {final_width}\n"
+        ends = final_widths(section, final_width).map(each => "{each}").join(" ")
+        "wedges {count}\n{direction} to {ends}\n"
       }
     })
   }
@@ -163,7 +170,7 @@ test "what's printed can be knitted, and comes out as the pattern file asked" (
     for at, section in sections {
       (width, length, extra) = match section.body {
         :motif(length, extra) => (widths(section.width, section.growth)[size], length, extra - 1)
-        :wedges(count, final_width) => (final_width, count, 0)
+        :wedges(count, final_width) => (final_widths(section, final_width)[size], count, 0)
       }
 
       expect (counts[at] - width * gauge).abs() <= tolerance * gauge

@@ -47,8 +47,11 @@ fn stages_of(edit rng: Rng, sections: [Outline], stitches: Int) -> List<Stage> {
     if section.change is some(change) {
       wedges = Wedges { count: section.motif.length, change, rows, margin: section.margin }
       join: pattern.Join = :wedges(wedges)
-      width = section.stage(edit rng, stitches).width
-      stages.append([start, Stage { ..start, name: "{section.name} (end)", width, join }])
+      other = section.stage(edit rng, stitches).width
+      (narrow, wide) = (min(start.width, other), max(start.width, other))
+      (first, last) = if change is :decrease { (wide, narrow) } else { (narrow, wide) }
+      stages.push(Stage { ..start, width: first })
+      stages.push(Stage { ..start, name: "{section.name} (end)", width: last, join })
     } else {
       stages.push(Stage { ..start, rows })
     }
