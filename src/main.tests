@@ -1451,3 +1451,22 @@ test "a section can't grow to a smaller width" with scenarios {
       == refusal("line 8: size Baby can't grow from 12 in to 8 in")
   })
 }
+
+test "a pasted line break doesn't swallow the next line" with scenarios {
+  top = "sizes S\u{b}gauge 5\u{c}tolerance 1\r\n"
+  rib = "section Rib\u{2028}  width 35\u{85}  # k2, p2\r  repeat 4\u{2029}  rows 3\n"
+  one_return = "sizes S\ngauge 5\ntolerance 1\nsection Rib\nwidth 35\n# k2, p2\rrepeat 4\nrows 3\n"
+  expect_run(each(one_return, top + rib), 0, """
+    Stitches  S
+    Rib       176 (35.2 in)
+
+    Size S
+      Cast on 176 sts.
+      Rib
+        Rows 1-3: work the 4-st repeat 44 times. (176 sts)
+      Bind off 176 sts.
+
+    k = knit, k2tog = knit two together, kfb = knit into the front and the back of one stitch
+
+    """)
+}
