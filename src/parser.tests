@@ -288,3 +288,38 @@ test "a stray setting is named even if its section has its own, or is the last" 
   line = if own.is_empty() { 7 } else { 8 }
   expect complaint(text).starts_with("{line}: '{setting.cut(' ').0}' would belong to {name} here")
 }
+
+const breaks: List<Text> = ["\n", "\r", "\r\n", "\u{b}", "\u{c}", "\u{85}", "\u{2028}", "\u{2029}"]
+
+test "a pattern reads the same whichever line breaks it has" (seed: u64) {
+  var rng = random.new(seed)
+  for written in drafts(seed) {
+    lines = written.text.lines()
+    var text = if rng.chance(0.5) { "\u{feff}" } else { "" }
+    for line in lines {
+      // An empty line would let a carriage return and a line feed run together.
+      comment = if line.is_empty() or rng.chance(0.3) { " # k2, p2" } else { "" }
+      text.add("{line}{comment}{breaks[rng.below(breaks.size)]}")
+    }
+
+    expect parse(text) == written.design
+    expect complaint("{text}rows") == "{lines.size + 1}: 'rows' needs something after it"
+  }
+}
+
+test "each break counts as one line, and so do a carriage return and a line feed together" {
+  var runs: List<Text> = [""]
+  for _ in 0..3 {
+    runs = runs.flat_map(run => breaks.map(next => run + next))
+    for run in runs {
+      number = 1 + run.char_count() - run.count("\r\n")
+      expect complaint("{run}rows 2") == "{number}: 'rows' belongs in a section"
+    }
+  }
+}
+
+// Most of these share bytes with a break.
+test "no other character ends a line" {
+  other = each("\t", "\u{1c}", "\u{84}", "\u{a0}", "Å", "…", "\u{2027}", "\u{202a}")
+  expect complaint("{top}{hem}# a{other}rows 3\nrows") == "8: 'rows' needs something after it"
+}
