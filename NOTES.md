@@ -28,6 +28,7 @@
 12. A section without `paired` is shaped exactly as it was before that line was added.
 13. A sleeve's round starts at the middle of its underarm, to within half a stitch, and the two parts
     add up to the underarm.
+14. A pattern reads the same whichever line breaks it has.
 
 ## Other rules
 - "Closest" means the least sum of squared errors, in stitches. Each line of the table counts once,

@@ -61,6 +61,9 @@ section's `width` is indented further than that heading, these lines have to be 
 Each space or tab counts as one. If the `width` isn't indented further, there's no such check, and a
 `gauge` that's written just above the next heading goes to the section before, with no warning.
 
+A line ends at a line feed, a carriage return or the two together, or at U+000B, U+000C, U+0085, U+2028
+or U+2029. Each counts once in line numbers.
+
 ## What it prints
 
 For that pattern, in part:

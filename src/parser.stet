@@ -102,6 +102,16 @@ fn Block.add(edit self, line: Line) {
   @lines[line.keyword] = line
 }
 
+// Turns each kind of line break into a line feed. CR LF goes first, so that it stays one break.
+fn with_line_feeds(text: Str) -> Text {
+  var plain = text.replace("\r\n", "\n")
+  for other in ["\r", "\u{b}", "\u{c}", "\u{85}", "\u{2028}", "\u{2029}"] {
+    plain = plain.replace(other, "\n")
+  }
+
+  plain
+}
+
 // Returns the top of the file, and then each section.
 fn read_blocks(text: Str) -> List<Block> {
   claim if succeeds {
@@ -109,7 +119,7 @@ fn read_blocks(text: Str) -> List<Block> {
   }
 
   var blocks: List<Block> = [Block { heading: none }]
-  for index, line_text in text.lines() {
+  for index, line_text in with_line_feeds(text).lines() {
     line = read_line(index + 1, line_text) else continue
     if line.keyword is :section | :sleeve {
       blocks.push(Block { heading: line })
