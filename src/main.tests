@@ -1470,3 +1470,21 @@ test "a pasted line break doesn't swallow the next line" with scenarios {
 
     """)
 }
+
+test "a comment with no space after its # doesn't add sizes" with scenarios {
+  input = """
+    sizes S M #smallest first
+    gauge 5
+    tolerance 0
+
+    section Band
+      width 8
+      rows 3
+    """
+
+  with_tool(() => {
+    expect run_command("-", input: input) == refusal(
+      "line 1: a size can't be called #smallest, and a comment needs a space after the '#'"
+    )
+  })
+}
