@@ -396,6 +396,10 @@ pub fn parse(text: Str) -> Pattern {
     every garment in result.garments { pattern.is_shaped_toward_widths(garment.stages) }
   }
 
+  claim if succeeds {
+    every garment in result.garments { not garment.size.starts_with("#") }
+  }
+
   var sections = read_blocks(text)
   top = sections.remove(0)
   sizes = top.required(:sizes)

@@ -323,3 +323,30 @@ test "no other character ends a line" {
   other = each("\t", "\u{1c}", "\u{84}", "\u{a0}", "Å", "…", "\u{2027}", "\u{202a}")
   expect complaint("{top}{hem}# a{other}rows 3\nrows") == "8: 'rows' needs something after it"
 }
+
+test "a comment with no space after its # is refused on every line that doesn't hold a name" (
+  seed: u64,
+) {
+  var rng = random.new(seed)
+  for written in drafts(seed) {
+    lines = written.text.lines().map(line => "{line.trim()}")
+    for at, line in lines {
+      if line.is_empty() or line.starts_with("title ") or is_heading(line) { continue }
+
+      var commented = copy lines
+      commented[at].add([" #smallest first", " #2", " ## 4", "\t#a # b"][rng.below(4)])
+      said = complaint(commented.join("\n"))
+      expect said.starts_with("{at + 1}: ")
+      if line.starts_with("sizes ") {
+        expect said.ends_with("a comment needs a space after the '#'")
+      }
+    }
+  }
+}
+
+test "a size's name may have a # in it, but not at its start" {
+  rest = "gauge 5\ntolerance 1\n{hem}"
+  expect parse("sizes No#1 C# # A comment.\n{rest}").garments.map(each => each.size)
+    == ["No#1", "C#"]
+  expect complaint("sizes #1 #2\n{rest}").starts_with("1: a size can't be called #1, ")
+}
