@@ -35,7 +35,7 @@ any is impossible, 2 if the pattern can't be read, and 3 if the output couldn't 
 | Line | Meaning |
 |-|-|
 | `title Fern` | An optional heading. |
-| `sizes S M L` | The sizes' names, smallest first. |
+| `sizes S M L` | The sizes' names, smallest first. A name can't start with `#`. |
 | `gauge 5.5` | Stitches per inch. |
 | `tolerance 0.75` | How many inches a width may be off, either way. |
 | `adjust 3` | The most stitches that may be added or removed on the way into a section. 0 if it's left out. |

@@ -371,6 +371,7 @@ fn read_garment(sections: [Block], layout: Layout?, sizes: [Text], size: Int) ->
     result.stages.size == sections.sum(each => each.stage_count())
       and (result.sleeves is none) == (layout is none)
       and pattern.is_shaped_toward_widths(result.stages)
+      and result.size == sizes[size]
   }
 
   Layout { line, row_at, start } = layout
@@ -403,6 +404,11 @@ pub fn parse(text: Str) -> Pattern {
   var sections = read_blocks(text)
   top = sections.remove(0)
   sizes = top.required(:sizes)
+  if sizes.words.first_where(size => size.starts_with("#")) is some(size) {
+    advice = "a comment needs a space after the '#'"
+    fail sizes.mistake("a size can't be called {size}, and {advice}")
+  }
+
   if sections.is_empty() {
     fail Mistake { line: none, message: "there's no 'section' line" }
   }
