@@ -1,13 +1,7 @@
 # Notes
 
 ## Open questions about the spec
-- **What should `paired` do on a row that's too narrow for it?** A crown with `wedges 8` and `paired 1`
-  that shrinks to 8 stitches has 4 in each pair before its last shaping row, and
-  `k1, k2tog, ssk, k1` needs 6. That would break rule 1. For now, just such a row has fewer plain
-  stitches at its edges: as many as fit, and the same at both, as in `(k2tog, ssk) 4 times`. The
-  other choice is to widen the size or call it impossible, which would move or lose today's rows.
-- **Does rule 12 cover the complaint about a line that starts with an unknown word?** It lists the words
-  that a line can start with. For now that list ends with `paired`, since it would be untrue without it.
+None.
 
 ## Rules that must always hold
 1. Every row uses exactly the stitches that the previous row left, besides the sleeves' at a join.
@@ -59,10 +53,15 @@
 - A shaping row changes each wedge by one stitch, so a yoke with too few rows is impossible. A yoke
   may end on the count that it started with. It has no `repeat`, and no stitches outside its wedges.
 - `paired` only changes how a section's shaping rows are worked. It never changes a count, where those
-  rows fall, or which sizes are possible.
+  rows fall, or which sizes are possible. A row that's too narrow for it has as many plain stitches at
+  its edges as fit, with no warning.
 - The last line explains `ssk` just when some row has one. A paired section that only grows, keeps its
   count or is only in impossible sizes has none.
 - Numbers go up to 1,000,000, and so do the stitches that a width plus its tolerance comes to. Inches
   and gauges have at most three decimal places, not counting zeros at the end. No number has a sign
   or an exponent. Anything else is refused, and never rounded.
+- The complaint about a line that starts with an unknown word lists every word that a line can start
+  with.
+- A `gauge`, `tolerance` or `adjust` that's refused for its indentation is named with the section that it
+  would belong to. A `shrink to` or `grow to` that goes the wrong way is named with the first such size.
 - Two sizes can't have the same name. Control characters in a name are printed as U+FFFD.

@@ -151,9 +151,14 @@ and their `adjust` jumps at just that size.
 
 ## What's proved, and what's tested
 
-These are proved for every pattern. The proofs are about the counts and the rows that the program works
-out. Reading the file correctly, and putting the answer into words, are only tested. Here a "section"
-may be a sleeve's, and a "yoke" is any section with wedges.
+These are proved for every pattern. The proofs are about the widths, the counts and the rows that the
+program works out. Reading the file correctly, and putting the answer into words, are only tested. Here a
+"section" may be a sleeve's, and a "yoke" is any section with wedges.
+
+**Patterns that are accepted**
+
+- In no size does a yoke shrink to a larger width than it starts at, or grow to a smaller one.
+- No size's name starts with `#`.
 
 **Counts**
 
@@ -176,6 +181,8 @@ adjusts it, what that row leaves can be outside the tolerance, or narrower in a 
 - No stitch is lost or invented at a join or a split, and each underarm has as many stitches on the
   sleeve as on the body. The back, the front and each sleeve keep at least one stitch besides the
   underarms, and the front gets any odd one. The first sleeve section is never adjusted.
+- The underarm's stitches before and after the start of a sleeve's round add up to the underarm, and
+  are equal but for any odd one, which goes before. That they're printed that way is only tested.
 - A section has just the rows that were asked for. Before them come the extra row, if it joins or
   splits, and one adjusting row, if the count changes. A straight section's rows are all in its motif.
   Each of a yoke's rows is plain, or is made of the number of equal wedges that was asked for.
@@ -214,6 +221,9 @@ These are only tested:
 
 - That the file is read as it was meant, so that all sizes have the same gauge and wedges, for
   instance. The generated patterns have fractions, and their own values for each size and section.
+- That a pattern reads the same whichever line breaks it has, and however it's indented, apart from the
+  lines that are refused for their indentation.
+- That a refusal names the right line, section and size, and that a good pattern isn't refused.
 - Putting the rows and the table into words, and that this doesn't crash. A simulated knitter follows
   the printed rows of those patterns, stitch by stitch. What it knits is checked for the rules above
   on motifs, tolerances, adjustments, rows and sizes, and against the table's counts and inches.
