@@ -5,11 +5,34 @@ import ./proofreader
 
 const fern: [u8] = embed "../examples/fern.knit"
 
+// The output's last line.
+const abbreviations =
+  "k = knit, k2tog = knit two together, kfb = knit into the front and the back of one stitch"
+
+const abbreviations_with_ssk =
+  "{abbreviations}, ssk = slip two knitwise and knit them together through the back"
+
 fn with_tool(scene: fn()) {
   scenarios.run(main, autostart: false, () => {
     scenarios.write_file("fern.knit", fern)
     scene()
   })
+}
+
+fn refusal(message: Str) -> CommandResult {
+  CommandResult { exit_code: 2, stderr: "stitches: {message}\n" }
+}
+
+// Runs the command on a pattern, and expects exactly this exit code and output.
+fn expect_run(input: Str, exit_code: u8, stdout: Str) {
+  with_tool(() => {
+    expect run_command("-", input: input) == CommandResult { exit_code, stdout }
+  })
+}
+
+// Runs the command on a pattern, and expects exactly this complaint and no output.
+fn expect_refusal(input: Str, message: Str) {
+  with_tool(() => { expect run_command("-", input: input) == refusal(message) })
 }
 
 test "prints the counts of the example" with scenarios {
@@ -49,10 +72,6 @@ test "the exit code is 1 just when some size is impossible, whichever it is" wit
   })
 }
 
-fn refusal(message: Str) -> CommandResult {
-  CommandResult { exit_code: 2, stderr: "stitches: {message}\n" }
-}
-
 test "a pattern that can't be read gives exit code 2, and no output" with scenarios {
   with_tool(() => {
     expect run_command("lost.knit") == refusal(`"lost.knit": no such file or folder`)
@@ -62,13 +81,6 @@ test "a pattern that can't be read gives exit code 2, and no output" with scenar
 
     scenarios.write_file("binary", [u8(0xff)])
     expect run_command("binary") == refusal("the pattern isn't UTF-8 text")
-  })
-}
-
-// Runs the command on a pattern, and expects exactly this exit code and output.
-fn expect_run(input: Str, exit_code: u8, stdout: Str) {
-  with_tool(() => {
-    expect run_command("-", input: input) == CommandResult { exit_code, stdout }
   })
 }
 
@@ -103,7 +115,7 @@ test "a size that's too narrow names its place, and the next size is still solve
         Rows 1-10: work the 4-st repeat 60 times. (240 sts)
       Bind off 240 sts.
 
-    k = knit, k2tog = knit two together, kfb = knit into the front and the back of one stitch
+    {abbreviations}
 
     """)
 }
@@ -137,7 +149,7 @@ test "a yoke's end is blamed by its name in the table" with scenarios {
       It could only be knitted narrower than size S.
       Yoke (end) can have at most 104 sts (18.91 in), but size S needs at least 112 sts (20.36 in).
 
-    k = knit, k2tog = knit two together, kfb = knit into the front and the back of one stitch
+    {abbreviations}
 
     """)
 }
@@ -184,7 +196,7 @@ test "a place with equal counts isn't blamed, and each other is at its own gauge
       Rib can have at most 82 sts (20.5 in), but size S needs at least 86 sts (21.5 in).
       Lace can have at most 76 sts (25.33 in), but size S needs at least 91 sts (30.33 in).
 
-    k = knit, k2tog = knit two together, kfb = knit into the front and the back of one stitch
+    {abbreviations}
 
     """)
 }
@@ -222,7 +234,7 @@ test "a size's other sections can hold a place below its tolerance" with scenari
       Rib can have at most 84 sts (21 in), but size S needs at least 96 sts (24 in).
       Body can have at most 84 sts (21 in), but size S needs at least 96 sts (24 in).
 
-    k = knit, k2tog = knit two together, kfb = knit into the front and the back of one stitch
+    {abbreviations}
 
     """)
 }
@@ -262,7 +274,7 @@ test "the last solved size is named, and the sizes below it hold up its fewest s
       It could only be knitted narrower than size S.
       Body can have at most 147 sts (29.4 in), but size S needs at least 154 sts (30.8 in).
 
-    k = knit, k2tog = knit two together, kfb = knit into the front and the back of one stitch
+    {abbreviations}
 
     """)
 }
@@ -306,7 +318,7 @@ test "a larger yoke with more rows may have fewer stitches on a row of the same 
         Row 8: k64. (64 sts)
       Bind off 64 sts.
 
-    k = knit, k2tog = knit two together, kfb = knit into the front and the back of one stitch
+    {abbreviations}
 
     """)
 }
@@ -438,7 +450,7 @@ test "a sweater is knitted from the hem up" with scenarios {
       Bind off 240 sts.
       Graft 10 sts at each underarm.
 
-    k = knit, k2tog = knit two together, kfb = knit into the front and the back of one stitch
+    {abbreviations}
 
     """)
 }
@@ -535,7 +547,7 @@ test "a sweater is knitted from the neck down" with scenarios {
         Rows 76-87: work the 4-st repeat 16 times. (64 sts)
       Bind off 64 sts.
 
-    k = knit, k2tog = knit two together, kfb = knit into the front and the back of one stitch
+    {abbreviations}
 
     """)
 }
@@ -581,7 +593,7 @@ test "a sleeve is widened so that the yoke's motif comes out even" with scenario
       Bind off 249 sts.
       Graft 8 sts at each underarm.
 
-    k = knit, k2tog = knit two together, kfb = knit into the front and the back of one stitch
+    {abbreviations}
 
     """)
 }
@@ -644,7 +656,7 @@ test "a smaller size takes a wider body, to leave room for a larger one's sleeve
       Bind off 206 sts.
       Graft 4 sts at each underarm.
 
-    k = knit, k2tog = knit two together, kfb = knit into the front and the back of one stitch
+    {abbreviations}
 
     """)
 }
@@ -698,7 +710,7 @@ test "a size with sleeves may have a place to blame, or none" with scenarios {
       It could only be knitted narrower than size S.
       Sleeve Arm can have at most 36 sts (9 in), but size S needs at least 38 sts (9.5 in).
 
-    k = knit, k2tog = knit two together, kfb = knit into the front and the back of one stitch
+    {abbreviations}
 
     """)
 }
@@ -789,7 +801,7 @@ test "an underarm can be one stitch, and a yoke can be too small to split" with 
     Size Child is impossible.
       There are too few stitches for the split.
 
-    k = knit, k2tog = knit two together, kfb = knit into the front and the back of one stitch
+    {abbreviations}
 
     """)
 }
@@ -810,10 +822,7 @@ test "sleeves with no join or split are refused" with scenarios {
       rows 40
     """
 
-  with_tool(() => {
-    expect run_command("-", input: input)
-      == refusal("sleeves need a 'section' with a 'join' or a 'split' line")
-  })
+  expect_refusal(input, "sleeves need a 'section' with a 'join' or a 'split' line")
 }
 
 test "a sleeve's increases are paired at the underarm" with scenarios {
@@ -902,7 +911,7 @@ test "a sleeve's increases are paired at the underarm" with scenarios {
       Bind off 256 sts.
       Graft 8 sts at each underarm.
 
-    k = knit, k2tog = knit two together, kfb = knit into the front and the back of one stitch
+    {abbreviations}
 
     """)
 }
@@ -956,7 +965,7 @@ test "a sleeve's decreases are paired, and ssk is explained" with scenarios {
         Rows 16-18: k54. (54 sts)
       Bind off 54 sts.
 
-    k = knit, k2tog = knit two together, kfb = knit into the front and the back of one stitch, ssk = slip two knitwise and knit them together through the back
+    {abbreviations_with_ssk}
 
     """)
 }
@@ -1014,12 +1023,13 @@ test "a toe's four wedges make two pairs" with scenarios {
         Row 48: k48. (48 sts)
       Bind off 48 sts.
 
-    k = knit, k2tog = knit two together, kfb = knit into the front and the back of one stitch, ssk = slip two knitwise and knit them together through the back
+    {abbreviations_with_ssk}
 
     """)
 }
 
-test "a margin of 0 is left out, and a section that isn't paired is as before" with scenarios {
+test "a margin of 0 is left out, and only the sections that ask for pairs have them"
+    with scenarios {
   input = """
     sizes One
     gauge 4
@@ -1069,7 +1079,7 @@ test "a margin of 0 is left out, and a section that isn't paired is as before" w
         Row 10: k2tog, k46, ssk. (48 sts)
       Bind off 48 sts.
 
-    k = knit, k2tog = knit two together, kfb = knit into the front and the back of one stitch, ssk = slip two knitwise and knit them together through the back
+    {abbreviations_with_ssk}
 
     """)
 }
@@ -1104,7 +1114,7 @@ test "ssk isn't explained if no row has one" with scenarios {
           then the wedges can shrink by up to 6 sts in 3 rows
         Arm (end) needs 40 sts
 
-    k = knit, k2tog = knit two together, kfb = knit into the front and the back of one stitch
+    {abbreviations}
 
     """)
 }
@@ -1122,10 +1132,7 @@ test "an odd number of wedges can't be paired" with scenarios {
       rows 10
     """
 
-  with_tool(() => {
-    expect run_command("-", input: input)
-      == refusal("line 7: 'paired' needs an even number of wedges, and not 7")
-  })
+  expect_refusal(input, "line 7: 'paired' needs an even number of wedges, and not 7")
 }
 
 test "a straight section can't be paired" with scenarios {
@@ -1139,9 +1146,7 @@ test "a straight section can't be paired" with scenarios {
       rows 10
     """
 
-  with_tool(() => {
-    expect run_command("-", input: input) == refusal("line 6: 'paired' needs a section with wedges")
-  })
+  expect_refusal(input, "line 6: 'paired' needs a section with wedges")
 }
 
 test "sizes can't each have their own margin" with scenarios {
@@ -1157,10 +1162,10 @@ test "sizes can't each have their own margin" with scenarios {
       rows 10
     """
 
-  with_tool(() => {
-    expect run_command("-", input: input)
-      == refusal("line 7: 'paired' takes one whole number from 0 to 1,000,000 for all the sizes")
-  })
+  expect_refusal(
+    input,
+    "line 7: 'paired' takes one whole number from 0 to 1,000,000 for all the sizes",
+  )
 }
 
 test "a crown's last rows have as much of the margin as fits" with scenarios {
@@ -1190,7 +1195,7 @@ test "a crown's last rows have as much of the margin as fits" with scenarios {
         Row 4: (k2tog, ssk) 4 times. (8 sts)
       Bind off 8 sts.
 
-    k = knit, k2tog = knit two together, kfb = knit into the front and the back of one stitch, ssk = slip two knitwise and knit them together through the back
+    {abbreviations_with_ssk}
 
     """)
 }
@@ -1212,11 +1217,10 @@ test "a gauge between two sections is refused, and not given to the one above" w
       rows 10
     """
 
-  with_tool(() => {
-    expect run_command("-", input: input) == refusal(
-      "line 10: 'gauge' would belong to Rib here, so indent it under the section it's meant for"
-    )
-  })
+  expect_refusal(
+    input,
+    "line 10: 'gauge' would belong to Rib here, so indent it under the section it's meant for",
+  )
 }
 
 test "a section that isn't indented keeps its gauge, and a name keeps its #" with scenarios {
@@ -1254,7 +1258,7 @@ test "a section that isn't indented keeps its gauge, and a name keeps its #" wit
         Rows 6-15: k220. (220 sts)
       Bind off 220 sts.
 
-    k = knit, k2tog = knit two together, kfb = knit into the front and the back of one stitch
+    {abbreviations}
 
     """)
 }
@@ -1336,7 +1340,7 @@ test "a sleeve that's picked up starts its round at the underarm's middle" with 
         Row 6: k60. (60 sts)
       Bind off 60 sts.
 
-    k = knit, k2tog = knit two together, kfb = knit into the front and the back of one stitch, ssk = slip two knitwise and knit them together through the back
+    {abbreviations_with_ssk}
 
     """)
 }
@@ -1409,7 +1413,7 @@ test "a sleeve that's set aside holds stitches on both sides of its round's star
       Bind off 298 sts.
       Graft 5 sts at each underarm.
 
-    k = knit, k2tog = knit two together, kfb = knit into the front and the back of one stitch
+    {abbreviations}
 
     """)
 }
@@ -1427,10 +1431,7 @@ test "a section can't shrink to a larger width, even within its tolerance" with 
       rows 60
     """
 
-  with_tool(() => {
-    expect run_command("-", input: input)
-      == refusal("line 8: size Child can't shrink from 8 in to 9.5 in")
-  })
+  expect_refusal(input, "line 8: size Child can't shrink from 8 in to 9.5 in")
 }
 
 test "a section can't grow to a smaller width" with scenarios {
@@ -1446,10 +1447,7 @@ test "a section can't grow to a smaller width" with scenarios {
       rows 60
     """
 
-  with_tool(() => {
-    expect run_command("-", input: input)
-      == refusal("line 8: size Baby can't grow from 12 in to 8 in")
-  })
+  expect_refusal(input, "line 8: size Baby can't grow from 12 in to 8 in")
 }
 
 test "a pasted line break doesn't swallow the next line" with scenarios {
@@ -1466,7 +1464,7 @@ test "a pasted line break doesn't swallow the next line" with scenarios {
         Rows 1-3: work the 4-st repeat 44 times. (176 sts)
       Bind off 176 sts.
 
-    k = knit, k2tog = knit two together, kfb = knit into the front and the back of one stitch
+    {abbreviations}
 
     """)
 }
@@ -1482,9 +1480,8 @@ test "a comment with no space after its # doesn't add sizes" with scenarios {
       rows 3
     """
 
-  with_tool(() => {
-    expect run_command("-", input: input) == refusal(
-      "line 1: a size can't be called #smallest, and a comment needs a space after the '#'"
-    )
-  })
+  expect_refusal(
+    input,
+    "line 1: a size can't be called #smallest, and a comment needs a space after the '#'",
+  )
 }

@@ -69,7 +69,7 @@ test "only a row that's too narrow for the margin has less of it" {
   })
 }
 
-// NOTES.md puts this to the owner.
+// Sizes are only compared row by row where their yokes have the same number of rows.
 test "a larger yoke with more rows can be the narrower one partway" {
   wedges = Wedges { count: 8, change: :increase, rows: 40 }
   expect wedge_rows(wedges, 14, 25)[39].stitch_count() == 200

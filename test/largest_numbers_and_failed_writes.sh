@@ -1,5 +1,6 @@
 #!/bin/sh
-# Runs the built program, $PROGRAM, on the largest numbers that a pattern may hold.
+# Runs the built program, $PROGRAM, on the largest numbers that a pattern may hold, and with output
+# that cannot be written.
 set -eu
 
 expect_line() {
