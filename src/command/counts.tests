@@ -1,0 +1,63 @@
+// The counts and rows of patterns without sleeves or pairs.
+import server/scenarios { run_command }
+import ../main { abbreviations, expect_run, with_tool }
+
+test "prints the counts of the example" with scenarios {
+  with_tool(() => {
+    result = run_command("fern.knit")
+    expect result.exit_code == 0 and result.stderr == ""
+    expect result.stdout.lines()[..7] == [
+      "Fern Yoke Sweater",
+      "",
+      "Stitches    XS              S               M               L               XL",
+      "Ribbing     172 (31.27 in)  192 (34.91 in)  216 (39.27 in)  236 (42.91 in)  260 (47.27 in)",
+      "Lace        179 (32.55 in)  201 (36.55 in)  223 (40.55 in)  245 (44.55 in)  267 (48.55 in)",
+      "Yoke        176 (32 in)     200 (36.36 in)  216 (39.27 in)  240 (43.64 in)  264 (48 in)",
+      "Yoke (end)  104 (18.91 in)  112 (20.36 in)  112 (20.36 in)  112 (20.36 in)  120 (21.82 in)",
+    ]
+  })
+}
+
+test "a larger yoke with more rows may have fewer stitches on a row of the same number"
+    with scenarios {
+  input = """
+    sizes S M
+    gauge 4
+    tolerance 0
+    section Yoke
+      width 8
+      wedges 8
+      grow to 14 16
+      rows 3 8
+    """
+
+  expect_run(input, 0, """
+    Stitches    S           M
+    Yoke        32 (8 in)   32 (8 in)
+    Yoke (end)  56 (14 in)  64 (16 in)
+
+    Size S
+      Cast on 32 sts.
+      Yoke
+        Row 1: (k3, kfb) 8 times. (40 sts)
+        Row 2: (k4, kfb) 8 times. (48 sts)
+        Row 3: (k5, kfb) 8 times. (56 sts)
+      Bind off 56 sts.
+
+    Size M
+      Cast on 32 sts.
+      Yoke
+        Row 1: (k3, kfb) 8 times. (40 sts)
+        Row 2: k40. (40 sts)
+        Row 3: (k4, kfb) 8 times. (48 sts)
+        Row 4: k48. (48 sts)
+        Row 5: (k5, kfb) 8 times. (56 sts)
+        Row 6: k56. (56 sts)
+        Row 7: (k6, kfb) 8 times. (64 sts)
+        Row 8: k64. (64 sts)
+      Bind off 64 sts.
+
+    {abbreviations}
+
+    """)
+}
