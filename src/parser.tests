@@ -350,3 +350,22 @@ test "a size's name may have a # in it, but not at its start" {
     == ["No#1", "C#"]
   expect complaint("sizes #1 #2\n{rest}").starts_with("1: a size can't be called #1, ")
 }
+
+test "a repeated size is only named once the sizes before it have been read" {
+  twice = "sizes S S\ngauge 5\ntolerance 1\n"
+  expect complaint(twice) == "0: there's no 'section' line"
+  expect complaint("{twice}{hem}adjust x 1").starts_with("7: 'x' isn't")
+  expect complaint("{twice}{hem}adjust 1 x") == "1: two sizes are called S"
+  expect complaint("sizes S S #M").starts_with("1: a size can't be called #M")
+}
+
+test "of several mistakes in one section, the same one is always named" {
+  section = "sizes S\nsection Hem\n"
+  expect complaint("{section}width x\ngauge y") == "2: Hem needs a 'tolerance' line"
+  expect complaint("{section}adjust w\ntolerance x\ngauge y\nwidth z").starts_with("6: 'z'")
+  expect complaint("{section}adjust w\ntolerance x\ngauge y\nwidth 1").starts_with("5: 'y'")
+  expect complaint("{section}adjust w\ntolerance x\ngauge 1\nwidth 1").starts_with("4: 'x'")
+  expect complaint("{section}adjust w\ntolerance 1\ngauge 1\nwidth 1000000")
+    == "6: with its tolerance, this width is over 1,000,000 stitches"
+  expect complaint("{section}adjust w\ntolerance 1\ngauge 1\nwidth 1").starts_with("3: 'w'")
+}

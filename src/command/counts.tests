@@ -61,3 +61,84 @@ test "a larger yoke with more rows may have fewer stitches on a row of the same 
 
     """)
 }
+
+test "an adjusting row can double the stitches, or need brackets within brackets" with scenarios {
+  input = """
+    sizes Doll
+    gauge 4
+    tolerance 0
+    section Tab
+      width 3.75
+      repeat 11 + 4
+      rows 2
+    section Band
+      adjust 15
+      width 7.5
+      rows 1
+    section Frill
+      adjust 9
+      width 9.75
+      rows 1
+    """
+
+  expect_run(input, 0, """
+    Stitches  Doll
+    Tab       15 (3.75 in)
+    Band      30 (7.5 in)
+    Frill     39 (9.75 in)
+
+    Size Doll
+      Cast on 15 sts.
+      Tab
+        Rows 1-2: work the 11-st repeat once, then 4 sts more. (15 sts)
+      Band
+        Row 3: (kfb) 15 times. (30 sts)
+        Row 4: k30. (30 sts)
+      Frill
+        Row 5: k1, kfb, k2, kfb, [k3, kfb, (k2, kfb) 2 times] 2 times, k3, kfb, k1. (39 sts)
+        Row 6: k39. (39 sts)
+      Bind off 39 sts.
+
+    {abbreviations}
+
+    """)
+}
+
+test "a smaller size narrows to stay under a larger one" with scenarios {
+  input = """
+    sizes S M L
+    gauge 5
+    tolerance 1
+    section Rib
+      width 34 38 37
+      tolerance 1 2 0.2
+      repeat 4
+      rows 2
+    """
+
+  expect_run(input, 0, """
+    Stitches  S              M              L
+    Rib       168 (33.6 in)  184 (36.8 in)  184 (36.8 in)
+
+    Size S
+      Cast on 168 sts.
+      Rib
+        Rows 1-2: work the 4-st repeat 42 times. (168 sts)
+      Bind off 168 sts.
+
+    Size M
+      Cast on 184 sts.
+      Rib
+        Rows 1-2: work the 4-st repeat 46 times. (184 sts)
+      Bind off 184 sts.
+
+    Size L
+      Cast on 184 sts.
+      Rib
+        Rows 1-2: work the 4-st repeat 46 times. (184 sts)
+      Bind off 184 sts.
+
+    {abbreviations}
+
+    """)
+}

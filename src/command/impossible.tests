@@ -210,3 +210,50 @@ test "a slip in the example's smallest neck is pointed out in every other size" 
       ]
   })
 }
+
+test "each size that can't be knitted alone quotes its own limits" with scenarios {
+  input = """
+    sizes XS S M L
+    gauge 5
+    tolerance 1
+    section Hem
+      width 1 36 36 8
+      repeat 4
+      rows 2
+    section Lace
+      adjust 0 0 1 99
+      width 1 36 38 20.2
+      tolerance 1 1 0.2 0
+      repeat 11 + 2
+      rows 2
+    """
+
+  expect_run(input, 1, """
+    Stitches  XS          S           M           L
+    Hem       impossible  impossible  impossible  impossible
+    Lace      impossible  impossible  impossible  impossible
+
+    Size XS is impossible.
+      Lace has no count that comes out even within 1 in of 1 in.
+      The nearest is 13 sts (2.6 in).
+
+    Size S is impossible.
+      These counts can't be joined:
+        Hem needs 176 to 184 sts, in steps of 4
+          then no adjustment is allowed
+        Lace needs 178 sts
+
+    Size M is impossible.
+      These counts can't be joined:
+        Hem needs 176 to 184 sts, in steps of 4
+          then one row may adjust by 1 st, and at most halve or double
+        Lace needs 189 sts
+
+    Size L is impossible.
+      These counts can't be joined:
+        Hem needs 36 to 44 sts, in steps of 4
+          then one row may adjust by 99 sts, and at most halve or double
+        Lace needs 101 sts
+
+    """)
+}

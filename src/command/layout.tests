@@ -1,6 +1,6 @@
 // Indentation, comments and line breaks that are accepted.
-import server/scenarios
-import ../main { abbreviations, expect_run }
+import server/scenarios { CommandResult, run_command }
+import ../main { abbreviations, expect_run, with_tool }
 
 test "a section that isn't indented keeps its gauge, and a name keeps its #" with scenarios {
   input = """
@@ -59,4 +59,59 @@ test "a pasted line break doesn't swallow the next line" with scenarios {
     {abbreviations}
 
     """)
+}
+
+test "a file may have a byte-order mark, comments and zeros at the end of a number" with scenarios {
+  file = """
+    \u{feff}# A cowl, knitted in the round.
+    title Fern Cowl  # First draft.
+    sizes Short Long
+    gauge 5.50
+    tolerance 0.5
+    adjust 4
+
+    section Edge
+      width 22 44
+      repeat 4
+      rows 1
+
+    section Lace
+      width 22.5 44.5
+      repeat 11+3
+      rows 30 24
+    """
+
+  stdout = """
+    Fern Cowl
+
+    Stitches  Short           Long
+    Edge      120 (21.82 in)  244 (44.36 in)
+    Lace      124 (22.55 in)  245 (44.55 in)
+
+    Size Short
+      Cast on 120 sts.
+      Edge
+        Row 1: work the 4-st repeat 30 times. (120 sts)
+      Lace
+        Row 2: k14, kfb, (k29, kfb) 3 times, k15. (124 sts)
+        Rows 3-32: work the 11-st repeat 11 times, then 3 sts more. (124 sts)
+      Bind off 124 sts.
+
+    Size Long
+      Cast on 244 sts.
+      Edge
+        Row 1: work the 4-st repeat 61 times. (244 sts)
+      Lace
+        Row 2: k121, kfb, k122. (245 sts)
+        Rows 3-26: work the 11-st repeat 22 times, then 3 sts more. (245 sts)
+      Bind off 245 sts.
+
+    {abbreviations}
+
+    """
+
+  with_tool(() => {
+    scenarios.write_file("cowl.knit", file)
+    expect run_command("cowl.knit") == CommandResult { exit_code: 0, stdout }
+  })
 }

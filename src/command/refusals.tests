@@ -141,3 +141,38 @@ test "sleeves with no join or split are refused" with scenarios {
 
   expect_refusal(input, "sleeves need a 'section' with a 'join' or a 'split' line")
 }
+
+test "a misspelled word is named before an earlier bad value" with scenarios {
+  input = """
+    sizes S M
+    gauge 5
+    tolerance 1
+    section Hem
+      width 30 3x
+      rows 2
+    section Body
+      width 30
+      rows 2
+      repaet 4
+    """
+
+  known = "title, sizes, gauge, tolerance, adjust, section, sleeve, "
+    + "width, rows, repeat, wedges, shrink, grow, join, split, paired"
+  expect_refusal(input, "line 10: a line can't start with 'repaet', only with {known}")
+}
+
+test "a mistake in a smaller size is named before an earlier one in a larger size" with scenarios {
+  input = """
+    sizes S M
+    gauge 5
+    tolerance 1
+    section Hem
+      width 30 30.0625
+      rows 2
+    section Body
+      width 30
+      rows 2 3 4
+    """
+
+  expect_refusal(input, "line 9: 'rows' has 3 values for 2 sizes")
+}

@@ -625,3 +625,33 @@ test "a size with sleeves may have a place to blame, or none" with scenarios {
 
     """)
 }
+
+test "a gap is given even if only the limit on doubling leaves it open" with scenarios {
+  input = """
+    sizes S
+    gauge 5
+    tolerance 0
+    adjust 200
+    section Yoke
+      width 36
+      rows 2
+    section Body
+      split 8
+      width 40
+      rows 2
+    sleeve Arm
+      width 12
+      rows 2
+    """
+
+  expect_run(input, 1, """
+    Stitches    S
+    Yoke        impossible
+    Body        impossible
+    Sleeve Arm  impossible
+
+    Size S is impossible.
+      At the nearest, the split leaves 92 sts, but Body needs 200 sts.
+
+    """)
+}
