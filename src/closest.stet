@@ -5,7 +5,7 @@
 part closest_proof
 
 import ./narrowest { is_no_wider }
-import ./pattern { Count, Join, Stage, can_join, is_solution, suits }
+import ./pattern { Count, Link, Stage, can_link, is_solution, suits }
 
 // A count for one stage, and the least cost of that stage and all those after it.
 data Candidate { count: Count, cost: i128 }
@@ -92,20 +92,20 @@ fn candidates(stage: Stage, floor: Count, ceiling: Count) -> List<Candidate> {
   found
 }
 
-// Adds to each candidate the cheapest of `next` that it can join, and drops it if there's none.
-fn with_cheapest_next(own: [Candidate], join: Join, next: [Candidate]) -> List<Candidate> {
+// Adds to each candidate the cheapest of `next` that it can link to, and drops it if there's none.
+fn with_cheapest_next(own: [Candidate], link: Link, next: [Candidate]) -> List<Candidate> {
   proved require is_rising(own) and is_rising(next)
   claim is_rising(result)
-  claim every kept in result { is_extended(kept, own, join, next) }
-  claim every given in own { is_covered(given, join, next, result) }
+  claim every kept in result { is_extended(kept, own, link, next) }
+  claim every given in own { is_covered(given, link, next, result) }
 
   // The counts in reach only move up, so they're kept in a sliding window, with the cheapest first.
   var kept = List<Candidate>(), window = Deque<Candidate>(), unseen = 0
   spec var low = 0, high = 0  // The last candidate's reach, for the proof.
   for at, candidate in own {
     invariant every later in at..own.size {
-      low <= max(join.fewest_after(own[later].count), 0)
-        and high <= join.most_after(own[later].count)
+      low <= max(link.fewest_after(own[later].count), 0)
+        and high <= link.most_after(own[later].count)
     }
 
     invariant is_window(window.items(), next[..unseen], low)
@@ -114,12 +114,12 @@ fn with_cheapest_next(own: [Candidate], join: Join, next: [Candidate]) -> List<C
       every later in at..own.size { each.count < own[later].count }
     }
 
-    invariant every each in kept { is_extended(each, own, join, next) }
-    invariant every given in own[..at] { is_covered(given, join, next, kept) }
+    invariant every each in kept { is_extended(each, own, link, next) }
+    invariant every given in own[..at] { is_covered(given, link, next, kept) }
 
-    spec high = join.most_after(candidate.count)
+    spec high = link.most_after(candidate.count)
     while next.get(unseen) is some(entering)
-        and entering.count <= join.most_after(candidate.count) {
+        and entering.count <= link.most_after(candidate.count) {
       invariant is_window(window.items(), next[..unseen], low)
 
       spec before = window.items()
@@ -134,8 +134,8 @@ fn with_cheapest_next(own: [Candidate], join: Join, next: [Candidate]) -> List<C
       unseen += 1
     }
 
-    spec low = max(join.fewest_after(candidate.count), 0)
-    while window.first() is some(first) and first.count < join.fewest_after(candidate.count) {
+    spec low = max(link.fewest_after(candidate.count), 0)
+    while window.first() is some(first) and first.count < link.fewest_after(candidate.count) {
       invariant is_window(window.items(), next[..unseen], low)
 
       _ = window.pop_front()
@@ -188,7 +188,7 @@ pub fn solve(stages: [Stage], floor: [Count], ceiling: [Count]) -> List<Count>? 
     choices[at] = if at + 1 == stages.size {
       own
     } else {
-      with_cheapest_next(own, stages[at + 1].join, choices[at + 1])
+      with_cheapest_next(own, stages[at + 1].link, choices[at + 1])
     }
   }
 
@@ -203,7 +203,7 @@ pub fn solve(stages: [Stage], floor: [Count], ceiling: [Count]) -> List<Count>? 
           cost_from(stages, counts, 0) <= cost_from(stages, other, 0)
         } else {
           any choice in choices[at] {
-            (at == 0 or can_join(stages[at].join, counts[at - 1], choice.count))
+            (at == 0 or can_link(stages[at].link, counts[at - 1], choice.count))
               and cost_from(stages, counts, 0) + choice.cost <= cost_from(stages, other, 0)
           }
         }
@@ -211,7 +211,7 @@ pub fn solve(stages: [Stage], floor: [Count], ceiling: [Count]) -> List<Count>? 
     }
 
     in_reach =
-      choices[at].filter(choice => at == 0 or stage.join.allows(counts[at - 1], choice.count))
+      choices[at].filter(choice => at == 0 or stage.link.allows(counts[at - 1], choice.count))
     cheapest = try in_reach.min_by(choice => choice.cost)
     prove leads_on(stages, choices, at, cheapest)
     proof cost_of_one_more(stages, counts, cheapest.count, 0)

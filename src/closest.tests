@@ -13,7 +13,7 @@ test "a tie goes to the narrower count" {
 
 test "two stages that pull apart share the error" {
   hem = Stage { name: "", width: 100, tolerance: 20, gauge: 1 }
-  expect unbounded([hem, Stage { ..hem, width: 112, join: :adjust(2) }]) == [105, 107]
+  expect unbounded([hem, Stage { ..hem, width: 112, link: :adjust(2) }]) == [105, 107]
 }
 
 test "agrees with trying every count" (sketches: model.Sketches, low: u8, spare: u8) {

@@ -7,19 +7,19 @@ spec fn is_rising(choices: [Candidate]) -> Bool {
   }
 }
 
-// `kept` is one of `own`, with the cost added of one of `next` that it can join.
-spec fn is_extended(kept: Candidate, own: [Candidate], join: Join, next: [Candidate]) -> Bool {
+// `kept` is one of `own`, with the cost added of one of `next` that it can link to.
+spec fn is_extended(kept: Candidate, own: [Candidate], link: Link, next: [Candidate]) -> Bool {
   any given in own {
     given.count == kept.count and any after in next {
-      can_join(join, given.count, after.count) and kept.cost == given.cost + after.cost
+      can_link(link, given.count, after.count) and kept.cost == given.cost + after.cost
     }
   }
 }
 
-// If `given` can join any of `next`, it's among `kept`, and no way on from it is cheaper.
-spec fn is_covered(given: Candidate, join: Join, next: [Candidate], kept: [Candidate]) -> Bool {
+// If `given` can link to any of `next`, it's among `kept`, and no way on from it is cheaper.
+spec fn is_covered(given: Candidate, link: Link, next: [Candidate], kept: [Candidate]) -> Bool {
   every after in next {
-    if can_join(join, given.count, after.count) {
+    if can_link(link, given.count, after.count) {
       any each in kept {
         each.count == given.count and each.cost <= given.cost + after.cost
       }
@@ -50,7 +50,7 @@ spec fn leads_on(stages: [Stage], choices: [List<Candidate>], at: Int, choice: C
   if at + 1 == stages.size { return choice.cost == own }
 
   any after in choices[at + 1] {
-    can_join(stages[at + 1].join, choice.count, after.count) and choice.cost == own + after.cost
+    can_link(stages[at + 1].link, choice.count, after.count) and choice.cost == own + after.cost
   }
 }
 

@@ -92,7 +92,7 @@ fn Writer.section(
     width: Thousandths.units(widths[size]),
     tolerance: Thousandths.units(settings.tolerances[size]),
     gauge: Thousandths.units(settings.gauge),
-    join: :adjust(settings.adjustments[size]),
+    link: :adjust(settings.adjustments[size]),
   })
 
   if @rng.chance(0.6) {
@@ -114,8 +114,8 @@ fn Writer.section(
   widths = @final_widths(change, widths)
   List.filled_by(@size_count, size => {
     start = Stage { ..starts[size], motif: Motif { length: count } }
-    join: pattern.Join = :wedges(Wedges { count, change, rows: rows[size], margin })
-    [start, Stage { ..start, name: "{name} (end)", width: Thousandths.units(widths[size]), join }]
+    link: pattern.Link = :wedges(Wedges { count, change, rows: rows[size], margin })
+    [start, Stage { ..start, name: "{name} (end)", width: Thousandths.units(widths[size]), link }]
   })
 }
 

@@ -15,8 +15,8 @@ fn ribbing(width: Inches) -> List<Stage> {
 // A yoke in four wedges, whose start may be far from its measurement.
 fn yoke(rows: Positive) -> List<Stage> {
   start = Stage { name: "", width: 40, tolerance: 20, gauge: 1, motif: Motif { length: 4 } }
-  join: pattern.Join = :wedges(Wedges { count: 4, change: :decrease, rows })
-  [start, Stage { ..start, width: 20, tolerance: 0, join }]
+  link: pattern.Link = :wedges(Wedges { count: 4, change: :decrease, rows })
+  [start, Stage { ..start, width: 20, tolerance: 0, link }]
 }
 
 test "each size gets its closest counts, and two sizes may be the same" {

@@ -1,6 +1,6 @@
 // Small generated patterns, and a slow model that solves them by trying every count. The model is
 // written from the spec's words, and calls none of the program's code.
-import ./pattern { Change, Count, Garment, Join, Motif, Sleeves, Stage, Thousandths, Wedges }
+import ./pattern { Change, Count, Garment, Link, Motif, Sleeves, Stage, Thousandths, Wedges }
 
 // Numbers this small often only just fit, or only just don't.
 type UpTo3 = Int where 0 <= it <= 3
@@ -29,14 +29,14 @@ pub fn stages_of(sketches: [Sketch]) -> List<Stage> {
       tolerance: Thousandths.units(sketch.half_inches_of_tolerance * 500),
       gauge: Thousandths.units(1000 + sketch.quarter_stitches_of_extra_gauge * 250),
       motif: Motif { length: sketch.motif_length + 1, extra: sketch.motif_extra },
-      join: :adjust(sketch.leeway),
+      link: :adjust(sketch.leeway),
       rows: 2,
     }
 
     if sketch.wedge_change is some(change) and not stages.is_empty() {
       stages[stages.size - 1].motif.extra = 0
       stage.motif = stages[stages.size - 1].motif
-      stage.join = :wedges(Wedges { count: stage.motif.length, change, rows: sketch.leeway + 1 })
+      stage.link = :wedges(Wedges { count: stage.motif.length, change, rows: sketch.leeway + 1 })
     }
 
     stages.push(stage)
@@ -65,8 +65,8 @@ pub fn acceptable_counts(stage: Stage) -> List<Int> {
   List.filled_by(widest + 1, count => count).filter(count => is_acceptable(stage, count))
 }
 
-fn is_reachable(join: Join, before: Int, after: Int) -> Bool {
-  match join {
+fn is_reachable(link: Link, before: Int, after: Int) -> Bool {
+  match link {
     :adjust(most) => (after - before).abs() <= min(most, min(before, after))
     :wedges(wedges) => {
       step = if wedges.change is :decrease { -wedges.count } else { wedges.count }
@@ -76,7 +76,7 @@ fn is_reachable(join: Join, before: Int, after: Int) -> Bool {
 
       false
     }
-    :extra_row(_, _) | :new_piece => panic("a pattern isn't read with this join")
+    :extra_row(_, _) | :new_piece => panic("a pattern isn't read with this link")
   }
 }
 
@@ -86,7 +86,7 @@ pub fn can_be_knitted(stages: [Stage]) -> Bool {
   var reached = List<Int>()
   for at, stage in stages {
     reached = acceptable_counts(stage)
-      .filter(count => at == 0 or reached.any(before => is_reachable(stage.join, before, count)))
+      .filter(count => at == 0 or reached.any(before => is_reachable(stage.link, before, count)))
     if reached.is_empty() { return false }
   }
 
@@ -100,13 +100,13 @@ pub fn usable_counts(stages: [Stage], floor: [Int]) -> List<List<Int>> {
   for at, stage in stages {
     usable.push(acceptable_counts(stage).filter(count => {
       count >= floor[at]
-        and (at == 0 or usable[at - 1].any(before => is_reachable(stage.join, before, count)))
+        and (at == 0 or usable[at - 1].any(before => is_reachable(stage.link, before, count)))
     }))
   }
 
   for at in reverse 1..stages.size {
     usable[at - 1] = usable[at - 1].filter(
-      count => usable[at].any(after => is_reachable(stages[at].join, count, after))
+      count => usable[at].any(after => is_reachable(stages[at].link, count, after))
     )
   }
 
@@ -120,7 +120,7 @@ pub fn every_solution(stages: [Stage]) -> List<List<Count>> {
     for count in 1..=most_stitches {
       if not is_acceptable(stage, count) { continue }
       for counts in solutions {
-        if counts.last() is some(before) and not is_reachable(stage.join, before, count) {
+        if counts.last() is some(before) and not is_reachable(stage.link, before, count) {
           continue
         }
 
@@ -164,7 +164,7 @@ pub fn every_way(garment: Garment) -> List<List<Count>> {
     for after in alone[1] {
       for sleeve in alone[2] {
         left = after_extra_row(sleeves, before, sleeve) else continue
-        if is_reachable(garment.stages[sleeves.row_at].join, left, after[0]) {
+        if is_reachable(garment.stages[sleeves.row_at].link, left, after[0]) {
           ways.push(before + after + sleeve)
         }
       }

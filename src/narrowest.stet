@@ -34,10 +34,10 @@ pub fn solve(stages: [Stage], floor: [Count]) -> List<Count>? {
 
     stage = stages[at]
     if not stage.allows(counts[at])
-        or (at > 0 and counts[at] < stage.join.fewest_after(counts[at - 1])) {
+        or (at > 0 and counts[at] < stage.link.fewest_after(counts[at - 1])) {
       if counts[at] >= stage.most() { return none }
       counts[at] = max(counts[at] + 1, stage.fewest())
-    } else if at > 0 and counts[at] > stage.join.most_after(counts[at - 1]) {
+    } else if at > 0 and counts[at] > stage.link.most_after(counts[at - 1]) {
       at -= 1  // The stage before is too narrow to reach this one.
       if counts[at] >= stages[at].most() { return none }
       counts[at] += 1

@@ -3,7 +3,7 @@ import ./pattern { Motif }
 
 fn ribbing_then_lace(adjustment: Count, tolerance: pattern.Inches) -> List<Stage> {
   ribbing = Stage { name: "", width: 36, tolerance, gauge: 5, motif: Motif { length: 4 } }
-  [ribbing, Stage { ..ribbing, motif: Motif { length: 11, extra: 3 }, join: :adjust(adjustment) }]
+  [ribbing, Stage { ..ribbing, motif: Motif { length: 11, extra: 3 }, link: :adjust(adjustment) }]
 }
 
 test "with no adjustment, both remainders hold of one count" {

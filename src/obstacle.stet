@@ -2,7 +2,7 @@
 import ./gap
 import ./narrowest { is_no_wider }
 import ./pattern {
-  Count, Garment, Join, Motif, Positive, Sleeves, Stage, holds_whole_motifs, is_solution, suits,
+  Count, Garment, Link, Motif, Positive, Sleeves, Stage, holds_whole_motifs, is_solution, suits,
 }
 import ./ways { has_way, is_most }
 import ./wording
@@ -219,8 +219,8 @@ fn Shortfall.describe(self, stage: Stage, smaller: Str) -> Text {
   "{stage.name} can have at most {most}, but size {smaller} needs at least {least}."
 }
 
-fn join_limit(join: Join) -> Text {
-  match join {
+fn link_limit(link: Link) -> Text {
+  match link {
     :new_piece => "a new piece is started"
     :adjust(0) | :extra_row(_, 0) => "no adjustment is allowed"
     :adjust(most) | :extra_row(_, most) =>
@@ -254,7 +254,7 @@ fn describe_conflict(stages: [Stage]) -> List<Text>? {
 
   var lines: List<Text> = ["These counts can't be joined:"]
   for at, stage in stages[start..end] {
-    if at > 0 { lines.push("    then {join_limit(stage.join)}") }
+    if at > 0 { lines.push("    then {link_limit(stage.link)}") }
     lines.push("  {stage.name} needs {allowed_counts(stage).describe()}")
   }
 

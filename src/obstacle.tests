@@ -27,8 +27,8 @@ test "a count that just misses the tolerance isn't shown as meeting it" {
 }
 
 test "a conflict names only the stages that take part" {
-  band = Stage { ..hem, name: "Band", motif: Motif {}, join: :adjust(9) }
-  expect explained([band, Stage { ..hem, join: :adjust(9) }, lace, band], none) == [
+  band = Stage { ..hem, name: "Band", motif: Motif {}, link: :adjust(9) }
+  expect explained([band, Stage { ..hem, link: :adjust(9) }, lace, band], none) == [
     "These counts can't be joined:",
     "  Hem needs 176 to 184 sts, in steps of 4",
     "    then no adjustment is allowed",
@@ -38,7 +38,7 @@ test "a conflict names only the stages that take part" {
 
 test "a conflict can run through several stages" {
   band = Stage { ..hem, name: "Band", motif: Motif {}, tolerance: 9 }
-  expect explained([hem, band, Stage { ..lace, width: 38, join: :adjust(5) }], none)[3..] == [
+  expect explained([hem, band, Stage { ..lace, width: 38, link: :adjust(5) }], none)[3..] == [
     "  Band needs 135 to 225 sts",
     "    then one row may adjust by 5 sts, and at most halve or double",
     "  Lace needs 190 sts",
@@ -46,15 +46,15 @@ test "a conflict can run through several stages" {
 }
 
 test "a yoke can have too few rows" {
-  join: Join = :wedges(Wedges { count: 4, change: :decrease, rows: 10 })
-  expect explained([hem, Stage { ..hem, name: "Neck", width: 20.5, join }], none)[2..]
+  link: Link = :wedges(Wedges { count: 4, change: :decrease, rows: 10 })
+  expect explained([hem, Stage { ..hem, name: "Neck", width: 20.5, link }], none)[2..]
     == ["    then the wedges can shrink by up to 40 sts in 10 rows", "  Neck needs 100 or 104 sts"]
 }
 
 test "a size that could be knitted alone names the smaller one, and each place to blame" {
-  band = Stage { ..hem, name: "Band", motif: Motif {}, join: :adjust(9) }
+  band = Stage { ..hem, name: "Band", motif: Motif {}, link: :adjust(9) }
   fewest: List<Count> = [188, 185, 190]
-  expect explained([hem, band, Stage { ..lace, join: :adjust(9) }], Smaller { size: "S", fewest })
+  expect explained([hem, band, Stage { ..lace, link: :adjust(9) }], Smaller { size: "S", fewest })
     == [
       "It could only be knitted narrower than size S.",
       "Hem can have at most 184 sts (36.8 in), but size S needs at least 188 sts (37.6 in).",
@@ -86,7 +86,7 @@ test "an explanation's numbers agree with trying every count" (sketches: model.S
     == proofreader.explanation(stages, "S", fewest.map(count => Int(count)))
 }
 
-test "every small stage is explained right, alone and next to one that it can't join" {
+test "every small stage is explained right, alone and next to one that it can't link to" {
   out_of_reach = Stage { name: "Far", width: 90, tolerance: 0, gauge: 1 }
   for length in 1..=4 {
     for extra in 0..=5 {

@@ -214,7 +214,7 @@ fn Block.stage(self, name: Str, widths: Line, size: Int, size_count: Int) -> Sta
   }
 
   most = if @lines.get(:adjust) is some(line) { line.adjustment(size, size_count) } else { 0 }
-  Stage { name, width, tolerance, gauge, join: :adjust(most) }
+  Stage { name, width, tolerance, gauge, link: :adjust(most) }
 }
 
 // Returns which way a section is shaped, and the line with its final widths. None if it's straight.
@@ -265,10 +265,10 @@ fn Block.stages(self, sizes: [Text], size: Int) -> List<Stage> {
   claim never panics
   claim if succeeds {
     result.size == @stage_count()
-      and result[0].join is :adjust(_)
+      and result[0].link is :adjust(_)
       and (result.size == 1 or pattern.has_wedge_motif(result[0], result[1]))
       and pattern.is_shaped_toward_widths(result)
-      and every stage in result { stage.join is :adjust(_) | :wedges(_) }
+      and every stage in result { stage.link is :adjust(_) | :wedges(_) }
   }
 
   name = (@heading else panic("only the top of the file has no heading")).section_name()
@@ -292,7 +292,7 @@ fn Block.stages(self, sizes: [Text], size: Int) -> List<Stage> {
     fail final_widths.mistake("size {sizes[size]} can't {final_widths.keyword.name} {widths}")
   }
 
-  [Stage { ..start, motif }, Stage { ..end, motif, join: :wedges(wedges) }]
+  [Stage { ..start, motif }, Stage { ..end, motif, link: :wedges(wedges) }]
 }
 
 fn Block.is_sleeve(self) -> Bool { @heading?.keyword == :sleeve }
@@ -351,10 +351,10 @@ fn stages_of(sections: [Block], sizes: [Text], size: Int) -> List<Stage> {
   claim if succeeds {
     result.size == sections.sum(each => each.stage_count())
       and result.size >= sections.size
-      and (result.is_empty() or result[0].join is :adjust(_))
+      and (result.is_empty() or result[0].link is :adjust(_))
       and every at in 1..result.size { pattern.has_wedge_motif(result[at - 1], result[at]) }
       and pattern.is_shaped_toward_widths(result)
-      and every stage in result { stage.join is :adjust(_) | :wedges(_) }
+      and every stage in result { stage.link is :adjust(_) | :wedges(_) }
   }
 
   var stages = List<Stage>()

@@ -38,8 +38,8 @@ test "reads each kind of line, with a section's values in place of the defaults"
   wedges = Wedges { count: 8, change: :decrease, rows: 44 }
   expect design.garments[1].stages == [
     Stage { ..lace, motif: Motif { length: 11, extra: 3 } },
-    Stage { ..yoke, join: :adjust(4) },
-    Stage { ..yoke, name: "Yoke (end)", width: 19, join: :wedges(wedges) },
+    Stage { ..yoke, link: :adjust(4) },
+    Stage { ..yoke, name: "Yoke (end)", width: 19, link: :wedges(wedges) },
   ]
 }
 
@@ -50,7 +50,7 @@ test "reads a generated pattern as it was meant" (seed: u64) {
 
 test "reads a growing yoke, from a file with Windows line endings" {
   text = "\u{feff}{top}{hem}wedges 6\ngrow to 50".replace("\n", "\r\n")
-  expect parse(text).garments[0].stages[1].join
+  expect parse(text).garments[0].stages[1].link
     == :wedges(Wedges { count: 6, change: :increase, rows: 2 })
 }
 
@@ -167,8 +167,8 @@ test "every size gets the margin of its own section's 'paired' line" {
   margin = each(0, 1, 1_000_000)
   wedges = Wedges { count: 8, change: :decrease, rows: 2 }
   for garment in parse("{top}{crown}paired {margin}\n{crown}").garments {
-    expect garment.stages[1].join == :wedges(Wedges { ..wedges, margin })
-    expect garment.stages[3].join == :wedges(wedges)
+    expect garment.stages[1].link == :wedges(Wedges { ..wedges, margin })
+    expect garment.stages[3].link == :wedges(wedges)
   }
 }
 

@@ -34,7 +34,7 @@ pub type Meeting = join | split
 pub data ExtraRow { meeting: Meeting, underarm: Positive, sleeve: Count }
 
 // How a stage's count is reached from the one before it. An adjustment takes a single row.
-pub type Join =
+pub type Link =
   | adjust(most: Count)
   | wedges(Wedges)
   | extra_row(row: ExtraRow, most: Count)  // The adjustment starts from what the row leaves.
@@ -46,8 +46,8 @@ pub data Stage {
   tolerance: Inches,
   gauge: Gauge,
   motif: Motif = Motif {},
-  join: Join = :adjust(0),  // The first stage is cast on, so its join is ignored.
-  rows: Count = 0,          // The rows that are worked straight after the join.
+  link: Link = :adjust(0),  // The first stage is cast on, so its link is ignored.
+  rows: Count = 0,          // The rows that are worked straight after the link.
 } where is_countable(width, tolerance, gauge)
 
 // Whether the widest row that a measurement allows has at most `max_number` stitches.
@@ -61,18 +61,18 @@ pub data Sleeves { meeting: Meeting, underarm: Positive, row_at: Size, start: Si
 
 // One size of the pattern. Its stages are in the table's order.
 pub data Garment { size: Text, stages: List<Stage>, sleeves: Sleeves? = none }
-  where stages.first() is some(first) and first.join is :adjust(_),
+  where stages.first() is some(first) and first.link is :adjust(_),
     every at in 1..stages.size { has_wedge_motif(stages[at - 1], stages[at]) },
     has_parts(stages, sleeves)
 
-// The extra row and the sleeves each begin where a section does. Until `as_chain`, no stage's join
+// The extra row and the sleeves each begin where a section does. Until `as_chain`, no stage's link
 // stands for either of them.
 pub fn has_parts(stages: [Stage], sleeves: Sleeves?) -> Bool {
   Sleeves { row_at, start, .. } = sleeves else return true
   start < stages.size
-    and stages[row_at].join is :adjust(_)
-    and stages[start].join is :adjust(_)
-    and stages.all(stage => stage.join is :adjust(_) | :wedges(_))
+    and stages[row_at].link is :adjust(_)
+    and stages[start].link is :adjust(_)
+    and stages.all(stage => stage.link is :adjust(_) | :wedges(_))
 }
 
 // The stage at which a sleeve meets the body.
@@ -89,7 +89,7 @@ pub fn Sleeves.extra_row(self, sleeve: Count) -> ExtraRow {
 // Wedges are equal because the stages at both of their ends hold a whole number of stitches in
 // each.
 pub fn has_wedge_motif(before: Stage, after: Stage) -> Bool {
-  :wedges(wedges) = after.join else return true
+  :wedges(wedges) = after.link else return true
   before.motif == Motif { length: wedges.count } and after.motif == before.motif
 }
 
@@ -108,7 +108,7 @@ pub spec fn Pattern.has_sleeves(self) -> Bool { @garments[0].sleeves is not none
 // Wedges that shrink never end at a larger width, and those that grow never end at a smaller one.
 pub spec fn is_shaped_toward_widths(stages: [Stage]) -> Bool {
   every at in 1..stages.size {
-    match stages[at].join {
+    match stages[at].link {
       :wedges(Wedges { change: :decrease, .. }) => stages[at].width <= stages[at - 1].width
       :wedges(Wedges { change: :increase, .. }) => stages[at].width >= stages[at - 1].width
       else => true
@@ -149,8 +149,8 @@ pub spec fn left_by(row: ExtraRow, before: Int) -> Int {
   }
 }
 
-pub spec fn can_join(join: Join, before: Int, after: Int) -> Bool {
-  match join {
+pub spec fn can_link(link: Link, before: Int, after: Int) -> Bool {
+  match link {
     :adjust(most) => can_adjust(most, before, after)
     :wedges(wedges) => {
       changed = if wedges.change is :decrease { before - after } else { after - before }
@@ -166,7 +166,7 @@ pub spec fn can_join(join: Join, before: Int, after: Int) -> Bool {
 pub spec fn is_solution(stages: [Stage], counts: [Count]) -> Bool {
   counts.size == stages.size
     and every at in 0..stages.size { suits(stages[at], counts[at]) }
-    and every at in 1..stages.size { can_join(stages[at].join, counts[at - 1], counts[at]) }
+    and every at in 1..stages.size { can_link(stages[at].link, counts[at - 1], counts[at]) }
 }
 
 // A join takes a sleeve's last count, and a split gives it its first.
@@ -186,10 +186,10 @@ pub spec fn is_way(garment: Garment, counts: [Count]) -> Bool {
     and every at in 1..stages.size {
       at == sleeves.row_at
         or at == sleeves.start
-        or can_join(stages[at].join, counts[at - 1], counts[at])
+        or can_link(stages[at].link, counts[at - 1], counts[at])
     }
-    and stages[sleeves.row_at].join is :adjust(most)
-    and can_join(
+    and stages[sleeves.row_at].link is :adjust(most)
+    and can_link(
       :extra_row(extra_row_of(sleeves, counts), most),
       counts[sleeves.row_at - 1],
       counts[sleeves.row_at],
@@ -239,8 +239,8 @@ pub fn ExtraRow.leaves(self, before: Count) -> Int {
   before + 2 * (@added() - @held())
 }
 
-// The fewest stitches that the join can leave. It never falls as `before` rises.
-pub fn Join.fewest_after(self, before: Count) -> Int {
+// The fewest stitches that the link can leave. It never falls as `before` rises.
+pub fn Link.fewest_after(self, before: Count) -> Int {
   match self {
     :adjust(most) => max(before - most, before.ceil_div(2))
     :wedges(Wedges { change: :decrease, count, rows, .. }) => before - count * rows
@@ -251,8 +251,8 @@ pub fn Join.fewest_after(self, before: Count) -> Int {
   }
 }
 
-// The most stitches that the join can leave. It never falls as `before` rises.
-pub fn Join.most_after(self, before: Count) -> Int {
+// The most stitches that the link can leave. It never falls as `before` rises.
+pub fn Link.most_after(self, before: Count) -> Int {
   match self {
     :adjust(most) => min(before + most, before * 2)
     :wedges(Wedges { change: :decrease, .. }) => before
@@ -263,8 +263,8 @@ pub fn Join.most_after(self, before: Count) -> Int {
   }
 }
 
-// The most stitches from which the join can come down to `after`. It never falls as `after` rises.
-pub fn Join.most_before(self, after: Count) -> Int {
+// The most stitches from which the link can come down to `after`. It never falls as `after` rises.
+pub fn Link.most_before(self, after: Count) -> Int {
   match self {
     :adjust(most) => min(after + most, after * 2)
     :wedges(Wedges { change: :decrease, count, rows, .. }) => after + count * rows
@@ -274,8 +274,8 @@ pub fn Join.most_before(self, after: Count) -> Int {
   }
 }
 
-pub fn Join.allows(self, before: Count, after: Count) -> Bool {
-  claim result == can_join(self, before, after)
+pub fn Link.allows(self, before: Count, after: Count) -> Bool {
+  claim result == can_link(self, before, after)
 
   @fewest_after(before) <= after <= @most_after(before)
 }
@@ -284,15 +284,15 @@ pub fn Join.allows(self, before: Count, after: Count) -> Bool {
 // again, in which each count only depends on the one before it.
 pub fn Garment.as_chain(self, sleeve: Count) -> Garment {
   claim result.sleeves is none and result.stages.size == @stages.size
-  claim every at, stage in result.stages { stage == Stage { ..@stages[at], join: stage.join } }
+  claim every at, stage in result.stages { stage == Stage { ..@stages[at], link: stage.link } }
   claim if @sleeves is some(sleeves) {
-    result.stages[sleeves.row_at].join is :extra_row(row, most)
+    result.stages[sleeves.row_at].link is :extra_row(row, most)
       and row == sleeves.extra_row(sleeve)
-      and @stages[sleeves.row_at].join == :adjust(most)
+      and @stages[sleeves.row_at].link == :adjust(most)
       and every at, stage in result.stages {
         at == sleeves.row_at or at == sleeves.start or stage == @stages[at]
       }
-      and every at, stage in result.stages { (stage.join is :new_piece) == (at == sleeves.start) }
+      and every at, stage in result.stages { (stage.link is :new_piece) == (at == sleeves.start) }
   }
 
   claim every counts: List<Count> {
@@ -302,9 +302,9 @@ pub fn Garment.as_chain(self, sleeve: Count) -> Garment {
   }
 
   var stages = copy @stages
-  if @sleeves is some(sleeves) and stages[sleeves.row_at].join is :adjust(most) {
-    stages[sleeves.row_at].join = :extra_row(sleeves.extra_row(sleeve), most)
-    stages[sleeves.start].join = :new_piece
+  if @sleeves is some(sleeves) and stages[sleeves.row_at].link is :adjust(most) {
+    stages[sleeves.row_at].link = :extra_row(sleeves.extra_row(sleeve), most)
+    stages[sleeves.start].link = :new_piece
   }
 
   Garment { size: @size, stages }

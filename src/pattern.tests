@@ -32,7 +32,7 @@ test "a stage holds at least one whole motif, however wide its tolerance" {
   expect allowed_counts(Stage { ..stage, motif: Motif { length: 4, extra: 6 } }) == [10, 14]
 }
 
-test Join.allows {
+test Link.allows {
   :adjust(0), 20, 20  => true
   :adjust(0), 20, 21  => false
   :adjust(3), 20, 17  => true
@@ -49,7 +49,7 @@ test Join.allows {
   :new_piece, 300, 1  => true
 }
 
-fn extra_row(meeting: Meeting, sleeve: Count, most: Count = 0) -> Join {
+fn extra_row(meeting: Meeting, sleeve: Count, most: Count = 0) -> Link {
   :extra_row(ExtraRow { meeting, underarm: 8, sleeve }, most)
 }
 

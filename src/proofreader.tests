@@ -2,7 +2,7 @@
 // the knitter work each size, and calls none of the program's code.
 import ./knitter { Row }
 import ./model
-import ./pattern { Count, Garment, Join, Motif, Pattern, Sleeves, Stage, Wedges }
+import ./pattern { Count, Garment, Link, Motif, Pattern, Sleeves, Stage, Wedges }
 
 // Whether, all the way around, no gap between two marks is more than one longer than another.
 fn has_even_gaps(marks: [Bool]) -> Bool {
@@ -71,13 +71,13 @@ fn check_yoke_rows(rows: [Row], wedges: Wedges) {
 // stage.
 fn check_piece(stages: [Stage], sections: [knitter.Section]) -> List<Count> {
   expect sections.map(section => section.heading)
-    == stages.filter(stage => stage.join is :adjust(_)).map(stage => stage.name)
+    == stages.filter(stage => stage.link is :adjust(_)).map(stage => stage.name)
 
   var counts = List<Count>()
   for section in sections {
     stage = stages[counts.size]
-    :adjust(most) = stage.join else panic("a section starts with the end of a yoke")
-    yoke: Wedges? = if stages.get(counts.size + 1)?.join is some(:wedges(wedges)) {
+    :adjust(most) = stage.link else panic("a section starts with the end of a yoke")
+    yoke: Wedges? = if stages.get(counts.size + 1)?.link is some(:wedges(wedges)) {
       wedges
     } else {
       none
@@ -148,8 +148,8 @@ fn needs_line(stage: Stage) -> Text {
   "  {stage.name} needs {needed}"
 }
 
-fn join_line(join: Join) -> Text {
-  match join {
+fn link_line(link: Link) -> Text {
+  match link {
     :adjust(0) => "    then no adjustment is allowed"
     :adjust(most) => "    then one row may adjust by {stitches(most)}, and at most halve or double"
     :wedges(Wedges { count, change, rows, .. }) => {
@@ -157,7 +157,7 @@ fn join_line(join: Join) -> Text {
       amount = "{stitches(count * rows)} in {rows.with_noun("row", "rows")}"
       "    then the wedges can {verb} by up to {amount}"
     }
-    :extra_row(_, _) | :new_piece => panic("a pattern isn't read with this join")
+    :extra_row(_, _) | :new_piece => panic("a pattern isn't read with this link")
   }
 }
 
@@ -201,7 +201,7 @@ pub fn explanation(stages: [Stage], last_solved: Str?, least: [Int]) -> List<Tex
   if conflict is [stage] { return no_count_lines(stage) }
 
   var lines: List<Text> = ["These counts can't be joined:", needs_line(conflict[0])]
-  for stage in conflict[1..] { lines.append([join_line(stage.join), needs_line(stage)]) }
+  for stage in conflict[1..] { lines.append([link_line(stage.link), needs_line(stage)]) }
   lines
 }
 
@@ -293,7 +293,7 @@ fn check_sweater(garment: Garment, sleeves: Sleeves, first: Str, second: Str) ->
   // With the extra row taken out, the body is checked like any other piece.
   var sections = knitter.knit(body.trim_suffix(graft))
   extra = sections[
-    garment.stages[..sleeves.row_at].count(stage => stage.join is :adjust(_))
+    garment.stages[..sleeves.row_at].count(stage => stage.link is :adjust(_))
   ].rows.remove(0)
   armhole = if is_join {
     "h".repeat(sleeves.underarm) + "s".repeat(share)

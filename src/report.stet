@@ -43,7 +43,7 @@ fn add_rows(edit text: Text, stages: [Stage], planned: [List<Row>]) {
     stage = stages[at]
 
     // A yoke's end goes on under the heading of its start.
-    if stage.join is :adjust(_) { text.add("  {stage.name}\n") }
+    if stage.link is :adjust(_) { text.add("  {stage.name}\n") }
 
     for run in stage_rows.chunks_by(row => row) {
       label = if run.size == 1 {

@@ -1,7 +1,7 @@
 // Turns a size's stitch counts into the rows that are knitted.
 import ./narrowest { is_no_wider }
 import ./pattern {
-  Change, Count, ExtraRow, Garment, Meeting, Motif, Positive, Sleeves, Stage, Wedges, can_join,
+  Change, Count, ExtraRow, Garment, Meeting, Motif, Positive, Sleeves, Stage, Wedges, can_link,
   is_solution,
 }
 import ./spread { is_even, marks_in, share }
@@ -85,13 +85,13 @@ pub spec fn is_divided(holes: Armholes, row: ExtraRow) -> Bool {
 
 // The stitches that a stage's rows start from. The first stage of a piece starts on its own count.
 pub spec fn count_before(stages: [Stage], counts: [Count], at: Int) -> Int {
-  if at == 0 or stages[at].join is :new_piece { counts[at] } else { counts[at - 1] }
+  if at == 0 or stages[at].link is :new_piece { counts[at] } else { counts[at - 1] }
 }
 
-// Before its straight rows, a stage has the rows of its join and no others. That's a yoke's rows,
+// Before its straight rows, a stage has the rows of its link and no others. That's a yoke's rows,
 // or else any extra row, and then one adjusting row if the count changes.
-pub spec fn starts_with_join(stage: Stage, before: Int, rows: [Row], after: Int) -> Bool {
-  match stage.join {
+pub spec fn starts_with_link(stage: Stage, before: Int, rows: [Row], after: Int) -> Bool {
+  match stage.link {
     :adjust(_) if before == after => rows.size == stage.rows
     :adjust(_) => rows.size == 1 + stage.rows and rows[0] is :adjusting(_, _)
     :wedges(wedges) => rows.size == wedges.rows + stage.rows
@@ -117,7 +117,7 @@ spec fn is_shaping(row: Row) -> Bool { row is :shaping(_, _, _) | :paired(_) }
 
 // An adjustment is spread evenly along its row, and a yoke's shaping evenly among its rows.
 pub spec fn is_shaped_evenly(stage: Stage, rows: [Row]) -> Bool {
-  match stage.join {
+  match stage.link {
     :adjust(_) | :extra_row(_, _) | :new_piece => every row in rows {
       if row is :adjusting(_, places) { is_even(places) }
     }
@@ -263,26 +263,26 @@ fn wedge_rows(wedges: Wedges, first: Positive, last: Positive) -> List<Row> {
   rows
 }
 
-// Works a stage's join, and then its straight rows.
+// Works a stage's link, and then its straight rows.
 fn stage_rows(stage: Stage, before: Positive, after: Positive) -> List<Row> {
   proved require pattern.holds_whole_motifs(stage.motif, after)
-  proved require if stage.join is :new_piece {
+  proved require if stage.link is :new_piece {
     before == after
   } else {
-    can_join(stage.join, before, after)
+    can_link(stage.link, before, after)
   }
 
-  proved require if stage.join is :wedges(wedges) {
+  proved require if stage.link is :wedges(wedges) {
     before % wedges.count == 0 and after % wedges.count == 0
   }
 
-  claim leads(before, result, after) and starts_with_join(stage, before, result, after)
+  claim leads(before, result, after) and starts_with_link(stage, before, result, after)
   claim ends_with_motifs(stage, result) and is_shaped_evenly(stage, result)
-  claim if stage.join is :wedges(wedges) {
+  claim if stage.link is :wedges(wedges) {
     keeps_to_slope(wedges, before / wedges.count, result, after / wedges.count)
   }
 
-  var rows: List<Row> = match stage.join {
+  var rows: List<Row> = match stage.link {
     :adjust(_) if before == after => []
     :adjust(_) => [adjusting_row(before, after)]
     :wedges(wedges) => wedge_rows(wedges, before / wedges.count, after / wedges.count)
@@ -305,34 +305,34 @@ pub fn plan(garment: Garment, counts: [Count]) -> List<List<Row>> {
   }
 
   claim every at, stage in garment.stages {
-    starts_with_join(stage, count_before(garment.stages, counts, at), result[at], counts[at])
+    starts_with_link(stage, count_before(garment.stages, counts, at), result[at], counts[at])
       and ends_with_motifs(stage, result[at])
       and is_shaped_evenly(stage, result[at])
   }
 
   claim every at in 1..counts.size {
-    if garment.stages[at].join is :wedges(wedges) {
+    if garment.stages[at].link is :wedges(wedges) {
       keeps_to_slope(wedges, counts[at - 1] / wedges.count, result[at], counts[at] / wedges.count)
     }
   }
 
   // Outside a yoke's wedges, no row adds or removes more stitches than the designer allowed.
   claim every at, stage in garment.stages {
-    if stage.join is :adjust(most) {
+    if stage.link is :adjust(most) {
       every row in result[at] { -most <= stitches_left(row) - stitches_used(row) <= most }
     }
   }
 
   // Nor does any that follows the extra row.
   claim every at, stage in garment.stages {
-    if stage.join is :extra_row(_, most) {
+    if stage.link is :extra_row(_, most) {
       every row in result[at][1..] { -most <= stitches_left(row) - stitches_used(row) <= most }
     }
   }
 
   var planned = List<List<Row>>()
   for at, stage in garment.stages {
-    before = if at == 0 or stage.join is :new_piece { counts[at] } else { counts[at - 1] }
+    before = if at == 0 or stage.link is :new_piece { counts[at] } else { counts[at - 1] }
     planned.push(stage_rows(stage, before, counts[at]))
   }
 
@@ -369,7 +369,7 @@ pub fn plan_with_sleeves(
     at == sleeves.start or count_before(chain.stages, counts, at) == counts[at - 1]
   }
 
-  prove chain.stages[sleeves.start].join is :new_piece
+  prove chain.stages[sleeves.start].link is :new_piece
   (planned, holes)
 }
 
@@ -403,7 +403,7 @@ pub proof fn yokes_never_cross(
 ) {
   require is_solution(small.stages, small_counts), is_solution(large.stages, large_counts)
   require is_no_wider(small_counts, large_counts), 1 <= at < small_counts.size
-  require small.stages[at].join == :wedges(wedges), large.stages[at].join == :wedges(wedges)
+  require small.stages[at].link == :wedges(wedges), large.stages[at].link == :wedges(wedges)
   require 0 <= row < wedges.rows
   claim stitches_left(plan(small, small_counts)[at][row])
     <= stitches_left(plan(large, large_counts)[at][row])

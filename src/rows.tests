@@ -1,5 +1,5 @@
-fn stage(motif: Motif, join: pattern.Join, rows: Count) -> Stage {
-  Stage { name: "", width: 10, tolerance: 10, gauge: 1, motif, join, rows }
+fn stage(motif: Motif, link: pattern.Link, rows: Count) -> Stage {
+  Stage { name: "", width: 10, tolerance: 10, gauge: 1, motif, link, rows }
 }
 
 test "an adjustment takes one extra row, and only when the count changes" {
@@ -15,7 +15,7 @@ test "an adjustment takes one extra row, and only when the count changes" {
 test "the extra row comes before the adjustment, and a new piece has neither" {
   row = ExtraRow { meeting: :join, underarm: 1, sleeve: 3 }
   stages =
-    [:adjust(0), :extra_row(row, 1), pattern.Join.new_piece].map(join => stage(Motif {}, join, 1))
+    [:adjust(0), :extra_row(row, 1), pattern.Link.new_piece].map(link => stage(Motif {}, link, 1))
   garment = Garment { size: "", stages }
   extra: Row = :extra(Armholes { meeting: :join, back: 1, front: 2, share: 2, underarm: 1 })
   expect plan(garment, [5, 7, 3])[1..]

@@ -18,7 +18,7 @@ pub spec fn is_even(places: [Bool]) -> Bool {
 pub spec fn share(marks: Int, size: Positive, end: Int) -> Int { (size / 2 + end * marks) / size }
 
 // Marks some of `size` places. Both ends are left about half a gap, so that the spread is even
-// across the join of a round, and centered in a flat row.
+// across the start of a round, and centered in a flat row.
 pub fn evenly(marks: Count, size: Positive) -> List<Bool> {
   require marks <= size
   claim result.size == size and marks_in(result) == marks

@@ -35,7 +35,7 @@ fn Outline.stage(self, edit rng: Rng, stitches: Int) -> Stage {
     tolerance: Thousandths.units(rng.between(1, 5) * half_stitch),
     gauge: Thousandths.units(@gauge * 1000),
     motif: @motif,
-    join: :adjust(rng.below(4)),
+    link: :adjust(rng.below(4)),
   }
 }
 
@@ -46,12 +46,12 @@ fn stages_of(edit rng: Rng, sections: [Outline], stitches: Int) -> List<Stage> {
     rows = rng.between(1, 3)
     if section.change is some(change) {
       wedges = Wedges { count: section.motif.length, change, rows, margin: section.margin }
-      join: pattern.Join = :wedges(wedges)
+      link: pattern.Link = :wedges(wedges)
       other = section.stage(edit rng, stitches).width
       (narrow, wide) = (min(start.width, other), max(start.width, other))
       (first, last) = if change is :decrease { (wide, narrow) } else { (narrow, wide) }
       stages.push(Stage { ..start, width: first })
-      stages.push(Stage { ..start, name: "{section.name} (end)", width: last, join })
+      stages.push(Stage { ..start, name: "{section.name} (end)", width: last, link })
     } else {
       stages.push(Stage { ..start, rows })
     }
@@ -71,7 +71,7 @@ pub fn generate(seed: u64) -> Pattern {
     yoke = body + 2 * arm - 4 * underarm + rng.between(-4, 4)
     before = stages_of(edit rng, parts[0], if meeting is :join { body } else { yoke })
     var after = stages_of(edit rng, parts[1], if meeting is :join { yoke } else { body })
-    if rng.chance(0.6) { after[0].join = :adjust(0) }
+    if rng.chance(0.6) { after[0].link = :adjust(0) }
 
     sleeves = Sleeves { meeting, underarm, row_at: before.size, start: before.size + after.size }
     stages = before + after + stages_of(edit rng, parts[2], arm)
@@ -89,7 +89,7 @@ fn line(design: Pattern, keyword: Str, value: fn(Garment) -> Text) -> Text {
 }
 
 fn wedges_after(garment: Garment, at: Size) -> Wedges? {
-  if garment.stages.get(at + 1)?.join is some(:wedges(wedges)) { wedges } else { none }
+  if garment.stages.get(at + 1)?.link is some(:wedges(wedges)) { wedges } else { none }
 }
 
 // The lines of the section that starts with stage `at`.
@@ -107,7 +107,7 @@ fn section_text(design: Pattern, at: Size) -> Text {
   text.add(line(design, "tolerance", each => model.decimal(each.stages[at].tolerance.units)))
   text.add(line(design, "rows", each => "{wedges_after(each, at)?.rows else each.stages[at].rows}"))
   text.add(line(design, "adjust", each => {
-    :adjust(most) = each.stages[at].join else panic("a section starts with an adjustment")
+    :adjust(most) = each.stages[at].link else panic("a section starts with an adjustment")
     "{most}"
   }))
 
@@ -126,7 +126,7 @@ fn section_text(design: Pattern, at: Size) -> Text {
 pub fn file_of(design: Pattern, seed: u64) -> Text {
   var rng = random.new(seed), sections = List<Text>(), after_sleeves = 0
   for at, stage in design.garments[0].stages {
-    if stage.join is :wedges(_) { continue }
+    if stage.link is :wedges(_) { continue }
     if stage.name.starts_with("Sleeve ") {
       after_sleeves = rng.between(after_sleeves, sections.size) + 1
       sections.insert(after_sleeves - 1, section_text(design, at))

@@ -183,7 +183,7 @@ pub fn closest_between(garment: Garment, floors: [List<Count>], ceiling: [Count]
 
     chain = garment.as_chain(sleeve).stages
 
-    // The cost depends on the measurements, and not on how the stages are joined.
+    // The cost depends on the measurements, and not on how the stages are linked.
     prove every counts: List<Count> { cost_from(chain, counts, 0) == cost_from(stages, counts, 0) }
 
     limits = with_count(ceiling, top, sleeve)

@@ -35,7 +35,7 @@ pub fn solve(stages: [Stage], ceiling: [Count]) -> List<Count>? {
   for at, stage in reverse stages {
     counts[at] = try most_up_to(stage, counts[at])
     if at > 0 {
-      counts[at - 1] = min(counts[at - 1], stage.join.most_before(counts[at]))
+      counts[at - 1] = min(counts[at - 1], stage.link.most_before(counts[at]))
     }
   }
 
@@ -52,12 +52,12 @@ pub fn solve(stages: [Stage], ceiling: [Count]) -> List<Count>? {
 
     stage = stages[at]
     if at > 0 {
-      counts[at] = min(counts[at], stage.join.most_after(counts[at - 1]))
+      counts[at] = min(counts[at], stage.link.most_after(counts[at - 1]))
     }
 
     counts[at] = try most_up_to(stage, counts[at])
-    if at > 0 and counts[at - 1] > stage.join.most_before(counts[at]) {
-      counts[at - 1] = stage.join.most_before(counts[at])
+    if at > 0 and counts[at - 1] > stage.link.most_before(counts[at]) {
+      counts[at - 1] = stage.link.most_before(counts[at])
       at -= 1
     } else {
       at += 1

@@ -17,13 +17,13 @@ test "a stage is held below its tolerance by the one after it, or the one before
   expect unbounded([lace]) == [212]
   expect unbounded([Stage { ..ribbing, tolerance: 6 }]) == [208]
   expect unbounded([Stage { ..ribbing, tolerance: 6 }, lace]) == [168, 168]
-  expect unbounded([lace, Stage { ..ribbing, tolerance: 6, join: :adjust(1) }]) == [201, 200]
+  expect unbounded([lace, Stage { ..ribbing, tolerance: 6, link: :adjust(1) }]) == [201, 200]
   expect unbounded([Stage { ..ribbing, tolerance: 1 }, lace]) is none
 }
 
 test "a yoke starts no wider than its rows can shrink from" {
-  join: pattern.Join = :wedges(Wedges { count: 4, change: :decrease, rows: 20 })
-  expect unbounded([ribbing, Stage { ..ribbing, width: 20, tolerance: 0, join }]) == [180, 100]
+  link: pattern.Link = :wedges(Wedges { count: 4, change: :decrease, rows: 20 })
+  expect unbounded([ribbing, Stage { ..ribbing, width: 20, tolerance: 0, link }]) == [180, 100]
 }
 
 test "agrees with trying every count" (sketches: model.Sketches) {
