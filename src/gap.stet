@@ -1,6 +1,6 @@
 // Finds how near the extra row comes to its section, when each part is knitted by itself.
 import ./narrowest
-import ./pattern { Count, Sleeves, Stage, has_room_for, is_solution, left_by }
+import ./pattern { Count, Parts, Sleeves, Stage, has_room_for, is_solution, left_by }
 
 // The stitches that the extra row leaves, and those that its section starts with.
 pub data Gap { leaves: Int, needs: Count } where 0 <= leaves <= 3 * pattern.max_number
@@ -12,11 +12,11 @@ spec fn is_usable(stages: [Stage], at: Int, count: Int) -> Bool {
 
 // Some ways of knitting the sleeve and the sections before the extra row allow that row, and it
 // then leaves `left` stitches.
-pub spec fn can_leave(stages: [Stage], sleeves: Sleeves, left: Int) -> Bool {
-  sleeves.start < stages.size and any before: Count {
+pub spec fn can_leave(parts: Parts, sleeves: Sleeves, left: Int) -> Bool {
+  any before: Count {
     any sleeve: Count {
-      is_usable(stages[..sleeves.row_at], sleeves.row_at - 1, before)
-        and is_usable(stages[sleeves.start..], sleeves.top(stages) - sleeves.start, sleeve)
+      is_usable(parts.before, parts.before.size - 1, before)
+        and is_usable(parts.sleeve, parts.top, sleeve)
         and has_room_for(sleeves.extra_row(sleeve), before)
         and left_by(sleeves.extra_row(sleeve), before) == left
     }
@@ -24,9 +24,7 @@ pub spec fn can_leave(stages: [Stage], sleeves: Sleeves, left: Int) -> Bool {
 }
 
 // Some way of knitting the sections after the extra row starts with `count` stitches.
-pub spec fn can_need(stages: [Stage], sleeves: Sleeves, count: Int) -> Bool {
-  sleeves.start < stages.size and is_usable(stages[sleeves.row_at..sleeves.start], 0, count)
-}
+pub spec fn can_need(parts: Parts, count: Int) -> Bool { is_usable(parts.after, 0, count) }
 
 // A tie goes to the smaller first number, and then the smaller second.
 pub spec fn is_as_near(gap: Gap, leaves: Int, needs: Int) -> Bool {
@@ -55,16 +53,15 @@ spec fn has_all_left(left: Set<Int>, row: pattern.ExtraRow, befores: [Count]) ->
   }
 }
 
-fn counts_left(stages: [Stage], sleeves: Sleeves) -> Set<Int> {
-  require sleeves.start < stages.size
-  claim every left: Int { result.has(left) == can_leave(stages, sleeves, left) }
+fn counts_left(parts: Parts, sleeves: Sleeves) -> Set<Int> {
+  claim every left: Int { result.has(left) == can_leave(parts, sleeves, left) }
 
-  befores = usable_counts(stages[..sleeves.row_at], sleeves.row_at - 1)
-  tops = usable_counts(stages[sleeves.start..], sleeves.top(stages) - sleeves.start)
+  befores = usable_counts(parts.before, parts.before.size - 1)
+  tops = usable_counts(parts.sleeve, parts.top)
   var left = Set<Int>()
   for tried, sleeve in tops {
     invariant every count: Int {
-      if left.has(count) { can_leave(stages, sleeves, count) }
+      if left.has(count) { can_leave(parts, sleeves, count) }
     }
 
     invariant every done in tops[..tried] { has_all_left(left, sleeves.extra_row(done), befores) }
@@ -72,7 +69,7 @@ fn counts_left(stages: [Stage], sleeves: Sleeves) -> Set<Int> {
     row = sleeves.extra_row(sleeve)
     for at, before in befores {
       invariant every count: Int {
-        if left.has(count) { can_leave(stages, sleeves, count) }
+        if left.has(count) { can_leave(parts, sleeves, count) }
       }
 
       invariant every done in tops[..tried] { has_all_left(left, sleeves.extra_row(done), befores) }
@@ -93,22 +90,21 @@ spec fn is_nearest(best: Gap?, leaves: Int, needed: [Count]) -> Bool {
 fn Gap.rank(self) -> (Int, Int, Int) { ((@leaves - @needs).abs(), @leaves, @needs) }
 
 // Returns none if no ways of knitting the three parts allow the extra row.
-pub fn smallest(stages: [Stage], sleeves: Sleeves) -> Gap? {
-  require sleeves.start < stages.size
+pub fn smallest(parts: Parts, sleeves: Sleeves) -> Gap? {
   claim if result is some(gap) {
-    can_leave(stages, sleeves, gap.leaves) and can_need(stages, sleeves, gap.needs)
+    can_leave(parts, sleeves, gap.leaves) and can_need(parts, gap.needs)
   }
 
   claim every leaves: Int {
     every needs: Count {
-      if can_leave(stages, sleeves, leaves) and can_need(stages, sleeves, needs) {
+      if can_leave(parts, sleeves, leaves) and can_need(parts, needs) {
         result is some(gap) and is_as_near(gap, leaves, needs)
       }
     }
   }
 
-  left = counts_left(stages, sleeves).keys()
-  needed = usable_counts(stages[sleeves.row_at..sleeves.start], 0)
+  left = counts_left(parts, sleeves).keys()
+  needed = usable_counts(parts.after, 0)
   var best: Gap? = none
   for tried, leaves in left {
     invariant every done in left[..tried] { is_nearest(best, done, needed) }

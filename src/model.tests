@@ -138,7 +138,11 @@ pub fn every_solution(stages: [Stage]) -> List<List<Count>> {
 
 // The stages before the extra row, those after it, and the sleeve's.
 pub fn parts(stages: [Stage], sleeves: Sleeves) -> List<List<Stage>> {
-  [stages[..sleeves.row_at], stages[sleeves.row_at..sleeves.start], stages[sleeves.start..]]
+  [
+    stages[..sleeves.row_at],
+    stages[sleeves.row_at..sleeves.sleeve_start],
+    stages[sleeves.sleeve_start..],
+  ]
 }
 
 // What the extra row leaves after these counts, or none if there are too few stitches for it.

@@ -2,7 +2,8 @@
 import ./gap
 import ./narrowest { is_no_wider }
 import ./pattern {
-  Count, Garment, Link, Motif, Positive, Sleeves, Stage, holds_whole_motifs, is_solution, suits,
+  Count, Garment, Link, Motif, Parts, Positive, Sleeves, Stage, holds_whole_motifs, is_solution,
+  suits,
 }
 import ./ways { has_way, is_most }
 import ./wording
@@ -50,25 +51,23 @@ proof fn part_has_solution(stages: [Stage], start: Int, end: Int) {
   }
 }
 
-// The sections before the extra row, those after it and the sleeve can each be knitted alone.
-spec fn has_sound_parts(stages: [Stage], sleeves: Sleeves) -> Bool {
-  sleeves.start < stages.size
-    and has_solution(stages[..sleeves.row_at])
-    and has_solution(stages[sleeves.row_at..sleeves.start])
-    and has_solution(stages[sleeves.start..])
+// Each part can be knitted alone.
+spec fn are_sound(parts: Parts) -> Bool {
+  has_solution(parts.before) and has_solution(parts.after) and has_solution(parts.sleeve)
 }
 
 proof fn parts_have_solutions(garment: Garment) {
   claim if garment.sleeves is some(sleeves) and has_way(garment) {
-    has_sound_parts(garment.stages, sleeves)
+    are_sound(sleeves.parts(garment.stages))
   }
 
-  Sleeves { row_at, start, .. } = garment.sleeves else return
+  sleeves = garment.sleeves else return
+  parts = sleeves.parts(garment.stages)
   prove every counts: List<Count> {
     if pattern.is_way(garment, counts) {
-      is_solution(garment.stages[..row_at], counts[..row_at])
-        and is_solution(garment.stages[row_at..start], counts[row_at..start])
-        and is_solution(garment.stages[start..], counts[start..])
+      is_solution(parts.before, counts[..sleeves.row_at])
+        and is_solution(parts.after, counts[sleeves.row_at..sleeves.sleeve_start])
+        and is_solution(parts.sleeve, counts[sleeves.sleeve_start..])
     }
   }
 }
@@ -265,27 +264,24 @@ fn describe_conflict(stages: [Stage]) -> List<Text>? {
 fn describe_first_conflict(garment: Garment) -> List<Text>? {
   claim if result is not none { not has_way(garment) }
   claim (result is none) == match garment.sleeves {
-    some(sleeves) => has_sound_parts(garment.stages, sleeves)
+    some(sleeves) => are_sound(sleeves.parts(garment.stages))
     none => has_way(garment)
   }
 
-  stages = garment.stages
-  Sleeves { row_at, start, .. } = garment.sleeves else return describe_conflict(stages)
+  sleeves = garment.sleeves else return describe_conflict(garment.stages)
   proof parts_have_solutions(garment)
-  describe_conflict(stages[..row_at])
-    else describe_conflict(stages[row_at..start])
-    else describe_conflict(stages[start..])
+  Parts { before, after, sleeve, .. } = sleeves.parts(garment.stages)
+  describe_conflict(before) else describe_conflict(after) else describe_conflict(sleeve)
 }
 
 // Says why parts that can each be knitted can't be put together.
-fn describe_gap(stages: [Stage], sleeves: Sleeves) -> Text {
-  proved require has_sound_parts(stages, sleeves)
+fn describe_gap(parts: Parts, sleeves: Sleeves) -> Text {
+  proved require are_sound(parts)
 
   meeting = sleeves.meeting.name
-  nearest =
-    gap.smallest(stages, sleeves) else return "There are too few stitches for the {meeting}."
+  nearest = gap.smallest(parts, sleeves) else return "There are too few stitches for the {meeting}."
   (leaves, needs) = (wording.stitches(nearest.leaves), wording.stitches(nearest.needs))
-  "At the nearest, the {meeting} leaves {leaves}, but {stages[sleeves.row_at].name} needs {needs}."
+  "At the nearest, the {meeting} leaves {leaves}, but {parts.after[0].name} needs {needs}."
 }
 
 // Returns the lines to print for an impossible size.
@@ -302,7 +298,7 @@ pub fn explain(garment: Garment, smaller: Smaller?) -> List<Text> {
 
   if describe_first_conflict(garment) is some(lines) { return lines }
   if garment.sleeves is some(sleeves) and ways.most_counts(garment) is none {
-    return [describe_gap(garment.stages, sleeves)]
+    return [describe_gap(sleeves.parts(garment.stages), sleeves)]
   }
 
   kept = smaller else panic("a size that can be solved alone was held back by a smaller one")

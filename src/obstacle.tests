@@ -117,7 +117,7 @@ fn neck_down(stages: [Stage]) -> Garment {
   Garment {
     size: "",
     stages,
-    sleeves: Sleeves { meeting: :split, underarm: 4, row_at: 1, start: 2 },
+    sleeves: Sleeves { meeting: :split, underarm: 4, row_at: 1, sleeve_start: 2 },
   }
 }
 

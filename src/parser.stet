@@ -384,7 +384,7 @@ fn read_garment(sections: [Block], layout: Layout?, sizes: [Text], size: Int) ->
     meeting: if line.keyword is :join { :join } else { :split },
     underarm: line.whole_number(line.word_for(size, sizes.size), 1),
     row_at: before.size,
-    start: before.size + after.size,
+    sleeve_start: before.size + after.size,
   }
 
   Garment { size: sizes[size], stages: before + after + sleeve, sleeves }

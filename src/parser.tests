@@ -196,7 +196,7 @@ test "sleeves come last, wherever they're written" {
   garment = parse("{top}{cuff}{hem}sleeve Upper arm\nwidth 9\nrows 2\n{neck}split 8 10").garments[1]
   expect garment.stages.map(stage => stage.name)
     == ["Hem", "Neck", "Sleeve Cuff", "Sleeve Upper arm"]
-  expect garment.sleeves == Sleeves { meeting: :split, underarm: 10, row_at: 1, start: 2 }
+  expect garment.sleeves == Sleeves { meeting: :split, underarm: 10, row_at: 1, sleeve_start: 2 }
 }
 
 test "reads a generated pattern with sleeves as it was meant" (seed: u64) {

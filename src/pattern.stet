@@ -55,9 +55,10 @@ pub fn is_countable(width: Inches, tolerance: Inches, gauge: Gauge) -> Bool {
   (width.units + tolerance.units) * gauge.units <= max_number * millionths
 }
 
-// The extra row comes before stage `row_at`, and the stages from `start` on are the sleeves'.
-pub data Sleeves { meeting: Meeting, underarm: Positive, row_at: Size, start: Size }
-  where 0 < row_at < start
+// The extra row comes before stage `row_at`, and the stages from `sleeve_start` on are the
+// sleeves'.
+pub data Sleeves { meeting: Meeting, underarm: Positive, row_at: Size, sleeve_start: Size }
+  where 0 < row_at < sleeve_start
 
 // One size of the pattern. Its stages are in the table's order.
 pub data Garment { size: Text, stages: List<Stage>, sleeves: Sleeves? = none }
@@ -68,18 +69,39 @@ pub data Garment { size: Text, stages: List<Stage>, sleeves: Sleeves? = none }
 // The extra row and the sleeves each begin where a section does. Until `as_chain`, no stage's link
 // stands for either of them.
 pub fn has_parts(stages: [Stage], sleeves: Sleeves?) -> Bool {
-  Sleeves { row_at, start, .. } = sleeves else return true
-  start < stages.size
+  Sleeves { row_at, sleeve_start, .. } = sleeves else return true
+  sleeve_start < stages.size
     and stages[row_at].link is :adjust(_)
-    and stages[start].link is :adjust(_)
+    and stages[sleeve_start].link is :adjust(_)
     and stages.all(stage => stage.link is :adjust(_) | :wedges(_))
 }
 
 // The stage at which a sleeve meets the body.
 pub fn Sleeves.top(self, stages: [Stage]) -> Size {
-  require @start < stages.size
+  require @sleeve_start < stages.size
 
-  if @meeting is :join { stages.size - 1 } else { @start }
+  if @meeting is :join { stages.size - 1 } else { @sleeve_start }
+}
+
+// The stages before the extra row, those after it, and the sleeve's. Each part can be knitted by
+// itself. `top` is where the sleeve meets the body, counting from the sleeve's first stage.
+pub data Parts { before: [Stage], after: [Stage], sleeve: [Stage], top: Size }
+  where not before.is_empty(), not after.is_empty(), top < sleeve.size
+
+pub fn Sleeves.parts(self, stages: [Stage]) -> Parts {
+  require @sleeve_start < stages.size
+
+  // Other claims are about the parts, so these say that the stages are divided in the right places.
+  claim result.before + result.after + result.sleeve == stages
+  claim result.before.size == @row_at and result.sleeve.size == stages.size - @sleeve_start
+  claim result.top == if @meeting is :join { result.sleeve.size - 1 } else { 0 }
+
+  Parts {
+    before: stages[..@row_at],
+    after: stages[@row_at..@sleeve_start],
+    sleeve: stages[@sleeve_start..],
+    top: @top(stages) - @sleeve_start,
+  }
 }
 
 pub fn Sleeves.extra_row(self, sleeve: Count) -> ExtraRow {
@@ -171,9 +193,9 @@ pub spec fn is_solution(stages: [Stage], counts: [Count]) -> Bool {
 
 // A join takes a sleeve's last count, and a split gives it its first.
 pub spec fn extra_row_of(sleeves: Sleeves, counts: [Count]) -> ExtraRow {
-  require sleeves.start < counts.size
+  require sleeves.sleeve_start < counts.size
 
-  sleeve = counts[if sleeves.meeting is :join { counts.size - 1 } else { sleeves.start }]
+  sleeve = counts[if sleeves.meeting is :join { counts.size - 1 } else { sleeves.sleeve_start }]
   ExtraRow { meeting: sleeves.meeting, underarm: sleeves.underarm, sleeve }
 }
 
@@ -185,7 +207,7 @@ pub spec fn is_way(garment: Garment, counts: [Count]) -> Bool {
     and every at in 0..stages.size { suits(stages[at], counts[at]) }
     and every at in 1..stages.size {
       at == sleeves.row_at
-        or at == sleeves.start
+        or at == sleeves.sleeve_start
         or can_link(stages[at].link, counts[at - 1], counts[at])
     }
     and stages[sleeves.row_at].link is :adjust(most)
@@ -290,9 +312,11 @@ pub fn Garment.as_chain(self, sleeve: Count) -> Garment {
       and row == sleeves.extra_row(sleeve)
       and @stages[sleeves.row_at].link == :adjust(most)
       and every at, stage in result.stages {
-        at == sleeves.row_at or at == sleeves.start or stage == @stages[at]
+        at == sleeves.row_at or at == sleeves.sleeve_start or stage == @stages[at]
       }
-      and every at, stage in result.stages { (stage.link is :new_piece) == (at == sleeves.start) }
+      and every at, stage in result.stages {
+        (stage.link is :new_piece) == (at == sleeves.sleeve_start)
+      }
   }
 
   claim every counts: List<Count> {
@@ -304,7 +328,7 @@ pub fn Garment.as_chain(self, sleeve: Count) -> Garment {
   var stages = copy @stages
   if @sleeves is some(sleeves) and stages[sleeves.row_at].link is :adjust(most) {
     stages[sleeves.row_at].link = :extra_row(sleeves.extra_row(sleeve), most)
-    stages[sleeves.start].link = :new_piece
+    stages[sleeves.sleeve_start].link = :new_piece
   }
 
   Garment { size: @size, stages }

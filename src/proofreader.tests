@@ -274,7 +274,7 @@ fn check_sweater(garment: Garment, sleeves: Sleeves, first: Str, second: Str) ->
   expect body.lines()[0] == "Size {garment.size}" and body.lines()[1].starts_with("  Cast on ")
   expect sleeve.lines()[0] == "Size {garment.size}, sleeves (make 2)"
 
-  sleeve_counts = check_piece(garment.stages[sleeves.start..], knitter.knit(sleeve))
+  sleeve_counts = check_piece(garment.stages[sleeves.sleeve_start..], knitter.knit(sleeve))
   share = sleeve_counts[if is_join { sleeve_counts.size - 1 } else { 0 }] - sleeves.underarm
   underarm = stitches(sleeves.underarm)
   graft = "\n  Graft {underarm} at each underarm."
@@ -304,7 +304,7 @@ fn check_sweater(garment: Garment, sleeves: Sleeves, first: Str, second: Str) ->
   plain = extra.done.count("k")
   expect share >= 1 and plain >= 2
   expect extra.done == "k".repeat(plain / 2) + armhole + "k".repeat((plain + 1) / 2) + armhole
-  check_piece(garment.stages[..sleeves.start], sections) + sleeve_counts
+  check_piece(garment.stages[..sleeves.sleeve_start], sections) + sleeve_counts
 }
 
 // What should be said of a size with sleeves that can't be knitted even by itself.

@@ -82,7 +82,7 @@ fn directions(garment: Garment, counts: [Count]) -> Directions {
   }
 
   (planned, holes) = rows.plan_with_sleeves(garment, sleeves, counts)
-  start = sleeves.start
+  start = sleeves.sleeve_start
   body = body_directions(garment.size, stages[..start], counts[..start], planned[..start])
   (share, underarm) = (wording.stitches(holes.share), wording.stitches(holes.underarm))
   (before, after) = holes.round_start()

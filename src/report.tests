@@ -280,7 +280,7 @@ const body = Stage { name: "Body", width: 7, tolerance: 0, gauge: 1, rows: 2 }
 const yoke = Stage { ..body, name: "Yoke", width: 9 }
 
 fn with_sleeves(meeting: pattern.Meeting, before: Stage, after: Stage) -> Garment {
-  sleeves = pattern.Sleeves { meeting, underarm: 1, row_at: 1, start: 2 }
+  sleeves = pattern.Sleeves { meeting, underarm: 1, row_at: 1, sleeve_start: 2 }
   Garment {
     size: "Doll",
     stages: [before, after, Stage { ..body, name: "Sleeve Arm", width: 3 }],

@@ -355,10 +355,14 @@ pub fn plan_with_sleeves(
   claim is_divided(result.1, pattern.extra_row_of(sleeves, counts))
 
   // The first sleeve section is never adjusted, and every other stage goes on from the one before.
-  claim every row in result.0[sleeves.start] { row is :straight(_, _) }
-  claim leads(counts[sleeves.start], result.0[sleeves.start], counts[sleeves.start])
+  claim every row in result.0[sleeves.sleeve_start] { row is :straight(_, _) }
+  claim leads(
+    counts[sleeves.sleeve_start],
+    result.0[sleeves.sleeve_start],
+    counts[sleeves.sleeve_start],
+  )
   claim every at in 1..counts.size {
-    at == sleeves.start or leads(counts[at - 1], result.0[at], counts[at])
+    at == sleeves.sleeve_start or leads(counts[at - 1], result.0[at], counts[at])
   }
 
   sleeve = counts[sleeves.top(garment.stages)]
@@ -366,10 +370,10 @@ pub fn plan_with_sleeves(
   chain = garment.as_chain(sleeve)
   planned = plan(chain, counts)
   prove every at in 1..counts.size {
-    at == sleeves.start or count_before(chain.stages, counts, at) == counts[at - 1]
+    at == sleeves.sleeve_start or count_before(chain.stages, counts, at) == counts[at - 1]
   }
 
-  prove chain.stages[sleeves.start].link is :new_piece
+  prove chain.stages[sleeves.sleeve_start].link is :new_piece
   (planned, holes)
 }
 

@@ -73,7 +73,13 @@ pub fn generate(seed: u64) -> Pattern {
     var after = stages_of(edit rng, parts[1], if meeting is :join { yoke } else { body })
     if rng.chance(0.6) { after[0].link = :adjust(0) }
 
-    sleeves = Sleeves { meeting, underarm, row_at: before.size, start: before.size + after.size }
+    sleeves = Sleeves {
+      meeting,
+      underarm,
+      row_at: before.size,
+      sleeve_start: before.size + after.size,
+    }
+
     stages = before + after + stages_of(edit rng, parts[2], arm)
     garments.push(Garment { size, stages, sleeves })
     body += rng.below(2)

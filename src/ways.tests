@@ -7,7 +7,11 @@ const yoke = Stage { ..body, width: 164, tolerance: 0 }
 const arm = Stage { ..body, width: 40 }
 
 fn garment_of(meeting: Meeting, stages: [Stage]) -> Garment {
-  Garment { size: "", stages, sleeves: Sleeves { meeting, underarm: 4, row_at: 1, start: 2 } }
+  Garment {
+    size: "",
+    stages,
+    sleeves: Sleeves { meeting, underarm: 4, row_at: 1, sleeve_start: 2 },
+  }
 }
 
 fn no_floor(garment: Garment) -> List<List<Count>> { [List.filled(garment.stages.size, 0)] }
