@@ -4,8 +4,9 @@
 // that's narrower where they first differ.
 part closest_proof
 
+import ./chains { Chain, ChainLink, can_follow, solves, solves_up_to }
 import ./narrowest { is_no_wider }
-import ./pattern { Count, Link, Stage, can_link, is_solution, suits }
+import ./pattern { Count, Stage, suits }
 
 // A count for one stage, and the least cost of that stage and all those after it.
 data Candidate { count: Count, cost: i128 }
@@ -24,12 +25,12 @@ pub spec fn cost_from(stages: [Stage], counts: [Count], start: Int) -> Int {
 }
 
 pub spec fn is_solution_between(
-  stages: [Stage],
+  chain: Chain,
   counts: [Count],
   floor: [Count],
   ceiling: [Count],
 ) -> Bool {
-  is_solution(stages, counts) and is_no_wider(floor, counts) and is_no_wider(counts, ceiling)
+  solves(chain, counts) and is_no_wider(floor, counts) and is_no_wider(counts, ceiling)
 }
 
 fn squared_error(stage: Stage, count: Count) -> i128 {
@@ -93,7 +94,7 @@ fn candidates(stage: Stage, floor: Count, ceiling: Count) -> List<Candidate> {
 }
 
 // Adds to each candidate the cheapest of `next` that it can link to, and drops it if there's none.
-fn with_cheapest_next(own: [Candidate], link: Link, next: [Candidate]) -> List<Candidate> {
+fn with_cheapest_next(own: [Candidate], link: ChainLink, next: [Candidate]) -> List<Candidate> {
   proved require is_rising(own) and is_rising(next)
   claim is_rising(result)
   claim every kept in result { is_extended(kept, own, link, next) }
@@ -151,17 +152,19 @@ fn with_cheapest_next(own: [Candidate], link: Link, next: [Candidate]) -> List<C
 }
 
 // Returns the closest solution that lies between `floor` and `ceiling`, if there is one.
-pub fn solve(stages: [Stage], floor: [Count], ceiling: [Count]) -> List<Count>? {
-  require floor.size == stages.size, ceiling.size == stages.size
-  claim if result is some(counts) { is_solution_between(stages, counts, floor, ceiling) }
+pub fn solve(chain: Chain, floor: [Count], ceiling: [Count]) -> List<Count>? {
+  require floor.size == chain.stages.size, ceiling.size == chain.stages.size
+  claim if result is some(counts) { is_solution_between(chain, counts, floor, ceiling) }
 
   // If there's any solution then one is found, and no other is closer.
   claim every other: List<Count> {
-    if is_solution_between(stages, other, floor, ceiling) {
-      result is some(counts) and cost_from(stages, counts, 0) <= cost_from(stages, other, 0)
+    if is_solution_between(chain, other, floor, ceiling) {
+      result is some(counts)
+        and cost_from(chain.stages, counts, 0) <= cost_from(chain.stages, other, 0)
     }
   }
 
+  stages = chain.stages
   var choices = List.filled(stages.size, List<Candidate>())
   for at in reverse 0..stages.size {
     invariant every done in 0..stages.size {
@@ -171,13 +174,13 @@ pub fn solve(stages: [Stage], floor: [Count], ceiling: [Count]) -> List<Count>? 
     }
 
     invariant every done in at..stages.size {
-      every choice in choices[done] { leads_on(stages, choices, done, choice) }
+      every choice in choices[done] { leads_on(chain, choices, done, choice) }
     }
 
     // Any solution passes through one of the choices, whose cost is no more than the rest of its
     // own.
     invariant every other: List<Count> {
-      if at < stages.size and is_solution_between(stages, other, floor, ceiling) {
+      if at < stages.size and is_solution_between(chain, other, floor, ceiling) {
         any choice in choices[at] {
           choice.count == other[at] and choice.cost <= cost_from(stages, other, at)
         }
@@ -188,32 +191,33 @@ pub fn solve(stages: [Stage], floor: [Count], ceiling: [Count]) -> List<Count>? 
     choices[at] = if at + 1 == stages.size {
       own
     } else {
-      with_cheapest_next(own, stages[at + 1].link, choices[at + 1])
+      with_cheapest_next(own, chain.link(at + 1), choices[at + 1])
     }
   }
 
   var counts = List<Count>()
-  for at, stage in stages {
-    invariant is_solution_between(stages[..at], counts, floor[..at], ceiling[..at])
+  for at in 0..stages.size {
+    invariant counts.size == at and solves_up_to(chain, counts, at)
+    invariant is_no_wider(floor[..at], counts) and is_no_wider(counts, ceiling[..at])
 
     // The counts so far can still be finished as cheaply as any solution.
     invariant every other: List<Count> {
-      if is_solution_between(stages, other, floor, ceiling) {
+      if is_solution_between(chain, other, floor, ceiling) {
         if at == stages.size {
           cost_from(stages, counts, 0) <= cost_from(stages, other, 0)
         } else {
           any choice in choices[at] {
-            (at == 0 or can_link(stages[at].link, counts[at - 1], choice.count))
+            (at == 0 or can_follow(chain.link(at), counts[at - 1], choice.count))
               and cost_from(stages, counts, 0) + choice.cost <= cost_from(stages, other, 0)
           }
         }
       }
     }
 
-    in_reach =
-      choices[at].filter(choice => at == 0 or stage.link.allows(counts[at - 1], choice.count))
+    link = chain.link(at)
+    in_reach = choices[at].filter(choice => at == 0 or link.allows(counts[at - 1], choice.count))
     cheapest = try in_reach.min_by(choice => choice.cost)
-    prove leads_on(stages, choices, at, cheapest)
+    prove leads_on(chain, choices, at, cheapest)
     proof cost_of_one_more(stages, counts, cheapest.count, 0)
     counts.push(cheapest.count)
   }

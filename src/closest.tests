@@ -2,7 +2,7 @@ import ./model
 import ./pattern { Motif }
 
 fn unbounded(stages: [Stage]) -> List<Count>? {
-  solve(stages, List.filled(stages.size, 0), List.filled(stages.size, pattern.max_number))
+  solve(Chain.of(stages), List.filled(stages.size, 0), List.filled(stages.size, pattern.max_number))
 }
 
 test "a tie goes to the narrower count" {
@@ -27,5 +27,5 @@ test "agrees with trying every count" (sketches: model.Sketches, low: u8, spare:
     model.is_nowhere_wider(floor, counts) and model.is_nowhere_wider(counts, ceiling)
   })
 
-  expect solve(stages, floor, ceiling) == model.closest_of(stages, between)
+  expect solve(Chain.of(stages), floor, ceiling) == model.closest_of(stages, between)
 }

@@ -8,18 +8,23 @@ spec fn is_rising(choices: [Candidate]) -> Bool {
 }
 
 // `kept` is one of `own`, with the cost added of one of `next` that it can link to.
-spec fn is_extended(kept: Candidate, own: [Candidate], link: Link, next: [Candidate]) -> Bool {
+spec fn is_extended(kept: Candidate, own: [Candidate], link: ChainLink, next: [Candidate]) -> Bool {
   any given in own {
     given.count == kept.count and any after in next {
-      can_link(link, given.count, after.count) and kept.cost == given.cost + after.cost
+      can_follow(link, given.count, after.count) and kept.cost == given.cost + after.cost
     }
   }
 }
 
 // If `given` can link to any of `next`, it's among `kept`, and no way on from it is cheaper.
-spec fn is_covered(given: Candidate, link: Link, next: [Candidate], kept: [Candidate]) -> Bool {
+spec fn is_covered(
+  given: Candidate,
+  link: ChainLink,
+  next: [Candidate],
+  kept: [Candidate],
+) -> Bool {
   every after in next {
-    if can_link(link, given.count, after.count) {
+    if can_follow(link, given.count, after.count) {
       any each in kept {
         each.count == given.count and each.cost <= given.cost + after.cost
       }
@@ -44,13 +49,14 @@ spec fn is_window(window: [Candidate], seen: [Candidate], low: Int) -> Bool {
 }
 
 // The cost of `choice`, at stage `at`, is that of some way on to the end.
-spec fn leads_on(stages: [Stage], choices: [List<Candidate>], at: Int, choice: Candidate) -> Bool {
+spec fn leads_on(chain: Chain, choices: [List<Candidate>], at: Int, choice: Candidate) -> Bool {
+  stages = chain.stages
   if at < 0 or at >= stages.size or choices.size != stages.size { return false }
   own = stage_cost(stages[at], choice.count)
   if at + 1 == stages.size { return choice.cost == own }
 
   any after in choices[at + 1] {
-    can_link(stages[at + 1].link, choice.count, after.count) and choice.cost == own + after.cost
+    can_follow(chain.link(at + 1), choice.count, after.count) and choice.cost == own + after.cost
   }
 }
 

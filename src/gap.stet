@@ -1,4 +1,5 @@
 // Finds how near the extra row comes to its section, when each part is knitted by itself.
+import ./chains { Chain }
 import ./narrowest
 import ./pattern { Count, Parts, Sleeves, Stage, has_room_for, is_solution, left_by }
 
@@ -41,7 +42,9 @@ fn usable_counts(stages: [Stage], at: Size) -> List<Count> {
   for count in stages[at].fewest()..stages[at].most() + 1 {
     var floor = List.filled(stages.size, Count(0))
     floor[at] = count
-    if narrowest.solve(stages, floor) is some(counts) and counts[at] == count { usable.push(count) }
+    if narrowest.solve(Chain.of(stages), floor) is some(counts) and counts[at] == count {
+      usable.push(count)
+    }
   }
 
   usable

@@ -76,7 +76,6 @@ fn is_reachable(link: Link, before: Int, after: Int) -> Bool {
 
       false
     }
-    :extra_row(_, _) | :new_piece => panic("a pattern isn't read with this link")
   }
 }
 

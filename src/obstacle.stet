@@ -1,4 +1,5 @@
 // Explains why a size is impossible, so that the designer knows what to loosen.
+import ./chains { Chain }
 import ./gap
 import ./narrowest { is_no_wider }
 import ./pattern {
@@ -75,7 +76,7 @@ proof fn parts_have_solutions(garment: Garment) {
 fn is_solvable(stages: [Stage]) -> Bool {
   claim result == has_solution(stages)
 
-  narrowest.solve(stages, List.filled(stages.size, 0)) is not none
+  narrowest.solve(Chain.of(stages), List.filled(stages.size, 0)) is not none
 }
 
 // Finds the first conflict, without the stages before it that play no part.
@@ -220,10 +221,8 @@ fn Shortfall.describe(self, stage: Stage, smaller: Str) -> Text {
 
 fn link_limit(link: Link) -> Text {
   match link {
-    :new_piece => "a new piece is started"
-    :adjust(0) | :extra_row(_, 0) => "no adjustment is allowed"
-    :adjust(most) | :extra_row(_, most) =>
-      "one row may adjust by {wording.stitches(most)}, and at most halve or double"
+    :adjust(0) => "no adjustment is allowed"
+    :adjust(most) => "one row may adjust by {wording.stitches(most)}, and at most halve or double"
     :wedges(wedges) => {
       verb = if wedges.change is :decrease { "shrink" } else { "grow" }
       most = wording.stitches(wedges.count * wedges.rows)

@@ -268,7 +268,6 @@ fn Block.stages(self, sizes: [Text], size: Int) -> List<Stage> {
       and result[0].link is :adjust(_)
       and (result.size == 1 or pattern.has_wedge_motif(result[0], result[1]))
       and pattern.is_shaped_toward_widths(result)
-      and every stage in result { stage.link is :adjust(_) | :wedges(_) }
   }
 
   name = (@heading else panic("only the top of the file has no heading")).section_name()
@@ -354,7 +353,6 @@ fn stages_of(sections: [Block], sizes: [Text], size: Int) -> List<Stage> {
       and (result.is_empty() or result[0].link is :adjust(_))
       and every at in 1..result.size { pattern.has_wedge_motif(result[at - 1], result[at]) }
       and pattern.is_shaped_toward_widths(result)
-      and every stage in result { stage.link is :adjust(_) | :wedges(_) }
   }
 
   var stages = List<Stage>()

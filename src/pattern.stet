@@ -1,8 +1,8 @@
 // What a designer asks for, and what it means for stitch counts to meet it.
 //
-// A garment is a chain of stages, each of which gets one stitch count. A straight section is one
+// A garment is a series of stages, each of which gets one stitch count. A straight section is one
 // stage. A section that's shaped in wedges is two: where it starts, and where it ends. Sleeves
-// are a second chain, whose top meets the body at the extra row.
+// are a second series, whose top meets the body at the extra row.
 
 // The largest number in a pattern, and the most stitches in a stage. It keeps the arithmetic exact.
 pub const max_number = 1_000_000
@@ -34,11 +34,7 @@ pub type Meeting = join | split
 pub data ExtraRow { meeting: Meeting, underarm: Positive, sleeve: Count }
 
 // How a stage's count is reached from the one before it. An adjustment takes a single row.
-pub type Link =
-  | adjust(most: Count)
-  | wedges(Wedges)
-  | extra_row(row: ExtraRow, most: Count)  // The adjustment starts from what the row leaves.
-  | new_piece                              // The count before plays no part.
+pub type Link = adjust(most: Count) | wedges(Wedges)
 
 pub data Stage {
   name: Text,
@@ -66,14 +62,12 @@ pub data Garment { size: Text, stages: List<Stage>, sleeves: Sleeves? = none }
     every at in 1..stages.size { has_wedge_motif(stages[at - 1], stages[at]) },
     has_parts(stages, sleeves)
 
-// The extra row and the sleeves each begin where a section does. Until `as_chain`, no stage's link
-// stands for either of them.
+// The extra row and the sleeves each begin where a section does.
 pub fn has_parts(stages: [Stage], sleeves: Sleeves?) -> Bool {
   Sleeves { row_at, sleeve_start, .. } = sleeves else return true
   sleeve_start < stages.size
     and stages[row_at].link is :adjust(_)
     and stages[sleeve_start].link is :adjust(_)
-    and stages.all(stage => stage.link is :adjust(_) | :wedges(_))
 }
 
 // The stage at which a sleeve meets the body.
@@ -133,7 +127,7 @@ pub spec fn is_shaped_toward_widths(stages: [Stage]) -> Bool {
     match stages[at].link {
       :wedges(Wedges { change: :decrease, .. }) => stages[at].width <= stages[at - 1].width
       :wedges(Wedges { change: :increase, .. }) => stages[at].width >= stages[at - 1].width
-      else => true
+      :adjust(_) => true
     }
   }
 }
@@ -178,11 +172,12 @@ pub spec fn can_link(link: Link, before: Int, after: Int) -> Bool {
       changed = if wedges.change is :decrease { before - after } else { after - before }
       0 <= changed <= wedges.count * wedges.rows
     }
-    :extra_row(row, most) => {
-      has_room_for(row, before) and can_adjust(most, left_by(row, before), after)
-    }
-    :new_piece => true
   }
+}
+
+// The extra row can be worked, and the adjustment starts from what it leaves.
+pub spec fn can_cross(row: ExtraRow, most: Int, before: Int, after: Int) -> Bool {
+  has_room_for(row, before) and can_adjust(most, left_by(row, before), after)
 }
 
 pub spec fn is_solution(stages: [Stage], counts: [Count]) -> Bool {
@@ -211,8 +206,9 @@ pub spec fn is_way(garment: Garment, counts: [Count]) -> Bool {
         or can_link(stages[at].link, counts[at - 1], counts[at])
     }
     and stages[sleeves.row_at].link is :adjust(most)
-    and can_link(
-      :extra_row(extra_row_of(sleeves, counts), most),
+    and can_cross(
+      extra_row_of(sleeves, counts),
+      most,
       counts[sleeves.row_at - 1],
       counts[sleeves.row_at],
     )
@@ -247,7 +243,7 @@ pub fn ExtraRow.held(self) -> Int {
 }
 
 // The stitches that it puts in their place.
-fn ExtraRow.added(self) -> Int { @sleeve - @held() }
+pub fn ExtraRow.added(self) -> Int { @sleeve - @held() }
 
 pub fn ExtraRow.fits(self, before: Count) -> Bool {
   claim result == has_room_for(self, before)
@@ -259,77 +255,4 @@ pub fn ExtraRow.leaves(self, before: Count) -> Int {
   claim result == left_by(self, before)
 
   before + 2 * (@added() - @held())
-}
-
-// The fewest stitches that the link can leave. It never falls as `before` rises.
-pub fn Link.fewest_after(self, before: Count) -> Int {
-  match self {
-    :adjust(most) => max(before - most, before.ceil_div(2))
-    :wedges(Wedges { change: :decrease, count, rows, .. }) => before - count * rows
-    :wedges(Wedges { change: :increase, .. }) => before
-    :extra_row(row, _) if not row.fits(before) => 1  // This is over `most_after`, so none will do.
-    :extra_row(row, most) => max(row.leaves(before) - most, row.leaves(before).ceil_div(2))
-    :new_piece => 0
-  }
-}
-
-// The most stitches that the link can leave. It never falls as `before` rises.
-pub fn Link.most_after(self, before: Count) -> Int {
-  match self {
-    :adjust(most) => min(before + most, before * 2)
-    :wedges(Wedges { change: :decrease, .. }) => before
-    :wedges(Wedges { change: :increase, count, rows, .. }) => before + count * rows
-    :extra_row(row, _) if not row.fits(before) => 0
-    :extra_row(row, most) => min(row.leaves(before) + most, row.leaves(before) * 2)
-    :new_piece => max_number
-  }
-}
-
-// The most stitches from which the link can come down to `after`. It never falls as `after` rises.
-pub fn Link.most_before(self, after: Count) -> Int {
-  match self {
-    :adjust(most) => min(after + most, after * 2)
-    :wedges(Wedges { change: :decrease, count, rows, .. }) => after + count * rows
-    :wedges(Wedges { change: :increase, .. }) => after
-    :extra_row(row, most) => max(min(after + most, after * 2) + 2 * (row.held() - row.added()), 0)
-    :new_piece => max_number
-  }
-}
-
-pub fn Link.allows(self, before: Count, after: Count) -> Bool {
-  claim result == can_link(self, before, after)
-
-  @fewest_after(before) <= after <= @most_after(before)
-}
-
-// Once it's settled that the sleeves have `sleeve` stitches at their top, a garment is one chain
-// again, in which each count only depends on the one before it.
-pub fn Garment.as_chain(self, sleeve: Count) -> Garment {
-  claim result.sleeves is none and result.stages.size == @stages.size
-  claim every at, stage in result.stages { stage == Stage { ..@stages[at], link: stage.link } }
-  claim if @sleeves is some(sleeves) {
-    result.stages[sleeves.row_at].link is :extra_row(row, most)
-      and row == sleeves.extra_row(sleeve)
-      and @stages[sleeves.row_at].link == :adjust(most)
-      and every at, stage in result.stages {
-        at == sleeves.row_at or at == sleeves.sleeve_start or stage == @stages[at]
-      }
-      and every at, stage in result.stages {
-        (stage.link is :new_piece) == (at == sleeves.sleeve_start)
-      }
-  }
-
-  claim every counts: List<Count> {
-    if @sleeves is some(sleeves) and counts.get(sleeves.top(@stages)) == sleeve {
-      is_solution(result.stages, counts) == is_way(self, counts)
-    }
-  }
-
-  var stages = copy @stages
-  if @sleeves is some(sleeves) and stages[sleeves.row_at].link is :adjust(most) {
-    stages[sleeves.row_at].link = :extra_row(sleeves.extra_row(sleeve), most)
-    stages[sleeves.sleeve_start].link = :new_piece
-  }
-
-  Garment { size: @size, stages }
 }

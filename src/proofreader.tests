@@ -157,7 +157,6 @@ fn link_line(link: Link) -> Text {
       amount = "{stitches(count * rows)} in {rows.with_noun("row", "rows")}"
       "    then the wedges can {verb} by up to {amount}"
     }
-    :extra_row(_, _) | :new_piece => panic("a pattern isn't read with this link")
   }
 }
 

@@ -1,5 +1,6 @@
 // Writes out a graded pattern.
 import unicode
+import ./chains { Chain }
 import ./grading { Graded, Grading }
 import ./instructions
 import ./obstacle { Smaller }
@@ -76,7 +77,7 @@ fn directions(garment: Garment, counts: [Count]) -> Directions {
 
   stages = garment.stages
   sleeves = garment.sleeves else {
-    planned = rows.plan(garment, counts)
+    planned = rows.plan(Chain.of(stages), counts)
     text = body_directions(garment.size, stages, counts, planned)
     return Directions { text, has_ssk: instructions.has_ssk(planned) }
   }

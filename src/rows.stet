@@ -1,8 +1,8 @@
 // Turns a size's stitch counts into the rows that are knitted.
+import ./chains { Chain, ChainLink, can_follow, solves }
 import ./narrowest { is_no_wider }
 import ./pattern {
-  Change, Count, ExtraRow, Garment, Meeting, Motif, Positive, Sleeves, Stage, Wedges, can_link,
-  is_solution,
+  Change, Count, ExtraRow, Garment, Meeting, Motif, Positive, Sleeves, Stage, Wedges,
 }
 import ./spread { is_even, marks_in, share }
 
@@ -84,17 +84,23 @@ pub spec fn is_divided(holes: Armholes, row: ExtraRow) -> Bool {
 }
 
 // The stitches that a stage's rows start from. The first stage of a piece starts on its own count.
-pub spec fn count_before(stages: [Stage], counts: [Count], at: Int) -> Int {
-  if at == 0 or stages[at].link is :new_piece { counts[at] } else { counts[at - 1] }
+pub spec fn count_before(chain: Chain, counts: [Count], at: Int) -> Int {
+  if at == 0 or chain.link(at) is :new_piece { counts[at] } else { counts[at - 1] }
 }
 
 // Before its straight rows, a stage has the rows of its link and no others. That's a yoke's rows,
 // or else any extra row, and then one adjusting row if the count changes.
-pub spec fn starts_with_link(stage: Stage, before: Int, rows: [Row], after: Int) -> Bool {
-  match stage.link {
-    :adjust(_) if before == after => rows.size == stage.rows
-    :adjust(_) => rows.size == 1 + stage.rows and rows[0] is :adjusting(_, _)
-    :wedges(wedges) => rows.size == wedges.rows + stage.rows
+pub spec fn starts_with_link(
+  stage: Stage,
+  link: ChainLink,
+  before: Int,
+  rows: [Row],
+  after: Int,
+) -> Bool {
+  match link {
+    :own(:adjust(_)) if before == after => rows.size == stage.rows
+    :own(:adjust(_)) => rows.size == 1 + stage.rows and rows[0] is :adjusting(_, _)
+    :own(:wedges(wedges)) => rows.size == wedges.rows + stage.rows
     :extra_row(row, _) => rows.first() is some(:extra(holes))
       and is_divided(holes, row)
       and if pattern.left_by(row, before) == after {
@@ -116,12 +122,12 @@ pub spec fn ends_with_motifs(stage: Stage, rows: [Row]) -> Bool {
 spec fn is_shaping(row: Row) -> Bool { row is :shaping(_, _, _) | :paired(_) }
 
 // An adjustment is spread evenly along its row, and a yoke's shaping evenly among its rows.
-pub spec fn is_shaped_evenly(stage: Stage, rows: [Row]) -> Bool {
-  match stage.link {
-    :adjust(_) | :extra_row(_, _) | :new_piece => every row in rows {
+pub spec fn is_shaped_evenly(link: ChainLink, rows: [Row]) -> Bool {
+  match link {
+    :own(:adjust(_)) | :extra_row(_, _) | :new_piece => every row in rows {
       if row is :adjusting(_, places) { is_even(places) }
     }
-    :wedges(wedges) => wedges.rows <= rows.size
+    :own(:wedges(wedges)) => wedges.rows <= rows.size
       and is_even(rows[..wedges.rows].map(row => is_shaping(row)))
       and every row in rows[..wedges.rows] { is_in_wedges(row, wedges) }
   }
@@ -264,28 +270,24 @@ fn wedge_rows(wedges: Wedges, first: Positive, last: Positive) -> List<Row> {
 }
 
 // Works a stage's link, and then its straight rows.
-fn stage_rows(stage: Stage, before: Positive, after: Positive) -> List<Row> {
+fn stage_rows(stage: Stage, link: ChainLink, before: Positive, after: Positive) -> List<Row> {
   proved require pattern.holds_whole_motifs(stage.motif, after)
-  proved require if stage.link is :new_piece {
-    before == after
-  } else {
-    can_link(stage.link, before, after)
-  }
+  proved require if link is :new_piece { before == after } else { can_follow(link, before, after) }
 
-  proved require if stage.link is :wedges(wedges) {
+  proved require if link is :own(:wedges(wedges)) {
     before % wedges.count == 0 and after % wedges.count == 0
   }
 
-  claim leads(before, result, after) and starts_with_link(stage, before, result, after)
-  claim ends_with_motifs(stage, result) and is_shaped_evenly(stage, result)
-  claim if stage.link is :wedges(wedges) {
+  claim leads(before, result, after) and starts_with_link(stage, link, before, result, after)
+  claim ends_with_motifs(stage, result) and is_shaped_evenly(link, result)
+  claim if link is :own(:wedges(wedges)) {
     keeps_to_slope(wedges, before / wedges.count, result, after / wedges.count)
   }
 
-  var rows: List<Row> = match stage.link {
-    :adjust(_) if before == after => []
-    :adjust(_) => [adjusting_row(before, after)]
-    :wedges(wedges) => wedge_rows(wedges, before / wedges.count, after / wedges.count)
+  var rows: List<Row> = match link {
+    :own(:adjust(_)) if before == after => []
+    :own(:adjust(_)) => [adjusting_row(before, after)]
+    :own(:wedges(wedges)) => wedge_rows(wedges, before / wedges.count, after / wedges.count)
     :extra_row(row, _) if row.leaves(before) == after => [:extra(armholes(row, before))]
     :extra_row(row, _) => [:extra(armholes(row, before)), adjusting_row(row.leaves(before), after)]
     :new_piece => []
@@ -295,45 +297,55 @@ fn stage_rows(stage: Stage, before: Positive, after: Positive) -> List<Row> {
   rows
 }
 
+// The chain starts with a section, and its wedges are equal, as a garment's are.
+spec fn has_whole_sections(chain: Chain) -> Bool {
+  not chain.stages.is_empty()
+    and chain.link(0) is :own(:adjust(_))
+    and every at in 1..chain.stages.size {
+      pattern.has_wedge_motif(chain.stages[at - 1], chain.stages[at])
+    }
+}
+
 // Returns the rows of each stage.
-pub fn plan(garment: Garment, counts: [Count]) -> List<List<Row>> {
-  proved require is_solution(garment.stages, counts)
+pub fn plan(chain: Chain, counts: [Count]) -> List<List<Row>> {
+  proved require solves(chain, counts) and has_whole_sections(chain)
   claim never panics
   claim result.size == counts.size
   claim every at in 0..counts.size {
-    leads(count_before(garment.stages, counts, at), result[at], counts[at])
+    leads(count_before(chain, counts, at), result[at], counts[at])
   }
 
-  claim every at, stage in garment.stages {
-    starts_with_link(stage, count_before(garment.stages, counts, at), result[at], counts[at])
+  claim every at, stage in chain.stages {
+    starts_with_link(stage, chain.link(at), count_before(chain, counts, at), result[at], counts[at])
       and ends_with_motifs(stage, result[at])
-      and is_shaped_evenly(stage, result[at])
+      and is_shaped_evenly(chain.link(at), result[at])
   }
 
   claim every at in 1..counts.size {
-    if garment.stages[at].link is :wedges(wedges) {
+    if chain.link(at) is :own(:wedges(wedges)) {
       keeps_to_slope(wedges, counts[at - 1] / wedges.count, result[at], counts[at] / wedges.count)
     }
   }
 
   // Outside a yoke's wedges, no row adds or removes more stitches than the designer allowed.
-  claim every at, stage in garment.stages {
-    if stage.link is :adjust(most) {
+  claim every at in 0..counts.size {
+    if chain.link(at) is :own(:adjust(most)) {
       every row in result[at] { -most <= stitches_left(row) - stitches_used(row) <= most }
     }
   }
 
   // Nor does any that follows the extra row.
-  claim every at, stage in garment.stages {
-    if stage.link is :extra_row(_, most) {
+  claim every at in 0..counts.size {
+    if chain.link(at) is :extra_row(_, most) {
       every row in result[at][1..] { -most <= stitches_left(row) - stitches_used(row) <= most }
     }
   }
 
   var planned = List<List<Row>>()
-  for at, stage in garment.stages {
-    before = if at == 0 or stage.link is :new_piece { counts[at] } else { counts[at - 1] }
-    planned.push(stage_rows(stage, before, counts[at]))
+  for at, stage in chain.stages {
+    link = chain.link(at)
+    before = if at == 0 or link is :new_piece { counts[at] } else { counts[at - 1] }
+    planned.push(stage_rows(stage, link, before, counts[at]))
   }
 
   planned
@@ -347,7 +359,7 @@ pub fn plan_with_sleeves(
 ) -> (List<List<Row>>, Armholes) {
   proved require garment.sleeves == sleeves and pattern.is_way(garment, counts)
   claim never panics
-  claim result.0 == plan(garment.as_chain(counts[sleeves.top(garment.stages)]), counts)
+  claim result.0 == plan(Chain.with_sleeve(garment, counts[sleeves.top(garment.stages)]), counts)
   claim result.0[sleeves.row_at].first() == :extra(result.1)
 
   // No stitch of the body or of a sleeve is lost or invented, and both have the same underarm.
@@ -367,13 +379,13 @@ pub fn plan_with_sleeves(
 
   sleeve = counts[sleeves.top(garment.stages)]
   holes = armholes(sleeves.extra_row(sleeve), counts[sleeves.row_at - 1])
-  chain = garment.as_chain(sleeve)
+  chain = Chain.with_sleeve(garment, sleeve)
   planned = plan(chain, counts)
   prove every at in 1..counts.size {
-    at == sleeves.sleeve_start or count_before(chain.stages, counts, at) == counts[at - 1]
+    at == sleeves.sleeve_start or count_before(chain, counts, at) == counts[at - 1]
   }
 
-  prove chain.stages[sleeves.sleeve_start].link is :new_piece
+  prove chain.link(sleeves.sleeve_start) is :new_piece
   (planned, holes)
 }
 
@@ -397,17 +409,18 @@ proof fn wider_wedge_stays_wider(
 // If two sizes' yokes have the same rows, the one that's no narrower at either end is no narrower
 // after any row.
 pub proof fn yokes_never_cross(
-  small: Garment,
+  small: Chain,
   small_counts: [Count],
-  large: Garment,
+  large: Chain,
   large_counts: [Count],
   at: Int,
   wedges: Wedges,
   row: Int,
 ) {
-  require is_solution(small.stages, small_counts), is_solution(large.stages, large_counts)
+  require has_whole_sections(small), has_whole_sections(large)
+  require solves(small, small_counts), solves(large, large_counts)
   require is_no_wider(small_counts, large_counts), 1 <= at < small_counts.size
-  require small.stages[at].link == :wedges(wedges), large.stages[at].link == :wedges(wedges)
+  require small.link(at) == :own(:wedges(wedges)), large.link(at) == :own(:wedges(wedges))
   require 0 <= row < wedges.rows
   claim stitches_left(plan(small, small_counts)[at][row])
     <= stitches_left(plan(large, large_counts)[at][row])

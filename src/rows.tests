@@ -5,7 +5,7 @@ fn stage(motif: Motif, link: pattern.Link, rows: Count) -> Stage {
 test "an adjustment takes one extra row, and only when the count changes" {
   ribbing = stage(Motif { length: 4 }, :adjust(0), 2)
   lace = stage(Motif { length: 5, extra: 1 }, :adjust(2), 1)
-  expect plan(Garment { size: "", stages: [ribbing, lace, lace] }, [8, 6, 6]) == [
+  expect plan(Chain.of([ribbing, lace, lace]), [8, 6, 6]) == [
     [:straight(ribbing.motif, 2), :straight(ribbing.motif, 2)],
     [:adjusting(:decrease, [false, true, false, false, true, false]), :straight(lace.motif, 1)],
     [:straight(lace.motif, 1)],
@@ -13,14 +13,13 @@ test "an adjustment takes one extra row, and only when the count changes" {
 }
 
 test "the extra row comes before the adjustment, and a new piece has neither" {
-  row = ExtraRow { meeting: :join, underarm: 1, sleeve: 3 }
-  stages =
-    [:adjust(0), :extra_row(row, 1), pattern.Link.new_piece].map(link => stage(Motif {}, link, 1))
-  garment = Garment { size: "", stages }
+  stages = [0, 1, 0].map(most => stage(Motif {}, :adjust(most), 1))
+  sleeves = Sleeves { meeting: :join, underarm: 1, row_at: 1, sleeve_start: 2 }
+  garment = Garment { size: "", stages, sleeves }
+  chain = Chain.with_sleeve(garment, 3)
   extra: Row = :extra(Armholes { meeting: :join, back: 1, front: 2, share: 2, underarm: 1 })
-  expect plan(garment, [5, 7, 3])[1..]
-    == [[extra, :straight(Motif {}, 7)], [:straight(Motif {}, 3)]]
-  expect plan(garment, [5, 8, 3])[1] == [extra, adjusting_row(7, 8), :straight(Motif {}, 8)]
+  expect plan(chain, [5, 7, 3])[1..] == [[extra, :straight(Motif {}, 7)], [:straight(Motif {}, 3)]]
+  expect plan(chain, [5, 8, 3])[1] == [extra, adjusting_row(7, 8), :straight(Motif {}, 8)]
 }
 
 test "a split holds the sleeves' shares, and leaves the underarms in their place" {

@@ -2,9 +2,10 @@
 //
 // A wider sleeve can make up for a narrower body, so no one way need be narrowest everywhere. But
 // with the sleeves' top fixed, the garment is a single chain. So each count is tried there in turn.
+import ./chains { Chain, solves }
 import ./closest { cost_from }
 import ./narrowest { is_no_wider }
-import ./pattern { Count, Garment, Stage, is_solution, is_way }
+import ./pattern { Count, Garment, Stage, is_way }
 import ./widest
 
 // The counts are nowhere below one of `floors`.
@@ -88,19 +89,21 @@ fn wider_of(counts: [Count], other: [Count]) -> List<Count> {
 
 // Returns the floors that matter when the chain has `sleeve` stitches in stage `top`. Each is
 // raised to what that count needs anyway, after which most of them are the same.
-fn floors_at(chain: [Stage], top: Size, sleeve: Count, floors: [List<Count>]) -> List<List<Count>> {
-  proved require top < chain.size and every floor in floors { floor.size == chain.size }
+fn floors_at(chain: Chain, top: Size, sleeve: Count, floors: [List<Count>]) -> List<List<Count>> {
+  proved require top < chain.stages.size
+    and every floor in floors { floor.size == chain.stages.size }
   claim every floor in result {
-    floor.size == chain.size and floor[top] == sleeve and clears(floors, floor)
+    floor.size == chain.stages.size and floor[top] == sleeve and clears(floors, floor)
   }
 
   claim every other: List<Count> {
-    if is_solution(chain, other) and other[top] == sleeve and clears(floors, other) {
+    if solves(chain, other) and other[top] == sleeve and clears(floors, other) {
       clears(result, other)
     }
   }
 
-  least = narrowest.solve(chain, with_count(List.filled(chain.size, 0), top, sleeve)) else return []
+  least = narrowest.solve(chain, with_count(List.filled(chain.stages.size, 0), top, sleeve))
+    else return []
   if least[top] > sleeve { return [] }
 
   var raised = List<List<Count>>()
@@ -123,7 +126,8 @@ pub fn narrowest_over(garment: Garment, floors: [List<Count>]) -> List<List<Coun
   claim if garment.sleeves is none { result.size <= floors.size }
 
   stages = garment.stages
-  sleeves = garment.sleeves else return floors.filter_map(floor => narrowest.solve(stages, floor))
+  sleeves =
+    garment.sleeves else return floors.filter_map(floor => narrowest.solve(Chain.of(stages), floor))
 
   top = sleeves.top(stages)
   var found = List<List<Count>>()
@@ -134,7 +138,7 @@ pub fn narrowest_over(garment: Garment, floors: [List<Count>]) -> List<List<Coun
       }
     }
 
-    chain = garment.as_chain(sleeve).stages
+    chain = Chain.with_sleeve(garment, sleeve)
     raised = floors_at(chain, top, sleeve, floors)
     for at, floor in raised {
       invariant every way in found { is_way(garment, way) and clears(floors, way) }
@@ -169,7 +173,7 @@ pub fn closest_between(garment: Garment, floors: [List<Count>], ceiling: [Count]
   }
 
   stages = garment.stages
-  sleeves = garment.sleeves else return closest.solve(stages, floors[0], ceiling)
+  sleeves = garment.sleeves else return closest.solve(Chain.of(stages), floors[0], ceiling)
 
   top = sleeves.top(stages)
   var best: List<Count>? = none
@@ -181,11 +185,7 @@ pub fn closest_between(garment: Garment, floors: [List<Count>], ceiling: [Count]
       }
     }
 
-    chain = garment.as_chain(sleeve).stages
-
-    // The cost depends on the measurements, and not on how the stages are linked.
-    prove every counts: List<Count> { cost_from(chain, counts, 0) == cost_from(stages, counts, 0) }
-
+    chain = Chain.with_sleeve(garment, sleeve)
     limits = with_count(ceiling, top, sleeve)
     raised = floors_at(chain, top, sleeve, floors)
     for at, floor in raised {
@@ -218,7 +218,7 @@ pub fn most_counts(garment: Garment) -> List<Count>? {
 
   stages = garment.stages
   ceiling = List.filled(stages.size, Count(pattern.max_number))
-  sleeves = garment.sleeves else return widest.solve(stages, ceiling)
+  sleeves = garment.sleeves else return widest.solve(Chain.of(stages), ceiling)
 
   top = sleeves.top(stages)
   var most: List<Count>? = none
@@ -235,7 +235,7 @@ pub fn most_counts(garment: Garment) -> List<Count>? {
       }
     }
 
-    chain = garment.as_chain(sleeve).stages
+    chain = Chain.with_sleeve(garment, sleeve)
     way = widest.solve(chain, with_count(ceiling, top, sleeve)) else continue
     if way[top] < sleeve { continue }
     most = if most is some(kept) { wider_of(kept, way) } else { way }

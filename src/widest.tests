@@ -5,12 +5,12 @@ const ribbing = Stage { name: "", width: 36, tolerance: 7, gauge: 5, motif: Moti
 const lace = Stage { ..ribbing, motif: Motif { length: 11, extra: 3 } }
 
 fn unbounded(stages: [Stage]) -> List<Count>? {
-  solve(stages, List.filled(stages.size, pattern.max_number))
+  solve(Chain.of(stages), List.filled(stages.size, pattern.max_number))
 }
 
 test "a ceiling on one stage holds down the others" {
-  expect solve([ribbing, lace], [999, 211]) == [168, 168]
-  expect solve([ribbing, lace], [167, 999]) is none
+  expect solve(Chain.of([ribbing, lace]), [999, 211]) == [168, 168]
+  expect solve(Chain.of([ribbing, lace]), [167, 999]) is none
 }
 
 test "a stage is held below its tolerance by the one after it, or the one before" {
