@@ -111,6 +111,17 @@ pub fn ChainLink.most_after(self, before: Count) -> Int {
   }
 }
 
+// No fewer stitches than these can lead to as many as `after`.
+pub fn ChainLink.fewest_before(self, after: Count) -> Int {
+  match self {
+    :own(:adjust(most)) => max(after - most, after.ceil_div(2))
+    :own(:wedges(Wedges { change: :decrease, .. })) => after
+    :own(:wedges(Wedges { change: :increase, count, rows, .. })) => after - count * rows
+    :extra_row(row, most) => max(after - most, after.ceil_div(2)) + 2 * (row.held() - row.added())
+    :new_piece => 0
+  }
+}
+
 // The most stitches from which the link can come down to `after`. It never falls as `after` rises.
 pub fn ChainLink.most_before(self, after: Count) -> Int {
   match self {

@@ -1,13 +1,29 @@
 // Decides whether a size can be knitted, by finding its narrowest solution.
 //
 // Every rule that links two counts says "if that one is this large, this one has to be too". So a
-// count that's too small now is too small in every solution, and raising such counts one by one
+// count that's too small now is too small in every solution, and raising such counts in turn
 // either reaches the solution that's narrowest everywhere, or shows that there's none.
 import ./chains { Chain, solves, solves_up_to }
-import ./pattern { Count }
+import ./pattern { Count, Stage, suits }
 
 pub spec fn is_no_wider(counts: [Count], other: [Count]) -> Bool {
   counts.size == other.size and every at in 0..counts.size { counts[at] <= other[at] }
+}
+
+// The fewest stitches that suit the stage, from `limit` up.
+fn fewest_from(stage: Stage, limit: Int) -> Count? {
+  claim if result is some(count) { suits(stage, count) and count >= limit }
+  claim every other: Count {
+    if suits(stage, other) and other >= limit { result is some(count) and other >= count }
+  }
+
+  var count = max(limit, stage.fewest())
+  while count <= stage.most() {
+    if stage.motif.fills(count) { return count }
+    count += 1
+  }
+
+  none
 }
 
 // Returns the narrowest counts that solve the chain and are nowhere below `floor`.
@@ -34,15 +50,13 @@ pub fn solve(chain: Chain, floor: [Count]) -> List<Count>? {
     // Each step raises a count, or else moves on to the next stage.
     decreases (counts.sum(count => pattern.max_number - count), stages.size - at)
 
-    stage = stages[at]
     link = chain.link(at)
-    if not stage.allows(counts[at]) or (at > 0 and counts[at] < link.fewest_after(counts[at - 1])) {
-      if counts[at] >= stage.most() { return none }
-      counts[at] = max(counts[at] + 1, stage.fewest())
-    } else if at > 0 and counts[at] > link.most_after(counts[at - 1]) {
+    least = if at > 0 { max(counts[at], link.fewest_after(counts[at - 1])) } else { counts[at] }
+    counts[at] = try fewest_from(stages[at], least)
+    if at > 0 and counts[at] > link.most_after(counts[at - 1]) {
       at -= 1  // The stage before is too narrow to reach this one.
-      if counts[at] >= stages[at].most() { return none }
-      counts[at] += 1
+      needed = max(counts[at] + 1, link.fewest_before(counts[at + 1]))
+      counts[at] = try fewest_from(stages[at], needed)
     } else {
       at += 1
     }
