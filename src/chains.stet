@@ -49,7 +49,8 @@ pub spec fn solves(chain: Chain, counts: [Count]) -> Bool {
 
 // The stages by themselves, each with its own link.
 pub fn Chain.of(stages: [Stage]) -> Chain {
-  claim result.stages == stages and result.sleeves is none
+  claim result.stages == stages
+  claim every at, stage in stages { result.link(at) == :own(stage.link) }
   claim every counts: List<Count> { solves(result, counts) == is_solution(stages, counts) }
 
   Chain { stages, sleeves: none }

@@ -1,5 +1,6 @@
-// Words a row as a knitting instruction, such as "k3, k2tog, (k5, k2tog) 4 times, k2".
-import ./pattern { Change, Motif }
+// Words a row as a knitting instruction, such as "k3, k2tog, (k5, k2tog) 4 times, k2", and
+// the lines that start and finish a piece.
+import ./pattern { Change, Count, Motif }
 import ./rows { Armholes, Pairs, Row }
 import ./wording
 
@@ -108,4 +109,30 @@ pub fn for_row(row: Row) -> Text {
     :paired(pairs) => repeated(pair(pairs), pairs.count)
     :extra(holes) => extra_row(holes)
   }
+}
+
+pub fn cast_on(count: Count) -> Text { "Cast on {wording.stitches(count)}." }
+
+pub fn bind_off(count: Count) -> Text { "Bind off {wording.stitches(count)}." }
+
+fn underarm_place(holes: Armholes) -> Text {
+  (before, after) = holes.round_start()
+  "the underarm ({before} before the round's start and {after} after)"
+}
+
+// Finishes a sleeve that's going to be joined.
+pub fn set_aside(holes: Armholes) -> Text {
+  (share, underarm) = (wording.stitches(holes.share), wording.stitches(holes.underarm))
+  "Hold {underarm} for {underarm_place(holes)}, and set {share} aside."
+}
+
+// Starts a sleeve that was split off.
+pub fn pick_up(holes: Armholes) -> Text {
+  (share, underarm) = (wording.stitches(holes.share), wording.stitches(holes.underarm))
+  "Take {share} off hold, and pick up {underarm} at {underarm_place(holes)}."
+}
+
+// Closes the underarms that a join left on hold.
+pub fn graft(holes: Armholes) -> Text {
+  "Graft {wording.stitches(holes.underarm)} at each underarm."
 }

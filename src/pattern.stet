@@ -46,6 +46,9 @@ pub data Stage {
   rows: Count = 0,          // The rows that are worked straight after the link.
 } where is_countable(width, tolerance, gauge)
 
+// Every stage does, except for the end of a section's wedges.
+pub fn Stage.starts_section(self) -> Bool { @link is :adjust(_) }
+
 // Whether the widest row that a measurement allows has at most `max_number` stitches.
 pub fn is_countable(width: Inches, tolerance: Inches, gauge: Gauge) -> Bool {
   (width.units + tolerance.units) * gauge.units <= max_number * millionths
@@ -58,7 +61,7 @@ pub data Sleeves { meeting: Meeting, underarm: Positive, row_at: Size, sleeve_st
 
 // One size of the pattern. Its stages are in the table's order.
 pub data Garment { size: Text, stages: List<Stage>, sleeves: Sleeves? = none }
-  where stages.first() is some(first) and first.link is :adjust(_),
+  where stages.first() is some(first) and first.starts_section(),
     every at in 1..stages.size { has_wedge_motif(stages[at - 1], stages[at]) },
     has_parts(stages, sleeves)
 
@@ -66,8 +69,8 @@ pub data Garment { size: Text, stages: List<Stage>, sleeves: Sleeves? = none }
 pub fn has_parts(stages: [Stage], sleeves: Sleeves?) -> Bool {
   Sleeves { row_at, sleeve_start, .. } = sleeves else return true
   sleeve_start < stages.size
-    and stages[row_at].link is :adjust(_)
-    and stages[sleeve_start].link is :adjust(_)
+    and stages[row_at].starts_section()
+    and stages[sleeve_start].starts_section()
 }
 
 // The stage at which a sleeve meets the body.

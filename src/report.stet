@@ -1,15 +1,15 @@
 // Writes out a graded pattern.
 import unicode
-import ./chains { Chain }
 import ./grading { Graded, Grading }
 import ./instructions
 import ./obstacle { Smaller }
 import ./pattern { Count, Garment, Pattern, Stage }
-import ./rows { Row }
+import ./rows { Armholes, Row }
 import ./wording
 
-// How to knit one size, and whether any of its rows has an ssk.
-data Directions { text: Text, has_ssk: Bool }
+// The body or a sleeve, with the count and the rows of each of its stages.
+data Piece { stages: [Stage], counts: [Count], planned: [List<Row>] }
+  where counts.size == stages.size, planned.size == stages.size
 
 // A line for each stage, and a column for each size.
 fn count_table(design: Pattern, graded: Grading) -> Text {
@@ -36,15 +36,11 @@ fn count_table(design: Pattern, graded: Grading) -> Text {
 }
 
 // Rows are numbered from the start of the piece, and a run of the same row takes one line.
-fn add_rows(edit text: Text, stages: [Stage], planned: [List<Row>]) {
-  require planned.size == stages.size
-
+fn add_rows(edit text: Text, piece: Piece) {
   var worked = 0
-  for at, stage_rows in planned {
-    stage = stages[at]
-
-    // A yoke's end goes on under the heading of its start.
-    if stage.link is :adjust(_) { text.add("  {stage.name}\n") }
+  for at, stage_rows in piece.planned {
+    stage = piece.stages[at]
+    if stage.starts_section() { text.add("  {stage.name}\n") }
 
     for run in stage_rows.chunks_by(row => row) {
       label = if run.size == 1 {
@@ -60,51 +56,62 @@ fn add_rows(edit text: Text, stages: [Stage], planned: [List<Row>]) {
   }
 }
 
-fn cast_on(count: Count) -> Text { "  Cast on {wording.stitches(count)}.\n" }
+fn Piece.cast_on(self) -> Text { instructions.cast_on(@counts[0]) }
 
-fn bind_off(count: Count) -> Text { "  Bind off {wording.stitches(count)}.\n" }
+fn Piece.bind_off(self) -> Text { instructions.bind_off(@counts[@counts.size - 1]) }
 
-fn body_directions(size: Str, stages: [Stage], counts: [Count], planned: [List<Row>]) -> Text {
-  var text = "Size {size}\n{cast_on(counts[0])}"
-  add_rows(edit text, stages, planned)
-  text.add(bind_off(counts[counts.size - 1]))
-  text
+fn add_piece(edit text: Text, heading: Str, start: Str, piece: Piece, finish: Str) {
+  text.add("{heading}\n  {start}\n")
+  add_rows(edit text, piece)
+  text.add("  {finish}\n")
+}
+
+fn add_body(edit text: Text, size: Str, body: Piece) {
+  add_piece(edit text, "Size {size}", body.cast_on(), body, body.bind_off())
+}
+
+fn add_sleeves(edit text: Text, size: Str, sleeve: Piece, holes: Armholes) {
+  (start, finish) = match holes.meeting {
+    :join => (sleeve.cast_on(), instructions.set_aside(holes))
+    :split => (instructions.pick_up(holes), sleeve.bind_off())
+  }
+
+  add_piece(edit text, "Size {size}, sleeves (make 2)", start, sleeve, finish)
+}
+
+fn Piece.between(self, start: Size, end: Size) -> Piece {
+  Piece { stages: @stages[start..end], counts: @counts[start..end], planned: @planned[start..end] }
 }
 
 // The pieces come in the order that they're knitted.
-fn directions(garment: Garment, counts: [Count]) -> Directions {
-  proved require pattern.is_way(garment, counts)
+fn directions(garment: Garment, counts: [Count], planned: [List<Row>]) -> Text {
+  proved require if garment.sleeves is some(sleeves) { rows.has_extra_row(planned, sleeves) }
 
-  stages = garment.stages
+  var text = ""
+  whole = Piece { stages: garment.stages, counts, planned }
   sleeves = garment.sleeves else {
-    planned = rows.plan(Chain.of(stages), counts)
-    text = body_directions(garment.size, stages, counts, planned)
-    return Directions { text, has_ssk: instructions.has_ssk(planned) }
+    add_body(edit text, garment.size, whole)
+    return text
   }
 
-  (planned, holes) = rows.plan_with_sleeves(garment, sleeves, counts)
-  start = sleeves.sleeve_start
-  body = body_directions(garment.size, stages[..start], counts[..start], planned[..start])
-  (share, underarm) = (wording.stitches(holes.share), wording.stitches(holes.underarm))
-  (before, after) = holes.round_start()
-  place = "the underarm ({before} before the round's start and {after} after)"
-  var sleeve = "Size {garment.size}, sleeves (make 2)\n"
-  text = match sleeves.meeting {
+  body = whole.between(0, sleeves.sleeve_start)
+  sleeve = whole.between(sleeves.sleeve_start, counts.size)
+  holes = rows.armholes_in(planned, sleeves)
+  match sleeves.meeting {
     :join => {
-      sleeve.add(cast_on(counts[start]))
-      add_rows(edit sleeve, stages[start..], planned[start..])
-      sleeve.add("  Hold {underarm} for {place}, and set {share} aside.\n")
-      "{sleeve}\n{body}  Graft {underarm} at each underarm.\n"
+      add_sleeves(edit text, garment.size, sleeve, holes)
+      text.add("\n")
+      add_body(edit text, garment.size, body)
+      text.add("  {instructions.graft(holes)}\n")
     }
     :split => {
-      sleeve.add("  Take {share} off hold, and pick up {underarm} at {place}.\n")
-      add_rows(edit sleeve, stages[start..], planned[start..])
-      sleeve.add(bind_off(counts[counts.size - 1]))
-      "{body}\n{sleeve}"
+      add_body(edit text, garment.size, body)
+      text.add("\n")
+      add_sleeves(edit text, garment.size, sleeve, holes)
     }
   }
 
-  Directions { text, has_ssk: instructions.has_ssk(planned) }
+  text
 }
 
 // Says why `size` is impossible. `last_solved` is the last size before it that has counts.
@@ -152,9 +159,9 @@ pub fn write(design: Pattern, graded: Graded) -> Text {
     invariant last_solved == graded.chosen[..size].find_last_where(counts => counts is not none)
 
     if graded.chosen[size] is some(counts) {
-      written = directions(garment, counts)
-      text.add("\n{written.text}")
-      has_ssk = has_ssk or written.has_ssk
+      planned = rows.plan_garment(garment, counts)
+      text.add("\n{directions(garment, counts, planned)}")
+      has_ssk = has_ssk or instructions.has_ssk(planned)
       last_solved = size
     } else {
       text.add("\nSize {garment.size} is impossible.\n")

@@ -288,8 +288,12 @@ fn with_sleeves(meeting: pattern.Meeting, before: Stage, after: Stage) -> Garmen
   }
 }
 
+fn directions_for(garment: Garment, counts: [Count]) -> Text {
+  directions(garment, counts, rows.plan_garment(garment, counts))
+}
+
 test "sleeves that are joined come before the body" {
-  expect directions(with_sleeves(:join, body, yoke), [7, 9, 3]).text == """
+  expect directions_for(with_sleeves(:join, body, yoke), [7, 9, 3]) == """
     Size Doll, sleeves (make 2)
       Cast on 3 sts.
       Sleeve Arm
@@ -310,7 +314,7 @@ test "sleeves that are joined come before the body" {
 }
 
 test "sleeves that are split come after the body" {
-  expect directions(with_sleeves(:split, yoke, body), [9, 7, 3]).text == """
+  expect directions_for(with_sleeves(:split, yoke, body), [9, 7, 3]) == """
     Size Doll
       Cast on 9 sts.
       Yoke

@@ -306,8 +306,8 @@ spec fn has_whole_sections(chain: Chain) -> Bool {
     }
 }
 
-// Returns the rows of each stage.
-pub fn plan(chain: Chain, counts: [Count]) -> List<List<Row>> {
+// Returns the rows of each stage of a chain.
+fn plan(chain: Chain, counts: [Count]) -> List<List<Row>> {
   proved require solves(chain, counts) and has_whole_sections(chain)
   claim never panics
   claim result.size == counts.size
@@ -351,42 +351,59 @@ pub fn plan(chain: Chain, counts: [Count]) -> List<List<Row>> {
   planned
 }
 
-// Returns the rows of each stage of the body and the sleeves, and how the extra row divides them.
-pub fn plan_with_sleeves(
-  garment: Garment,
-  sleeves: Sleeves,
-  counts: [Count],
-) -> (List<List<Row>>, Armholes) {
-  proved require garment.sleeves == sleeves and pattern.is_way(garment, counts)
+// The garment as the chain that these counts solve.
+fn chain_for(garment: Garment, counts: [Count]) -> Chain {
+  proved require pattern.is_way(garment, counts)
+  claim result.stages == garment.stages and solves(result, counts) and has_whole_sections(result)
+
+  sleeves = garment.sleeves else return Chain.of(garment.stages)
+  Chain.with_sleeve(garment, counts[sleeves.top(garment.stages)])
+}
+
+// Returns the rows of each stage of the body, and of any sleeves.
+pub fn plan_garment(garment: Garment, counts: [Count]) -> List<List<Row>> {
+  proved require pattern.is_way(garment, counts)
   claim never panics
-  claim result.0 == plan(Chain.with_sleeve(garment, counts[sleeves.top(garment.stages)]), counts)
-  claim result.0[sleeves.row_at].first() == :extra(result.1)
+  claim result == plan(chain_for(garment, counts), counts)
 
   // No stitch of the body or of a sleeve is lost or invented, and both have the same underarm.
-  claim leads(counts[sleeves.row_at - 1], result.0[sleeves.row_at], counts[sleeves.row_at])
-  claim is_divided(result.1, pattern.extra_row_of(sleeves, counts))
+  claim if garment.sleeves is some(sleeves) {
+    leads(counts[sleeves.row_at - 1], result[sleeves.row_at], counts[sleeves.row_at])
+      and result[sleeves.row_at].first() is some(:extra(holes))
+      and is_divided(holes, pattern.extra_row_of(sleeves, counts))
+  }
 
   // The first sleeve section is never adjusted, and every other stage goes on from the one before.
-  claim every row in result.0[sleeves.sleeve_start] { row is :straight(_, _) }
-  claim leads(
-    counts[sleeves.sleeve_start],
-    result.0[sleeves.sleeve_start],
-    counts[sleeves.sleeve_start],
-  )
+  claim if garment.sleeves?.sleeve_start is some(start) {
+    leads(counts[start], result[start], counts[start])
+      and every row in result[start] { row is :straight(_, _) }
+  }
+
   claim every at in 1..counts.size {
-    at == sleeves.sleeve_start or leads(counts[at - 1], result.0[at], counts[at])
+    at == garment.sleeves?.sleeve_start or leads(counts[at - 1], result[at], counts[at])
   }
 
-  sleeve = counts[sleeves.top(garment.stages)]
-  holes = armholes(sleeves.extra_row(sleeve), counts[sleeves.row_at - 1])
-  chain = Chain.with_sleeve(garment, sleeve)
-  planned = plan(chain, counts)
+  chain = chain_for(garment, counts)
   prove every at in 1..counts.size {
-    at == sleeves.sleeve_start or count_before(chain, counts, at) == counts[at - 1]
+    at == garment.sleeves?.sleeve_start or count_before(chain, counts, at) == counts[at - 1]
   }
 
-  prove chain.link(sleeves.sleeve_start) is :new_piece
-  (planned, holes)
+  prove if garment.sleeves is some(sleeves) { chain.link(sleeves.sleeve_start) is :new_piece }
+  plan(chain, counts)
+}
+
+pub spec fn has_extra_row(planned: [List<Row>], sleeves: Sleeves) -> Bool {
+  planned.get(sleeves.row_at) is some(rows) and rows.first() is some(:extra(_))
+}
+
+// How the extra row that was planned divides the stitches.
+pub fn armholes_in(planned: [List<Row>], sleeves: Sleeves) -> Armholes {
+  proved require has_extra_row(planned, sleeves)
+  claim never panics
+  claim planned[sleeves.row_at].first() == :extra(result)
+
+  :extra(holes) = planned[sleeves.row_at][0] else panic("the extra row is its stage's first")
+  holes
 }
 
 proof fn wider_wedge_stays_wider(
