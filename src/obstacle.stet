@@ -1,30 +1,24 @@
-// Explains why a size is impossible, so that the designer knows what to loosen.
+// The proved search for why a size is impossible, and for the numbers that show it.
+// explanation.stet puts what it finds into words.
 import ./chains { Chain }
-import ./gap
 import ./narrowest { is_no_wider }
 import ./pattern {
-  Count, Garment, Link, Motif, Parts, Positive, Sleeves, Stage, holds_whole_motifs, is_solution,
-  suits,
+  Count, Garment, Motif, Parts, Positive, Stage, holds_whole_motifs, is_solution, suits,
 }
 import ./ways { has_way, is_most }
-import ./wording
 
-// Either the stages from `start` up to `end` conflict, or what's in their way is the extra row or a
-// smaller size.
-type Obstacle = conflict(start: Size, end: Size) | elsewhere
+// The stages from `start` up to `end` can't be knitted one after another.
+data Conflict { start: Size, end: Size }
 
 // The counts on either side of a stage's width that hold whole motifs. There's no narrower one if
 // a single motif is already too wide.
-data Misses { narrower: Int?, wider: Int }
+pub data Misses { narrower: Int?, wider: Int }
 
 // The counts from `first` to `last`, both included, that are `step` apart.
-data Steps { first: Int, last: Int, step: Positive }
-
-// The last size that was solved before an impossible one, and the fewest stitches it can have.
-pub data Smaller { size: Str, fewest: [Count] }
+pub data Steps { first: Int, last: Int, step: Positive }
 
 // A size can have at most `most` stitches in stage `at`, where a smaller one needs `least`.
-data Shortfall { at: Size, most: Count, least: Count }
+pub data Shortfall { at: Size, most: Count, least: Count }
 
 pub spec fn has_solution(stages: [Stage]) -> Bool {
   any counts: List<Count> { is_solution(stages, counts) }
@@ -34,7 +28,7 @@ pub spec fn has_solution_above(stages: [Stage], floor: [Count]) -> Bool {
   any counts: List<Count> { is_solution(stages, counts) and is_no_wider(floor, counts) }
 }
 
-spec fn has_count(stage: Stage) -> Bool {
+pub spec fn has_count(stage: Stage) -> Bool {
   any count: Count { suits(stage, count) }
 }
 
@@ -53,7 +47,7 @@ proof fn part_has_solution(stages: [Stage], start: Int, end: Int) {
 }
 
 // Each part can be knitted alone.
-spec fn are_sound(parts: Parts) -> Bool {
+pub spec fn are_sound(parts: Parts) -> Bool {
   has_solution(parts.before) and has_solution(parts.after) and has_solution(parts.sleeve)
 }
 
@@ -80,22 +74,23 @@ fn is_solvable(stages: [Stage]) -> Bool {
 }
 
 // Finds the first conflict, without the stages before it that play no part.
-fn find(stages: [Stage]) -> Obstacle {
-  claim match result {
-    :conflict(start, end) => start < end <= stages.size and not has_solution(stages[start..end])
-    :elsewhere => has_solution(stages)
+fn first_conflict(stages: [Stage]) -> Conflict? {
+  claim (result is none) == has_solution(stages)
+  claim if result is some(Conflict { start, end }) {
+    start < end <= stages.size and not has_solution(stages[start..end])
   }
 
-  claim (result is :elsewhere) == has_solution(stages)
-
   // There's no earlier conflict, and this one would be gone without its first stage or its last.
-  claim if result is :conflict(start, end) {
+  claim if result is some(Conflict { start, end }) {
     has_solution(stages[..end - 1])
       and has_solution(stages[start + 1..end])
       and has_solution(stages[start..end - 1])
   }
 
-  if is_solvable(stages) { return :elsewhere }
+  if is_solvable(stages) { return none }
+
+  // No stages at all can always be knitted, which is where each search starts.
+  prove is_solution(stages[..0], [])
 
   // Each end of the conflict is found by halving, since every try solves the stages afresh.
   var too_early = 0, end = stages.size
@@ -106,6 +101,7 @@ fn find(stages: [Stage]) -> Obstacle {
     if is_solvable(stages[..middle]) { too_early = middle } else { end = middle }
   }
 
+  prove stages[end..end] == stages[..0]
   var start = 0, too_late = end
   while too_late - start > 1 {
     invariant 0 <= start < too_late <= end
@@ -118,11 +114,42 @@ fn find(stages: [Stage]) -> Obstacle {
   }
 
   proof part_has_solution(stages[..end - 1], start, end - 1)
-  :conflict(start, end)
+  Conflict { start, end }
+}
+
+// The stages can't be knitted one after another, but could be without the first or the last.
+pub spec fn is_conflict(stages: [Stage]) -> Bool {
+  not stages.is_empty()
+    and not has_solution(stages)
+    and has_solution(stages[1..])
+    and has_solution(stages[..stages.size - 1])
+}
+
+fn conflicting_stages(stages: [Stage]) -> [Stage]? {
+  claim (result is none) == has_solution(stages)
+  claim if result is some(found) { is_conflict(found) }
+  claim never panics
+
+  Conflict { start, end } = try first_conflict(stages)
+  stages[start..end]
+}
+
+// Returns the stages of the garment's first conflict. With sleeves, each part is taken alone.
+pub fn conflict_in(garment: Garment) -> [Stage]? {
+  claim if result is some(found) { is_conflict(found) and not has_way(garment) }
+  claim (result is none) == match garment.sleeves {
+    some(sleeves) => are_sound(sleeves.parts(garment.stages))
+    none => has_way(garment)
+  }
+
+  sleeves = garment.sleeves else return conflicting_stages(garment.stages)
+  proof parts_have_solutions(garment)
+  Parts { before, after, sleeve, .. } = sleeves.parts(garment.stages)
+  conflicting_stages(before) else conflicting_stages(after) else conflicting_stages(sleeve)
 }
 
 // The stages in which a size can't be as wide as `floor`, however it's knitted.
-fn shortfalls(garment: Garment, floor: [Count]) -> List<Shortfall> {
+pub fn shortfalls(garment: Garment, floor: [Count]) -> List<Shortfall> {
   proved require floor.size == garment.stages.size and has_way(garment)
   claim every found in result {
     is_most(garment, found.at, found.most) and found.most < found.least == floor[found.at]
@@ -165,7 +192,7 @@ fn first_wide_enough(stage: Stage) -> Int {
   max((stage.fewest() - extra).ceil_div(length), 1) * length + extra
 }
 
-fn nearest_misses(stage: Stage) -> Misses {
+pub fn nearest_misses(stage: Stage) -> Misses {
   proved require not has_count(stage)
   claim holds_whole_motifs(stage.motif, result.wider) and excess(stage, result.wider) > 0
   claim if result.narrower is some(count) {
@@ -184,7 +211,7 @@ fn nearest_misses(stage: Stage) -> Misses {
   Misses { narrower: if below == stage.motif.extra { none } else { below }, wider }
 }
 
-fn allowed_counts(stage: Stage) -> Steps {
+pub fn allowed_counts(stage: Stage) -> Steps {
   proved require has_count(stage)
   claim suits(stage, result.first) and suits(stage, result.last)
   claim every count: Int {
@@ -195,118 +222,4 @@ fn allowed_counts(stage: Stage) -> Steps {
   step = stage.motif.length
   first = first_wide_enough(stage)
   Steps { first, last: first + (stage.most() - first) / step * step, step }
-}
-
-// Widths are rounded away from the measurement, so that a miss never looks within tolerance.
-fn Misses.describe(self, stage: Stage) -> Text {
-  wider = "{wording.stitches(@wider)} ({wording.finished_width(stage, @wider, :up)})"
-  below = @narrower else return "The nearest is {wider}."
-  narrower = "{wording.stitches(below)} ({wording.finished_width(stage, below, :down)})"
-  "The nearest are {narrower} and {wider}."
-}
-
-fn Steps.describe(self) -> Text {
-  if @last == @first { return wording.stitches(@first) }
-  if @last == @first + @step { return "{@first} or {@last} sts" }
-
-  range = "{@first} to {@last} sts"
-  if @step == 1 { range } else { "{range}, in steps of {@step}" }
-}
-
-fn Shortfall.describe(self, stage: Stage, smaller: Str) -> Text {
-  most = "{wording.stitches(@most)} ({wording.finished_width(stage, @most)})"
-  least = "{wording.stitches(@least)} ({wording.finished_width(stage, @least)})"
-  "{stage.name} can have at most {most}, but size {smaller} needs at least {least}."
-}
-
-fn link_limit(link: Link) -> Text {
-  match link {
-    :adjust(0) => "no adjustment is allowed"
-    :adjust(most) => "one row may adjust by {wording.stitches(most)}, and at most halve or double"
-    :wedges(wedges) => {
-      verb = if wedges.change is :decrease { "shrink" } else { "grow" }
-      most = wording.stitches(wedges.count * wedges.rows)
-      "the wedges can {verb} by up to {most} in {wedges.rows.with_noun("row", "rows")}"
-    }
-  }
-}
-
-// Says why the stages can't be knitted one after another. Returns none if they can.
-fn describe_conflict(stages: [Stage]) -> List<Text>? {
-  claim (result is none) == has_solution(stages)
-  claim never panics
-
-  :conflict(start, end) = find(stages) else return none
-  if stages[start..end] is [stage] {
-    // Any count that suited the stage would be a solution by itself.
-    prove every count: Count {
-      if suits(stage, count) { is_solution(stages[start..end], [count]) }
-    }
-
-    target = "{wording.inches(stage.tolerance)} of {wording.inches(stage.width)}"
-    return [
-      "{stage.name} has no count that comes out even within {target}.",
-      nearest_misses(stage).describe(stage),
-    ]
-  }
-
-  var lines: List<Text> = ["These counts can't be joined:"]
-  for at, stage in stages[start..end] {
-    if at > 0 { lines.push("    then {link_limit(stage.link)}") }
-    lines.push("  {stage.name} needs {allowed_counts(stage).describe()}")
-  }
-
-  lines
-}
-
-// With sleeves, each of the three parts is taken alone.
-fn describe_first_conflict(garment: Garment) -> List<Text>? {
-  claim if result is not none { not has_way(garment) }
-  claim (result is none) == match garment.sleeves {
-    some(sleeves) => are_sound(sleeves.parts(garment.stages))
-    none => has_way(garment)
-  }
-
-  sleeves = garment.sleeves else return describe_conflict(garment.stages)
-  proof parts_have_solutions(garment)
-  Parts { before, after, sleeve, .. } = sleeves.parts(garment.stages)
-  describe_conflict(before) else describe_conflict(after) else describe_conflict(sleeve)
-}
-
-// Says why parts that can each be knitted can't be put together.
-fn describe_gap(parts: Parts, sleeves: Sleeves) -> Text {
-  proved require are_sound(parts)
-
-  meeting = sleeves.meeting.name
-  nearest = gap.smallest(parts, sleeves) else return "There are too few stitches for the {meeting}."
-  (leaves, needs) = (wording.stitches(nearest.leaves), wording.stitches(nearest.needs))
-  "At the nearest, the {meeting} leaves {leaves}, but {parts.after[0].name} needs {needs}."
-}
-
-// Returns the lines to print for an impossible size.
-pub fn explain(garment: Garment, smaller: Smaller?) -> List<Text> {
-  proved require match smaller {
-    some(kept) => kept.fewest.size == garment.stages.size
-      and (garment.sleeves is not none or not has_solution_above(garment.stages, kept.fewest))
-    none => not has_way(garment)
-  }
-
-  // A size that's held back always gets a reason, and no size is said to have a gap that it hasn't.
-  claim if has_way(garment) { result.size > 1 and describe_gap never called }
-  claim never panics
-
-  if describe_first_conflict(garment) is some(lines) { return lines }
-  if garment.sleeves is some(sleeves) and ways.most_counts(garment) is none {
-    return [describe_gap(sleeves.parts(garment.stages), sleeves)]
-  }
-
-  kept = smaller else panic("a size that can be solved alone was held back by a smaller one")
-  var reasons =
-    shortfalls(garment, kept.fewest).map(each => each.describe(garment.stages[each.at], kept.size))
-  if reasons.is_empty() and garment.sleeves is some(sleeves) {
-    meeting = sleeves.meeting.name
-    reasons.push("No one place is to blame: the {meeting} can't make them all wide enough at once.")
-  }
-
-  ["It could only be knitted narrower than size {kept.size}."] + reasons
 }

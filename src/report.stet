@@ -1,8 +1,8 @@
 // Writes out a graded pattern.
 import unicode
+import ./explanation { Smaller }
 import ./grading { Graded, Grading }
 import ./instructions
-import ./obstacle { Smaller }
 import ./pattern { Count, Garment, Pattern, Stage }
 import ./rows { Armholes, Row }
 import ./wording
@@ -115,7 +115,7 @@ fn directions(garment: Garment, counts: [Count], planned: [List<Row>]) -> Text {
 }
 
 // Says why `size` is impossible. `last_solved` is the last size before it that has counts.
-fn explanation(design: Pattern, graded: Graded, size: Size, last_solved: Size?) -> List<Text> {
+fn why_impossible(design: Pattern, graded: Graded, size: Size, last_solved: Size?) -> List<Text> {
   proved require size < graded.chosen.size == design.garments.size and graded.chosen[size] is none
   proved require last_solved == graded.chosen[..size].find_last_where(counts => counts is not none)
   proved require grading.gives_up_only_when_forced(design, graded.chosen)
@@ -123,7 +123,7 @@ fn explanation(design: Pattern, graded: Graded, size: Size, last_solved: Size?) 
   claim never panics
 
   // The size is measured against the fewest counts of the size that's named, and not those printed.
-  claim before obstacle.explain(own, other) {
+  claim before explanation.explain(own, other) {
     own == design.garments[size]
       and if last_solved is some(solved) {
         other is some(kept)
@@ -136,12 +136,12 @@ fn explanation(design: Pattern, graded: Graded, size: Size, last_solved: Size?) 
   garment = design.garments[size]
   smaller = last_solved else {
     proof grading.first_is_unsolvable(design, graded.chosen, size)
-    return obstacle.explain(garment, none)
+    return explanation.explain(garment, none)
   }
 
   fewest = graded.fewest[smaller] else panic("a size that was solved has its fewest counts")
   proof grading.later_is_held_back(design, graded, smaller, size)
-  obstacle.explain(garment, Smaller { size: design.garments[smaller].size, fewest })
+  explanation.explain(garment, Smaller { size: design.garments[smaller].size, fewest })
 }
 
 pub fn write(design: Pattern, graded: Graded) -> Text {
@@ -165,7 +165,7 @@ pub fn write(design: Pattern, graded: Graded) -> Text {
       last_solved = size
     } else {
       text.add("\nSize {garment.size} is impossible.\n")
-      for line in explanation(design, graded, size, last_solved) { text.add("  {line}\n") }
+      for line in why_impossible(design, graded, size, last_solved) { text.add("  {line}\n") }
     }
   }
 

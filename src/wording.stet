@@ -15,3 +15,8 @@ pub fn finished_width(stage: Stage, count: Int, rounding: Round = :half_up) -> T
     else panic("a count is far too small to overflow")
   "{width.text().without_trailing_zeros()} in"
 }
+
+// Such as "112 sts (20.36 in)".
+pub fn stitches_and_width(stage: Stage, count: Int, rounding: Round = :half_up) -> Text {
+  "{stitches(count)} ({finished_width(stage, count, rounding)})"
+}
