@@ -37,8 +37,15 @@ data Line { number: Int, indent: Size, keyword: Keyword, words: List<Text> }
 // A section's lines, or those at the top of the file, which have no heading.
 data Block { heading: Line?, lines: Map<Keyword, Line> = Map() }
 
-// Section `row_at` has the 'join' or 'split' line, and those from `start` on are the sleeves'.
-data Layout { line: Line, row_at: Size, start: Size } where 0 < row_at < start
+// Where the sleeves meet the body, counting in sections. `line` is the 'join' or the 'split'.
+data Layout { line: Line, row_section: Size, first_sleeve_section: Size }
+  where 0 < row_section < first_sleeve_section
+
+// The 'sizes' line. `first_repeat` is where it first has a name for the second time.
+data Sizes { line: Line, first_repeat: Size? }
+
+// The size that's being read, and so the value to take from a line that has one for each size.
+data Column { names: [Text], at: Size } where at < names.size
 
 fn Line.mistake(self, message: Str) -> Mistake { Mistake { line: @number, message } }
 
@@ -138,15 +145,44 @@ fn Block.required(self, keyword: Keyword) -> Line {
   }
 }
 
+// Checks the sizes' names. A repeated one is only refused when its column is reached, since a
+// mistake in the sizes before it is named first.
+fn read_sizes(take line: Line) -> Sizes {
+  claim if succeeds {
+    every name in result.line.words { not name.starts_with("#") }
+  }
+
+  if line.words.first_where(name => name.starts_with("#")) is some(name) {
+    fail line.mistake("a size can't be called {name}, and a comment needs a space after the '#'")
+  }
+
+  var seen = Set<Text>()
+  for at, name in line.words {
+    if seen.has(name) { return Sizes { line, first_repeat: at } }
+    seen.add(name)
+  }
+
+  Sizes { line, first_repeat: none }
+}
+
+fn Sizes.column(self, at: Size) -> Column {
+  require at < @line.words.size
+
+  if at == @first_repeat { fail @line.mistake("two sizes are called {@line.words[at]}") }
+  Column { names: @line.words, at }
+}
+
+fn Column.name(self) -> Str { @names[@at] }
+
 // A line has one value for all the sizes, or one for each.
-fn Line.word_for(self, size: Int, size_count: Int) -> Str {
+fn Line.word_for(self, column: Column) -> Str {
   if @words.size == 1 { return @words[0] }
-  if @words.size != size_count {
-    sizes = size_count.with_noun("size", "sizes")
+  if @words.size != column.names.size {
+    sizes = column.names.size.with_noun("size", "sizes")
     fail @mistake("'{@keyword.name}' has {@words.size} values for {sizes}")
   }
 
-  @words[size]
+  @words[column.at]
 }
 
 fn Line.whole_number(self, word: Str, least: Count) -> Count {
@@ -180,19 +216,15 @@ fn Line.motif(self) -> Motif {
 
 fn Line.gauge(self) -> Gauge { @decimal(@text(), 0.001) }
 
-fn Line.tolerance(self, size: Int, size_count: Int) -> Inches {
-  @decimal(@word_for(size, size_count), 0)
-}
+fn Line.tolerance(self, column: Column) -> Inches { @decimal(@word_for(column), 0) }
 
-fn Line.adjustment(self, size: Int, size_count: Int) -> Count {
-  @whole_number(@word_for(size, size_count), 0)
-}
+fn Line.adjustment(self, column: Column) -> Count { @whole_number(@word_for(column), 0) }
 
 // A bad default is refused even if every section gives its own value.
-fn Block.check_defaults(self, size: Int, size_count: Int) {
+fn Block.check_defaults(self, column: Column) {
   if @lines.get(:gauge) is some(line) { _ = line.gauge() }
-  if @lines.get(:tolerance) is some(line) { _ = line.tolerance(size, size_count) }
-  if @lines.get(:adjust) is some(line) { _ = line.adjustment(size, size_count) }
+  if @lines.get(:tolerance) is some(line) { _ = line.tolerance(column) }
+  if @lines.get(:adjust) is some(line) { _ = line.adjustment(column) }
 }
 
 // Fills in the defaults from the top of the file.
@@ -203,17 +235,17 @@ fn Block.inherit(edit self, top: Block) {
 }
 
 // A section's stage at the width that `widths` gives, in plain knitting and with no rows yet.
-fn Block.stage(self, name: Str, widths: Line, size: Int, size_count: Int) -> Stage {
+fn Block.stage(self, name: Str, widths: Line, column: Column) -> Stage {
   gauges = @required(:gauge)
   tolerances = @required(:tolerance)
-  width = widths.decimal(widths.word_for(size, size_count), 0.001)
+  width = widths.decimal(widths.word_for(column), 0.001)
   gauge = gauges.gauge()
-  tolerance = tolerances.tolerance(size, size_count)
+  tolerance = tolerances.tolerance(column)
   if not pattern.is_countable(width, tolerance, gauge) {
     fail widths.mistake("with its tolerance, this width is over 1,000,000 stitches")
   }
 
-  most = if @lines.get(:adjust) is some(line) { line.adjustment(size, size_count) } else { 0 }
+  most = if @lines.get(:adjust) is some(line) { line.adjustment(column) } else { 0 }
   Stage { name, width, tolerance, gauge, link: :adjust(most) }
 }
 
@@ -260,8 +292,8 @@ spec fn Block.stage_count(self) -> Int {
   if @lines.has(:shrink) or @lines.has(:grow) { 2 } else { 1 }
 }
 
-fn Block.stages(self, sizes: [Text], size: Int) -> List<Stage> {
-  require @heading is not none, 0 <= size < sizes.size
+fn Block.stages(self, column: Column) -> List<Stage> {
+  require @heading is not none
   claim never panics
   claim if succeeds {
     result.size == @stage_count()
@@ -271,9 +303,9 @@ fn Block.stages(self, sizes: [Text], size: Int) -> List<Stage> {
   }
 
   name = (@heading else panic("only the top of the file has no heading")).section_name()
-  start = @stage(name, @required(:width), size, sizes.size)
+  start = @stage(name, @required(:width), column)
   row_counts = @required(:rows)
-  rows: Positive = row_counts.whole_number(row_counts.word_for(size, sizes.size), 1)
+  rows: Positive = row_counts.whole_number(row_counts.word_for(column), 1)
   margin = @margin()
 
   (change, final_widths) = @shaping() else {
@@ -284,11 +316,11 @@ fn Block.stages(self, sizes: [Text], size: Int) -> List<Stage> {
   count = @required(:wedges).wedge_count()
   wedges = Wedges { count, change, rows, margin }
   motif = Motif { length: count }
-  end = @stage("{name} (end)", final_widths, size, sizes.size)
+  end = @stage("{name} (end)", final_widths, column)
   is_wrong_way = if change is :decrease { end.width > start.width } else { end.width < start.width }
   if is_wrong_way {
     widths = "from {wording.inches(start.width)} to {wording.inches(end.width)}"
-    fail final_widths.mistake("size {sizes[size]} can't {final_widths.keyword.name} {widths}")
+    fail final_widths.mistake("size {column.name()} can't {final_widths.keyword.name} {widths}")
   }
 
   [Stage { ..start, motif }, Stage { ..end, motif, link: :wedges(wedges) }]
@@ -320,32 +352,31 @@ fn find_extra_row(sections: [Block]) -> (Size, Line)? {
 // Moves the sleeves' sections after the body's. Returns none if there are no sleeves.
 fn lay_out(edit sections: List<Block>) -> Layout? {
   claim is_permutation(sections, old sections)
-  claim if succeeds and result is some(layout) { layout.start < sections.size }
+  claim if succeeds and result is some(layout) { layout.first_sleeve_section < sections.size }
 
   if sections.any(section => section.is_sleeve()) {
     sections.sort_by(section => section.is_sleeve())
   }
 
   first_sleeve = sections.find_where(section => section.is_sleeve())
-  (row_at, line) = find_extra_row(sections) else {
+  (row_section, line) = find_extra_row(sections) else {
     if first_sleeve is none { return none }
     fail Mistake { line: none, message: "sleeves need a 'section' with a 'join' or a 'split' line" }
   }
 
   name = line.keyword.name
-  start =
+  first_sleeve_section =
     first_sleeve else fail line.mistake("'{name}' needs sleeves, but there's no 'sleeve' line")
-  if row_at >= start {
+  if row_section >= first_sleeve_section {
     fail line.mistake("'{name}' belongs in a 'section', and not in a 'sleeve'")
   }
 
-  if row_at == 0 { fail line.mistake("'{name}' can't be in the first section") }
-  Layout { line, row_at, start }
+  if row_section == 0 { fail line.mistake("'{name}' can't be in the first section") }
+  Layout { line, row_section, first_sleeve_section }
 }
 
-fn stages_of(sections: [Block], sizes: [Text], size: Int) -> List<Stage> {
+fn stages_of(sections: [Block], column: Column) -> List<Stage> {
   proved require every section in sections { section.heading is not none }
-  require 0 <= size < sizes.size
   claim never panics
   claim if succeeds {
     result.size == sections.sum(each => each.stage_count())
@@ -356,36 +387,36 @@ fn stages_of(sections: [Block], sizes: [Text], size: Int) -> List<Stage> {
   }
 
   var stages = List<Stage>()
-  for section in sections { stages.append(section.stages(sizes, size)) }
+  for section in sections { stages.append(section.stages(column)) }
 
   stages
 }
 
-fn read_garment(sections: [Block], layout: Layout?, sizes: [Text], size: Int) -> Garment {
+fn read_garment(sections: [Block], layout: Layout?, column: Column) -> Garment {
   proved require every section in sections { section.heading is not none }
-  require 0 <= size < sizes.size, (layout?.start else 0) < sections.size
+  require (layout?.first_sleeve_section else 0) < sections.size
   claim never panics
   claim if succeeds {
     result.stages.size == sections.sum(each => each.stage_count())
       and (result.sleeves is none) == (layout is none)
       and pattern.is_shaped_toward_widths(result.stages)
-      and result.size == sizes[size]
+      and result.size == column.name()
   }
 
-  Layout { line, row_at, start } = layout
-    else return Garment { size: sizes[size], stages: stages_of(sections, sizes, size) }
+  Layout { line, row_section, first_sleeve_section } = layout
+    else return Garment { size: column.name(), stages: stages_of(sections, column) }
 
-  before = stages_of(sections[..row_at], sizes, size)
-  after = stages_of(sections[row_at..start], sizes, size)
-  sleeve = stages_of(sections[start..], sizes, size)
+  before = stages_of(sections[..row_section], column)
+  after = stages_of(sections[row_section..first_sleeve_section], column)
+  sleeve = stages_of(sections[first_sleeve_section..], column)
   sleeves = Sleeves {
     meeting: if line.keyword is :join { :join } else { :split },
-    underarm: line.whole_number(line.word_for(size, sizes.size), 1),
+    underarm: line.whole_number(line.word_for(column), 1),
     row_at: before.size,
     sleeve_start: before.size + after.size,
   }
 
-  Garment { size: sizes[size], stages: before + after + sleeve, sleeves }
+  Garment { size: column.name(), stages: before + after + sleeve, sleeves }
 }
 
 pub fn parse(text: Str) -> Pattern {
@@ -401,12 +432,7 @@ pub fn parse(text: Str) -> Pattern {
 
   var sections = read_blocks(text)
   top = sections.remove(0)
-  sizes = top.required(:sizes)
-  if sizes.words.first_where(size => size.starts_with("#")) is some(size) {
-    advice = "a comment needs a space after the '#'"
-    fail sizes.mistake("a size can't be called {size}, and {advice}")
-  }
-
+  sizes = read_sizes(top.required(:sizes))
   if sections.is_empty() {
     fail Mistake { line: none, message: "there's no 'section' line" }
   }
@@ -414,18 +440,17 @@ pub fn parse(text: Str) -> Pattern {
   layout = lay_out(edit sections)
   for edit section in sections { section.inherit(top) }
 
-  var garments = List<Garment>(), named = Set<Text>()
-  for index, size in sizes.words {
+  var garments = List<Garment>()
+  for at in 0..sizes.line.words.size {
     // Every size gets the same number of stages, as a Pattern requires.
     invariant every garment in garments {
       garment.stages.size == sections.sum(each => each.stage_count())
         and (garment.sleeves is none) == (layout is none)
     }
 
-    if named.has(size) { fail sizes.mistake("two sizes are called {size}") }
-    named.add(size)
-    top.check_defaults(index, sizes.words.size)
-    garments.push(read_garment(sections, layout, sizes.words, index))
+    column = sizes.column(at)
+    top.check_defaults(column)
+    garments.push(read_garment(sections, layout, column))
   }
 
   Pattern { title: top.lines.get(:title)?.text(), garments }
