@@ -8,24 +8,27 @@ import ./wording
 // `line` is none if the mistake is something that the whole file lacks.
 pub data Mistake { line: Int?, message: Text }
 
-// The word that a line starts with, and whether it may come before the first section, or in one.
-table Keyword | suits_top: Bool | suits_section: Bool {
-  title       | true            | false
-  sizes       | true            | false
-  gauge       | true            | true
-  tolerance   | true            | true
-  adjust      | true            | true
-  section     | false           | false
-  sleeve      | false           | false
-  width       | false           | true
-  rows        | false           | true
-  repeat      | false           | true
-  wedges      | false           | true
-  shrink      | false           | true
-  grow        | false           | true
-  join        | false           | true
-  split       | false           | true
-  paired      | false           | true
+// Where a line belongs. A setting may be in a section, or else at the top as the default for all.
+type Role = top | setting | heading | in_section
+
+// The word that a line starts with.
+table Keyword | role: Role {
+  title       | :top
+  sizes       | :top
+  gauge       | :setting
+  tolerance   | :setting
+  adjust      | :setting
+  section     | :heading
+  sleeve      | :heading
+  width       | :in_section
+  rows        | :in_section
+  repeat      | :in_section
+  wedges      | :in_section
+  shrink      | :in_section
+  grow        | :in_section
+  join        | :in_section
+  split       | :in_section
+  paired      | :in_section
 }
 
 const indentation = ascii_set(" \t")
@@ -75,35 +78,41 @@ fn read_line(number: Int, text: Str) -> Line? {
   Line { number, indent: text.bytes.skip(0, indentation), keyword, words }
 }
 
-// If a section's width is indented under its heading, a setting that isn't may well be meant for
-// the next section.
-fn Block.check_indent(self, line: Line, width: Line) {
-  heading = @heading else return
-  if line.keyword is :gauge | :tolerance | :adjust
-      and line.indent <= heading.indent < width.indent {
-    place = "'{line.keyword.name}' would belong to {heading.section_name()} here"
-    fail line.mistake("{place}, so indent it under the section it's meant for")
+fn Block.check_place(self, line: Line) {
+  name = line.keyword.name
+  match line.keyword.role {
+    :in_section if @heading is none => fail line.mistake("'{name}' belongs in a section")
+    :top if @heading is not none => fail line.mistake("'{name}' belongs before the first section")
+    else => {}
   }
 }
 
+fn Line.check_under(self, heading: Line) {
+  if @keyword.role is :setting and @indent <= heading.indent {
+    place = "'{@keyword.name}' would belong to {heading.section_name()} here"
+    fail @mistake("{place}, so indent it under the section it's meant for")
+  }
+}
+
+// If a section's width is indented under its heading, a setting that isn't may well be meant for
+// the next section. A setting may come before the width, so the earlier lines are checked too.
+fn Block.check_indents(self, added: Line) {
+  heading = @heading else return
+  width = @lines.get(:width) else added
+  if width.keyword is not :width or width.indent <= heading.indent { return }
+
+  for _, earlier in @lines { earlier.check_under(heading) }
+  added.check_under(heading)
+}
+
 fn Block.add(edit self, line: Line) {
-  name = line.keyword.name
-  if @heading is none and not line.keyword.suits_top {
-    fail line.mistake("'{name}' belongs in a section")
-  }
+  @check_place(line)
 
-  if @heading is not none and not line.keyword.suits_section {
-    fail line.mistake("'{name}' belongs before the first section")
-  }
-
-  if @lines.get(:width) is some(width) {
-    @check_indent(line, width)
-  } else if line.keyword is :width {
-    for _, earlier in @lines { @check_indent(earlier, line) }
-  }
-
+  // A setting that's meant for the next section often repeats one of this section's. Its
+  // indentation is the real mistake, so that's checked first.
+  @check_indents(line)
   if @lines.get(line.keyword) is some(earlier) {
-    fail line.mistake("'{name}' was already given on line {earlier.number}")
+    fail line.mistake("'{line.keyword.name}' was already given on line {earlier.number}")
   }
 
   @lines[line.keyword] = line
@@ -128,7 +137,7 @@ fn read_blocks(text: Str) -> List<Block> {
   var blocks: List<Block> = [Block { heading: none }]
   for index, line_text in with_line_feeds(text).lines() {
     line = read_line(index + 1, line_text) else continue
-    if line.keyword is :section | :sleeve {
+    if line.keyword.role is :heading {
       blocks.push(Block { heading: line })
     } else {
       blocks[blocks.size - 1].add(line)
@@ -138,7 +147,7 @@ fn read_blocks(text: Str) -> List<Block> {
   blocks
 }
 
-fn Block.required(self, keyword: Keyword) -> Line {
+fn Block.required(self, keyword: Keyword) -> read Line {
   @lines.get(keyword) else {
     heading = @heading else fail Mistake { line: none, message: "there's no '{keyword.name}' line" }
     fail heading.mistake("{heading.section_name()} needs a '{keyword.name}' line")
@@ -218,24 +227,28 @@ fn Line.gauge(self) -> Gauge { @decimal(@text(), 0.001) }
 
 fn Line.tolerance(self, column: Column) -> Inches { @decimal(@word_for(column), 0) }
 
-fn Line.adjustment(self, column: Column) -> Count { @whole_number(@word_for(column), 0) }
+fn Block.adjustment(self, column: Column) -> Count {
+  line = @lines.get(:adjust) else return 0
+  line.whole_number(line.word_for(column), 0)
+}
 
 // A bad default is refused even if every section gives its own value.
 fn Block.check_defaults(self, column: Column) {
   if @lines.get(:gauge) is some(line) { _ = line.gauge() }
   if @lines.get(:tolerance) is some(line) { _ = line.tolerance(column) }
-  if @lines.get(:adjust) is some(line) { _ = line.adjustment(column) }
+  _ = @adjustment(column)
 }
 
 // Fills in the defaults from the top of the file.
 fn Block.inherit(edit self, top: Block) {
   for keyword, line in top.lines {
-    if keyword.suits_section and not @lines.has(keyword) { @lines[keyword] = line }
+    if keyword.role is :setting and not @lines.has(keyword) { @lines[keyword] = line }
   }
 }
 
-// A section's stage at the width that `widths` gives, in plain knitting and with no rows yet.
-fn Block.stage(self, name: Str, widths: Line, column: Column) -> Stage {
+// A section's stage at the width that `widths` gives, in plain knitting and with no rows yet. The
+// settings are read one by one, because the order here decides which of several mistakes is named.
+fn Block.plain_stage(self, name: Str, widths: Line, column: Column) -> Stage {
   gauges = @required(:gauge)
   tolerances = @required(:tolerance)
   width = widths.decimal(widths.word_for(column), 0.001)
@@ -245,8 +258,7 @@ fn Block.stage(self, name: Str, widths: Line, column: Column) -> Stage {
     fail widths.mistake("with its tolerance, this width is over 1,000,000 stitches")
   }
 
-  most = if @lines.get(:adjust) is some(line) { line.adjustment(column) } else { 0 }
-  Stage { name, width, tolerance, gauge, link: :adjust(most) }
+  Stage { name, width, tolerance, gauge, link: :adjust(@adjustment(column)) }
 }
 
 // Returns which way a section is shaped, and the line with its final widths. None if it's straight.
@@ -288,42 +300,58 @@ fn Block.margin(self) -> Count? {
   }
 }
 
-spec fn Block.stage_count(self) -> Int {
-  if @lines.has(:shrink) or @lines.has(:grow) { 2 } else { 1 }
-}
-
-fn Block.stages(self, column: Column) -> List<Stage> {
-  require @heading is not none
-  claim never panics
-  claim if succeeds {
-    result.size == @stage_count()
-      and result[0].link is :adjust(_)
-      and (result.size == 1 or pattern.has_wedge_motif(result[0], result[1]))
-      and pattern.is_shaped_toward_widths(result)
-  }
-
-  name = (@heading else panic("only the top of the file has no heading")).section_name()
-  start = @stage(name, @required(:width), column)
-  row_counts = @required(:rows)
-  rows: Positive = row_counts.whole_number(row_counts.word_for(column), 1)
-  margin = @margin()
-
-  (change, final_widths) = @shaping() else {
-    motif = if @lines.get(:repeat) is some(line) { line.motif() } else { Motif {} }
-    return [Stage { ..start, motif, rows }]
-  }
-
-  count = @required(:wedges).wedge_count()
-  wedges = Wedges { count, change, rows, margin }
-  motif = Motif { length: count }
-  end = @stage("{name} (end)", final_widths, column)
+// `final_widths` is the 'shrink to' or the 'grow to' line that `end` was read from.
+fn check_direction(change: Change, start: Stage, end: Stage, final_widths: Line, column: Column) {
   is_wrong_way = if change is :decrease { end.width > start.width } else { end.width < start.width }
   if is_wrong_way {
     widths = "from {wording.inches(start.width)} to {wording.inches(end.width)}"
     fail final_widths.mistake("size {column.name()} can't {final_widths.keyword.name} {widths}")
   }
+}
 
+fn Block.straight_stage(self, take start: Stage, rows: Positive) -> Stage {
+  motif = if @lines.get(:repeat) is some(line) { line.motif() } else { Motif {} }
+  Stage { ..start, motif, rows }
+}
+
+// Returns where a yoke starts and where it ends.
+fn Block.yoke_stages(
+  self,
+  take start: Stage,
+  wedges: Wedges,
+  final_widths: Line,
+  column: Column,
+) -> List<Stage> {
+  end = @plain_stage("{start.name} (end)", final_widths, column)
+  check_direction(wedges.change, start, end, final_widths, column)
+
+  motif = Motif { length: wedges.count }
   [Stage { ..start, motif }, Stage { ..end, motif, link: :wedges(wedges) }]
+}
+
+spec fn Block.stage_count(self) -> Int {
+  if @lines.has(:shrink) or @lines.has(:grow) { 2 } else { 1 }
+}
+
+fn Block.read_section(self, column: Column) -> List<Stage> {
+  require @heading is not none
+  claim never panics
+  claim if succeeds {
+    result.size == @stage_count()
+      and result[0].starts_section()
+      and (result.size == 1 or pattern.has_wedge_motif(result[0], result[1]))
+      and pattern.is_shaped_toward_widths(result)
+  }
+
+  name = (@heading else panic("only the top of the file has no heading")).section_name()
+  start = @plain_stage(name, @required(:width), column)
+  row_counts = @required(:rows)
+  rows: Positive = row_counts.whole_number(row_counts.word_for(column), 1)
+  margin = @margin()
+
+  (change, final_widths) = @shaping() else return [@straight_stage(start, rows)]
+  wedges = Wedges { count: @required(:wedges).wedge_count(), change, rows, margin }
+  @yoke_stages(start, wedges, final_widths, column)
 }
 
 fn Block.is_sleeve(self) -> Bool { @heading?.keyword == :sleeve }
@@ -381,13 +409,13 @@ fn stages_of(sections: [Block], column: Column) -> List<Stage> {
   claim if succeeds {
     result.size == sections.sum(each => each.stage_count())
       and result.size >= sections.size
-      and (result.is_empty() or result[0].link is :adjust(_))
+      and (result.is_empty() or result[0].starts_section())
       and every at in 1..result.size { pattern.has_wedge_motif(result[at - 1], result[at]) }
       and pattern.is_shaped_toward_widths(result)
   }
 
   var stages = List<Stage>()
-  for section in sections { stages.append(section.stages(column)) }
+  for section in sections { stages.append(section.read_section(column)) }
 
   stages
 }
