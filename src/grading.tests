@@ -45,13 +45,11 @@ type SizeSketches = List<(model.Sketch, model.Sketch)> where 1 <= it.size <= 4
 
 test "agrees with trying every count" (sketches: SizeSketches) {
   sizes = sketches.map(((first, second)) => model.stages_of([first, second]))
-  Graded { chosen: grading, fewest } = grade(design_of(sizes))
+  design = design_of(sizes)
+  Graded { chosen: grading, fewest } = grade(design)
 
-  // `last_kept` has every way to knit the last possible size, together with those before it.
-  var last_kept: List<List<Count>> = [[0, 0]], previous: List<Count> = [0, 0]
-  for size, stages in sizes {
-    ways = model.every_solution(stages)
-      .filter(counts => last_kept.any(smaller => model.is_nowhere_wider(smaller, counts)))
+  var previous: List<Count> = [0, 0]
+  for size, ways in model.ways_by_size(design) {
     expect (grading[size] is none) == ways.is_empty()
     expect (fewest[size] is none) == ways.is_empty()
     if fewest[size] is some(counts) {
@@ -61,7 +59,6 @@ test "agrees with trying every count" (sketches: SizeSketches) {
     if grading[size] is some(counts) {
       expect ways.has(counts) and model.is_nowhere_wider(previous, counts)
       previous = counts
-      last_kept = ways
     }
   }
 }
@@ -84,16 +81,7 @@ test "from the largest size down, each is the closest that the others leave room
   sketches: SizeSketches,
 ) {
   sizes = sketches.map(((first, second)) => model.stages_of([first, second]))
-
-  // Every way to knit each size, together with the possible sizes before it.
-  var ways = List<List<List<Count>>>(), last_kept: List<List<Count>> = [[0, 0]]
-  for stages in sizes {
-    found = model.every_solution(stages)
-      .filter(counts => last_kept.any(smaller => model.is_nowhere_wider(smaller, counts)))
-    if not found.is_empty() { last_kept = found }
-    ways.push(found)
-  }
-
+  ways = model.ways_by_size(design_of(sizes))
   grading = graded(sizes)
   var larger: List<Count> = [pattern.max_number, pattern.max_number]
   for size, stages in reverse sizes {
@@ -105,15 +93,7 @@ test "from the largest size down, each is the closest that the others leave room
 
 // Returns whether some size can't have its fewest stitches everywhere at once.
 fn check_against_every_way(design: Pattern) -> Bool {
-  // Every way to knit each size, together with the possible sizes before it.
-  var possible = List<List<List<Count>>>()
-  var last_kept: List<List<Count>> = [List.filled(design.stage_count(), 0)]
-  for garment in design.garments {
-    found = model.with_room_for(last_kept, model.every_way(garment))
-    if not found.is_empty() { last_kept = found }
-    possible.push(found)
-  }
-
+  possible = model.ways_by_size(design)
   Graded { chosen, fewest } = grade(design)
   var larger = List.filled(design.stage_count(), Count(pattern.max_number)), has_trade = false
   for size, garment in reverse design.garments {

@@ -1,6 +1,8 @@
 // Small generated patterns, and a slow model that solves them by trying every count. The model is
 // written from the spec's words, and calls none of the program's code.
-import ./pattern { Change, Count, Garment, Link, Motif, Sleeves, Stage, Thousandths, Wedges }
+import ./pattern {
+  Change, Count, Garment, Link, Motif, Pattern, Sleeves, Stage, Thousandths, Wedges,
+}
 
 // Numbers this small often only just fit, or only just don't.
 type UpTo3 = Int where 0 <= it <= 3
@@ -43,6 +45,11 @@ pub fn stages_of(sketches: [Sketch]) -> List<Stage> {
   }
 
   stages
+}
+
+// The wedges of the section that starts with stage `at`, if it has any.
+pub fn wedges_after(stages: [Stage], at: Size) -> Wedges? {
+  if stages.get(at + 1)?.link is some(:wedges(wedges)) { wedges } else { none }
 }
 
 pub fn is_whole(motif: Motif, count: Int) -> Bool {
@@ -195,6 +202,20 @@ pub fn smallest_gap(stages: [Stage], sleeves: Sleeves) -> (Int, Int)? {
 // Those of `ways` that are nowhere narrower than one of `smaller`.
 pub fn with_room_for(smaller: [List<Count>], ways: [List<Count>]) -> List<List<Count>> {
   ways.filter(counts => smaller.any(other => is_nowhere_wider(other, counts)))
+}
+
+// For each size, every way to knit it along with the possible sizes before it. An impossible size
+// has none.
+pub fn ways_by_size(design: Pattern) -> List<List<List<Count>>> {
+  var possible = List<List<List<Count>>>()
+  var last_kept: List<List<Count>> = [List.filled(design.garments[0].stages.size, 0)]
+  for garment in design.garments {
+    found = with_room_for(last_kept, every_way(garment))
+    if not found.is_empty() { last_kept = found }
+    possible.push(found)
+  }
+
+  possible
 }
 
 pub fn is_nowhere_wider(counts: [Count], other: [Count]) -> Bool {

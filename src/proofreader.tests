@@ -77,11 +77,7 @@ fn check_piece(stages: [Stage], sections: [knitter.Section]) -> List<Count> {
   for section in sections {
     stage = stages[counts.size]
     :adjust(most) = stage.link else panic("a section starts with the end of a yoke")
-    yoke: Wedges? = if stages.get(counts.size + 1)?.link is some(:wedges(wedges)) {
-      wedges
-    } else {
-      none
-    }
+    yoke = model.wedges_after(stages, counts.size)
 
     // One adjusting row may come before the rows that were asked for, except after the cast-on.
     asked = yoke?.rows else stage.rows
@@ -171,21 +167,25 @@ fn first_conflict(stages: [Stage]) -> [Stage]? {
   none
 }
 
-pub fn blame_line(stage: Stage, most: Int, smaller: Str, least: Int) -> Text {
+fn blame_line(stage: Stage, most: Int, smaller: Str, least: Int) -> Text {
   has = "{stitches(most)} ({model.finished_width(stage, most)})"
   needs = "{stitches(least)} ({model.finished_width(stage, least)})"
   "{stage.name} can have at most {has}, but size {smaller} needs at least {needs}."
 }
 
-// What should be said of a size that's only impossible because size `smaller` needs `least`.
-fn held_back_lines(stages: [Stage], smaller: Str, least: [Int]) -> List<Text> {
+// What should be said of a size that can have `most` stitches, where size `smaller` needs `least`.
+fn held_back_lines(garment: Garment, most: [Int], smaller: Str, least: [Int]) -> List<Text> {
   var lines: List<Text> = ["It could only be knitted narrower than size {smaller}."]
-  for at, usable in model.usable_counts(stages, List.filled(stages.size, 0)) {
-    most = usable[usable.size - 1]
-    if most < least[at] { lines.push(blame_line(stages[at], most, smaller, least[at])) }
+  for at, stage in garment.stages {
+    if most[at] < least[at] { lines.push(blame_line(stage, most[at], smaller, least[at])) }
   }
 
-  expect lines.size > 1
+  if lines.size == 1 {
+    sleeves = garment.sleeves else panic("without sleeves, some place is always to blame")
+    meeting = sleeves.meeting.name
+    lines.push("No one place is to blame: the {meeting} can't make them all wide enough at once.")
+  }
+
   lines
 }
 
@@ -194,7 +194,9 @@ fn held_back_lines(stages: [Stage], smaller: Str, least: [Int]) -> List<Text> {
 pub fn explanation(stages: [Stage], last_solved: Str?, least: [Int]) -> List<Text> {
   conflict = first_conflict(stages) else {
     size = last_solved else panic("a size can be knitted, and no smaller one is in its way")
-    return held_back_lines(stages, size, least)
+    most = model.usable_counts(stages, List.filled(stages.size, 0))
+      .map(usable => usable[usable.size - 1])
+    return held_back_lines(Garment { size: "", stages }, most, size, least)
   }
 
   if conflict is [stage] { return no_count_lines(stage) }
@@ -223,35 +225,6 @@ fn check_table(design: Pattern, table: Str, knitted: [List<Count>?]) {
   }
 
   expect table.lines().map(line => cells(line).join("|")) == expected.map(line => line.join("|"))
-}
-
-pub fn check(design: Pattern, output: Str) {
-  var paragraphs = output.trim_end().split_text("\n\n")
-  if design.title is some(title) { expect paragraphs.remove(0) == title }
-  table = paragraphs.remove(0)
-
-  var knitted = List<List<Count>?>(), smaller = List.filled(design.stage_count(), Count(0))
-  var last_solved: Str? = none, least = List.filled(design.stage_count(), 0)
-  for garment in design.garments {
-    paragraph = paragraphs.remove(0)
-    if paragraph.lines()[0] == "Size {garment.size} is impossible." {
-      expect paragraph.split_text("\n  ")[1..].join("\n")
-        == explanation(garment.stages, last_solved, least).join("\n")
-      knitted.push(none)
-      continue
-    }
-
-    expect paragraph.lines()[0] == "Size {garment.size}"
-    counts = check_piece(garment.stages, knitter.knit(paragraph))
-    expect model.is_nowhere_wider(smaller, counts)
-    knitted.push(counts)
-    smaller = counts
-    last_solved = garment.size
-    least = model.usable_counts(garment.stages, least).map(usable => usable[0])
-  }
-
-  check_table(design, table, knitted)
-  check_ending(output, paragraphs)
 }
 
 // All that's left is the key to the abbreviations, if any rows were printed.
@@ -306,8 +279,10 @@ fn check_sweater(garment: Garment, sleeves: Sleeves, first: Str, second: Str) ->
   check_piece(garment.stages[..sleeves.sleeve_start], sections) + sleeve_counts
 }
 
-// What should be said of a size with sleeves that can't be knitted even by itself.
-fn unknittable_lines(stages: [Stage], sleeves: Sleeves) -> List<Text> {
+// What should be said of a size that can't be knitted even by itself.
+fn unknittable_lines(garment: Garment) -> List<Text> {
+  stages = garment.stages
+  sleeves = garment.sleeves else return explanation(stages, none, [])
   for own in model.parts(stages, sleeves) {
     if not model.can_be_knitted(own) { return explanation(own, none, []) }
   }
@@ -318,57 +293,88 @@ fn unknittable_lines(stages: [Stage], sleeves: Sleeves) -> List<Text> {
   ["At the nearest, the {sleeves.meeting.name} leaves {stitches(left)}, but {section}."]
 }
 
-// What should be said of an impossible size with sleeves, given each way to knit size `smaller`.
-fn sweater_explanation(
-  garment: Garment,
-  sleeves: Sleeves,
-  smaller: Str,
-  kept: [List<Count>],
-) -> List<Text> {
-  alone = model.every_way(garment)
-  if alone.is_empty() { return unknittable_lines(garment.stages, sleeves) }
+// For each size, what should be said of it if it's impossible, or none if it can be solved.
+pub type Verdicts = List<List<Text>?>
 
-  var lines: List<Text> = ["It could only be knitted narrower than size {smaller}."]
-  for at, stage in garment.stages {
-    most = alone.map(counts => counts[at]).sorted()[alone.size - 1]
-    least = kept.map(counts => counts[at]).sorted()[0]
-    if most < least { lines.push(blame_line(stage, most, smaller, least)) }
+// Follows the counts that each stage can reach. That's quick enough for real measurements, but it
+// supposes that one way to knit a size is narrowest everywhere, and so it can't take sleeves.
+fn verdicts_by_reach(design: Pattern) -> Verdicts {
+  var verdicts: Verdicts = []
+  var last_solved: Str? = none, least = List.filled(design.stage_count(), 0)
+  for garment in design.garments {
+    usable = model.usable_counts(garment.stages, least)
+    if usable.any(counts => counts.is_empty()) {
+      verdicts.push(explanation(garment.stages, last_solved, least))
+      continue
+    }
+
+    verdicts.push(none)
+    last_solved = garment.size
+    least = usable.map(counts => counts[0])
   }
 
-  if lines.size == 1 {
-    meeting = sleeves.meeting.name
-    lines.push("No one place is to blame: the {meeting} can't make them all wide enough at once.")
-  }
-
-  lines
+  verdicts
 }
 
-// Like `check`, for a pattern with sleeves that's small enough to list every way to knit it.
-pub fn check_with_sleeves(design: Pattern, output: Str) {
+// For each stage, in rising order, the count that it has in each of the ways.
+fn counts_by_stage(ways: [List<Count>]) -> List<List<Int>> {
+  List.filled_by(ways[0].size, at => ways.map(counts => Int(counts[at])).sorted())
+}
+
+// Lists every way to knit each size, with or without sleeves, which needs a small pattern.
+pub fn verdicts_by_listing(design: Pattern) -> Verdicts {
+  possible = model.ways_by_size(design)
+  List.filled_by(possible.size, size => {
+    if not possible[size].is_empty() { return none }
+
+    garment = design.garments[size]
+    alone = model.every_way(garment)
+    if alone.is_empty() { return some(unknittable_lines(garment)) }
+
+    smaller = possible[..size].find_last_where(ways => not ways.is_empty())
+      else panic("a size can be knitted, and no smaller one is in its way")
+    most = counts_by_stage(alone).map(counts => counts[counts.size - 1])
+    least = counts_by_stage(possible[smaller]).map(counts => counts[0])
+    some(held_back_lines(garment, most, design.garments[smaller].size, least))
+  })
+}
+
+fn check_output(design: Pattern, output: Str, verdicts: Verdicts) {
   var paragraphs = output.trim_end().split_text("\n\n")
+  if design.title is some(title) { expect paragraphs.remove(0) == title }
   table = paragraphs.remove(0)
 
   var knitted = List<List<Count>?>(), smaller = List.filled(design.stage_count(), Count(0))
-  var last_solved = "", kept: List<List<Count>> = [smaller]
-  for garment in design.garments {
-    sleeves = garment.sleeves else panic("a sweater has sleeves")
+  for size, garment in design.garments {
     paragraph = paragraphs.remove(0)
-    ways = model.with_room_for(kept, model.every_way(garment))
-    if ways.is_empty() {
-      lines = sweater_explanation(garment, sleeves, last_solved, kept)
+    if verdicts[size] is some(lines) {
       expect paragraph == "Size {garment.size} is impossible.\n  {lines.join("\n  ")}"
       knitted.push(none)
       continue
     }
 
-    counts = check_sweater(garment, sleeves, paragraph, paragraphs.remove(0))
+    counts = if garment.sleeves is some(sleeves) {
+      check_sweater(garment, sleeves, paragraph, paragraphs.remove(0))
+    } else {
+      expect paragraph.lines()[0] == "Size {garment.size}"
+      check_piece(garment.stages, knitter.knit(paragraph))
+    }
+
     expect model.is_nowhere_wider(smaller, counts)
     knitted.push(counts)
     smaller = counts
-    last_solved = garment.size
-    kept = ways
   }
 
   check_table(design, table, knitted)
   check_ending(output, paragraphs)
+}
+
+// Checks all that was printed for a pattern without sleeves.
+pub fn check(design: Pattern, output: Str) {
+  check_output(design, output, verdicts_by_reach(design))
+}
+
+// Checks all that was printed for a pattern that's small enough to list every way to knit it.
+pub fn check_by_listing(design: Pattern, output: Str) {
+  check_output(design, output, verdicts_by_listing(design))
 }

@@ -240,7 +240,8 @@ test "the generated patterns reach each kind of row and of explanation" {
 
 type Sizes = List<(model.Sketch, model.Sketch)> where 2 <= it.size <= 4
 
-// Unlike the proofreader, this doesn't suppose that one way to knit a size is narrowest everywhere.
+// Unlike `proofreader.check`, this doesn't suppose that one way to knit a size is narrowest
+// everywhere.
 test "the places to blame agree with listing every way to knit the sizes" (sketches: Sizes) {
   var garments = List<Garment>()
   for size, (first, second) in sketches {
@@ -251,28 +252,9 @@ test "the places to blame agree with listing every way to knit the sizes" (sketc
 
   design = Pattern { title: none, garments }
   paragraphs = write(design, grading.grade(design)).split_text("\n\n")
-
-  // `kept` has every way to knit the last solved size, together with those before it.
-  var kept: List<List<Count>> = [[0, 0]], smaller = 0
-  for size, garment in design.garments {
-    alone = model.every_solution(garment.stages)
-    ways = alone.filter(counts => kept.any(other => model.is_nowhere_wider(other, counts)))
-    if not ways.is_empty() {
-      kept = ways
-      smaller = size
-    } else if not alone.is_empty() {
-      var expected = List<Text>()
-      for at, stage in garment.stages {
-        most = alone.map(counts => counts[at]).sorted()[alone.size - 1]
-        least = kept.map(counts => counts[at]).sorted()[0]
-        if most < least {
-          expected.push(proofreader.blame_line(stage, most, "{smaller}", least))
-        }
-      }
-
-      expect not expected.is_empty()
-      expect paragraphs[size + 1].lines()[2..].map(line => "{line.trim()}") == expected
-    }
+  for size, verdict in proofreader.verdicts_by_listing(design) {
+    lines = verdict else continue
+    expect paragraphs[size + 1].trim_end().split_text("\n  ")[1..].map(line => "{line}") == lines
   }
 }
 
@@ -336,7 +318,7 @@ test "sleeves that are split come after the body" {
 fn proofread_sweater(seed: u64) -> Text {
   design = sweater.generate(seed)
   output = printed(sweater.file_of(design, seed))
-  proofreader.check_with_sleeves(design, output)
+  proofreader.check_by_listing(design, output)
   output
 }
 

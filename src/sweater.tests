@@ -94,10 +94,6 @@ fn line(design: Pattern, keyword: Str, value: fn(Garment) -> Text) -> Text {
   "  {keyword} {design.garments.map(value).join(" ")}\n"
 }
 
-fn wedges_after(garment: Garment, at: Size) -> Wedges? {
-  if garment.stages.get(at + 1)?.link is some(:wedges(wedges)) { wedges } else { none }
-}
-
 // The lines of the section that starts with stage `at`.
 fn section_text(design: Pattern, at: Size) -> Text {
   first = design.garments[0]
@@ -111,7 +107,13 @@ fn section_text(design: Pattern, at: Size) -> Text {
   text.add("  gauge {model.decimal(gauge.units)}\n")
   text.add(line(design, "width", each => model.decimal(each.stages[at].width.units)))
   text.add(line(design, "tolerance", each => model.decimal(each.stages[at].tolerance.units)))
-  text.add(line(design, "rows", each => "{wedges_after(each, at)?.rows else each.stages[at].rows}"))
+  text.add(
+    line(
+      design,
+      "rows",
+      each => "{model.wedges_after(each.stages, at)?.rows else each.stages[at].rows}",
+    )
+  )
   text.add(line(design, "adjust", each => {
     :adjust(most) = each.stages[at].link else panic("a section starts with an adjustment")
     "{most}"
@@ -121,7 +123,8 @@ fn section_text(design: Pattern, at: Size) -> Text {
     text.add(line(design, sleeves.meeting.name, each => "{(each.sleeves else sleeves).underarm}"))
   }
 
-  wedges = wedges_after(first, at) else return text + "  repeat {motif.length} + {motif.extra}\n"
+  wedges = model.wedges_after(first.stages, at)
+    else return text + "  repeat {motif.length} + {motif.extra}\n"
   keyword = if wedges.change is :decrease { "shrink to" } else { "grow to" }
   text.add("  wedges {wedges.count}\n")
   if wedges.margin is some(margin) { text.add("  paired {margin}\n") }
