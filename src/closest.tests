@@ -1,3 +1,4 @@
+import ./generators/sketch
 import ./model
 import ./pattern { Motif }
 
@@ -16,8 +17,8 @@ test "two stages that pull apart share the error" {
   expect unbounded([hem, Stage { ..hem, width: 112, link: :adjust(2) }]) == [105, 107]
 }
 
-test "agrees with trying every count" (sketches: model.Sketches, low: u8, spare: u8) {
-  stages = model.stages_of(sketches)
+test "agrees with trying every count" (sketches: sketch.Sketches, low: u8, spare: u8) {
+  stages = sketch.stages_of(sketches)
   solutions = model.every_solution(stages)
   expect unbounded(stages) == model.closest_of(stages, solutions)
 

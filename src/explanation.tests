@@ -1,4 +1,4 @@
-import ./model
+import ./generators/sketch
 import ./pattern { Motif, Wedges }
 import ./proofreader
 
@@ -69,8 +69,8 @@ test "a place with one stitch is worded so, and its inches are rounded to the ne
     == "Cord can have at most 1 st (0.33 in), but size S needs at least 2 sts (0.67 in)."
 }
 
-test "an explanation's numbers agree with trying every count" (sketches: model.Sketches) {
-  stages = model.stages_of(sketches)
+test "an explanation's numbers agree with trying every count" (sketches: sketch.Sketches) {
+  stages = sketch.stages_of(sketches)
   if stages.is_empty() { return }  // A pattern with no sections is refused when it's read.
 
   fewest = List.filled(stages.size, Count(40))  // This is more than any sketch can have.

@@ -1,6 +1,6 @@
+import ./generators/sweater
 import ./model
 import ./pattern { Motif }
-import ./sweater
 
 const body = Stage { name: "", width: 100, tolerance: 0, gauge: 1 }
 const arm = Stage { ..body, width: 40 }

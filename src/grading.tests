@@ -1,6 +1,7 @@
+import ./generators/sketch
+import ./generators/sweater
 import ./model
 import ./pattern { Garment, Inches, Motif, Positive, Stage, Wedges }
-import ./sweater
 
 fn design_of(sizes: [List<Stage>]) -> Pattern {
   Pattern { title: none, garments: sizes.map(stages => Garment { size: "", stages }) }
@@ -41,10 +42,10 @@ test "a size's fewest counts can be below those that are chosen, but not below a
   expect grade(design_of([ribbing(44), ribbing(32), ribbing(42)])).fewest == [[44], none, [44]]
 }
 
-type SizeSketches = List<(model.Sketch, model.Sketch)> where 1 <= it.size <= 4
+type SizeSketches = List<(sketch.Sketch, sketch.Sketch)> where 1 <= it.size <= 4
 
 test "agrees with trying every count" (sketches: SizeSketches) {
-  sizes = sketches.map(((first, second)) => model.stages_of([first, second]))
+  sizes = sketches.map(((first, second)) => sketch.stages_of([first, second]))
   design = design_of(sizes)
   Graded { chosen: grading, fewest } = grade(design)
 
@@ -66,7 +67,7 @@ test "agrees with trying every count" (sketches: SizeSketches) {
 test "sizes that don't get in each other's way are as close as they'd be alone" (
   sketches: SizeSketches,
 ) {
-  sizes = sketches.map(((first, second)) => model.stages_of([first, second]))
+  sizes = sketches.map(((first, second)) => sketch.stages_of([first, second]))
   var alone = sizes.filter_map(stages => {
     model.closest_of(stages, model.every_solution(stages)).map(counts => (counts, stages))
   })
@@ -80,7 +81,7 @@ test "sizes that don't get in each other's way are as close as they'd be alone" 
 test "from the largest size down, each is the closest that the others leave room for" (
   sketches: SizeSketches,
 ) {
-  sizes = sketches.map(((first, second)) => model.stages_of([first, second]))
+  sizes = sketches.map(((first, second)) => sketch.stages_of([first, second]))
   ways = model.ways_by_size(design_of(sizes))
   grading = graded(sizes)
   var larger: List<Count> = [pattern.max_number, pattern.max_number]

@@ -1,7 +1,7 @@
 // These tests run the real main on a simulated machine, and are about its command line and exit
 // codes. Those in command/ use the same helpers, and have a file for each subject.
 import server/scenarios { CommandResult, run_command }
-import ./draft
+import ./generators/draft
 import ./proofreader
 
 pub const fern: [u8] = embed "../examples/fern.knit"

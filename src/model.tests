@@ -1,51 +1,10 @@
-// Small generated patterns, and a slow model that solves them by trying every count. The model is
-// written from the spec's words, and calls none of the program's code.
-import ./pattern {
-  Change, Count, Garment, Link, Motif, Pattern, Sleeves, Stage, Thousandths, Wedges,
-}
+// A slow model that solves patterns by trying every count. It's written from the spec's words, and
+// calls none of the program's code.
+import ./pattern { Count, Garment, Link, Motif, Pattern, Sleeves, Stage, Wedges }
 
-// Numbers this small often only just fit, or only just don't.
-type UpTo3 = Int where 0 <= it <= 3
-type UpTo12 = Int where 0 <= it <= 12
-
-pub data Sketch {
-  inches: UpTo12,
-  half_inches_of_tolerance: UpTo12,
-  quarter_stitches_of_extra_gauge: UpTo3,
-  motif_length: UpTo3,
-  motif_extra: UpTo3,
-  leeway: UpTo12,
-  wedge_change: Change?,
-}
-
-pub type Sketches = List<Sketch> where it.size <= 3
-
-const most_stitches = 32  // (12 + 6 inches) at 1.75 stitches per inch.
-
-pub fn stages_of(sketches: [Sketch]) -> List<Stage> {
-  var stages = List<Stage>()
-  for sketch in sketches {
-    var stage = Stage {
-      name: "",
-      width: Thousandths.units(sketch.inches * 1000),
-      tolerance: Thousandths.units(sketch.half_inches_of_tolerance * 500),
-      gauge: Thousandths.units(1000 + sketch.quarter_stitches_of_extra_gauge * 250),
-      motif: Motif { length: sketch.motif_length + 1, extra: sketch.motif_extra },
-      link: :adjust(sketch.leeway),
-      rows: 2,
-    }
-
-    if sketch.wedge_change is some(change) and not stages.is_empty() {
-      stages[stages.size - 1].motif.extra = 0
-      stage.motif = stages[stages.size - 1].motif
-      stage.link = :wedges(Wedges { count: stage.motif.length, change, rows: sketch.leeway + 1 })
-    }
-
-    stages.push(stage)
-  }
-
-  stages
-}
+// Ways are only listed up to this count. It's enough for the generators' sketches, which come to
+// 12 + 6 inches at 1.75 stitches per inch, and for their sweaters.
+const most_stitches = 32
 
 // The wedges of the section that starts with stage `at`, if it has any.
 pub fn wedges_after(stages: [Stage], at: Size) -> Wedges? {

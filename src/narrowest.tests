@@ -1,3 +1,4 @@
+import ./generators/sketch
 import ./model
 import ./pattern { Motif, Stage }
 
@@ -17,8 +18,8 @@ test "a small adjustment rescues counts that don't line up" {
   expect solve(Chain.of(ribbing_then_lace(3, 1)), [0, 0]) == [176, 179]
 }
 
-test "agrees with trying every count" (sketches: model.Sketches) {
-  stages = model.stages_of(sketches)
+test "agrees with trying every count" (sketches: sketch.Sketches) {
+  stages = sketch.stages_of(sketches)
   solutions = model.every_solution(stages)
   found = solve(Chain.of(stages), List.filled(stages.size, 0))
   expect (found is none) == solutions.is_empty()

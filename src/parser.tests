@@ -1,7 +1,7 @@
 import random
-import ./draft { Draft }
+import ./generators/draft { Draft }
+import ./generators/sweater
 import ./model
-import ./sweater
 
 const top = "sizes S M\ngauge 5\ntolerance 1\n"
 const hem = "section Hem\nwidth 30 34\nrows 2\n"  // Lines 4 to 6.

@@ -1,9 +1,11 @@
-import ./draft
+import ./generators/draft
+import ./generators/sketch
+import ./generators/sweater
+import ./generators/whole_inches
 import ./knitter
 import ./model
 import ./parser
 import ./proofreader
-import ./sweater
 
 fn printed(text: Str) -> Text {
   design = parser.parse(text)
@@ -120,45 +122,12 @@ test "the nearest widths look out of tolerance, and allowing one of them solves 
   }
 }
 
-type Small = Int where 1 <= it <= 12
-type Inches = Int where 1 <= it <= 40
-type Body = motif(length: Small, extra: Small) | wedges(count: Small, final_width: Inches)
-data Section { width: Inches, growth: Small, adjust: Inches, rows: Inches, body: Body }
-type Sections = List<Section> where 1 <= it.size <= 4
-
-// Sizes after the first are wider by `growth` inches, except for the last, which may be narrower.
-fn widths(first: Int, growth: Int) -> List<Int> { [first, first + growth, first + 6] }
-
-// A size that's already wider than the width that its section grows to stays as it is.
-fn final_widths(section: Section, final_width: Int) -> List<Int> {
-  if final_width < section.width { return [final_width, final_width, final_width] }
-  widths(section.width, section.growth).map(width => max(width, final_width))
-}
-
-fn pattern_text(gauge: Int, tolerance: Int, sections: [Section]) -> Text {
-  var text = "sizes S M L\ngauge {gauge}\ntolerance {tolerance}\n"
-  for section in sections {
-    text.add("section Part\nadjust {section.adjust}\nrows {section.rows}\n")
-    text.add("width {widths(section.width, section.growth).map(each => "{each}").join(" ")}\n")
-    text.add(match section.body {
-      :motif(length, extra) => "repeat {length} + {extra - 1}\n"
-      :wedges(count, final_width) => {
-        direction = if final_width < section.width { "shrink" } else { "grow" }
-        ends = final_widths(section, final_width).map(each => "{each}").join(" ")
-        "wedges {count}\n{direction} to {ends}\n"
-      }
-    })
-  }
-
-  text
-}
-
 test "what's printed can be knitted, and comes out as the pattern file asked" (
-  gauge: Small,
-  tolerance: Inches,
-  sections: Sections,
+  gauge: whole_inches.Small,
+  tolerance: whole_inches.Inches,
+  sections: whole_inches.Sections,
 ) {
-  text = pattern_text(gauge, tolerance, sections)
+  text = whole_inches.pattern_text(gauge, tolerance, sections)
   output = printed(text)
   proofreader.check(parser.parse(text), output)
 
@@ -169,8 +138,10 @@ test "what's printed can be knitted, and comes out as the pattern file asked" (
     expect counts.size == sections.size
     for at, section in sections {
       (width, length, extra) = match section.body {
-        :motif(length, extra) => (widths(section.width, section.growth)[size], length, extra - 1)
-        :wedges(count, final_width) => (final_widths(section, final_width)[size], count, 0)
+        :motif(length, extra) =>
+          (whole_inches.widths(section.width, section.growth)[size], length, extra - 1)
+        :wedges(count, final_width) =>
+          (whole_inches.final_widths(section, final_width)[size], count, 0)
       }
 
       expect (counts[at] - width * gauge).abs() <= tolerance * gauge
@@ -238,14 +209,14 @@ test "the generated patterns reach each kind of row and of explanation" {
   expect outputs.count(output => output.contains("Cast on")) > outputs.size / 2
 }
 
-type Sizes = List<(model.Sketch, model.Sketch)> where 2 <= it.size <= 4
+type Sizes = List<(sketch.Sketch, sketch.Sketch)> where 2 <= it.size <= 4
 
 // Unlike `proofreader.check`, this doesn't suppose that one way to knit a size is narrowest
 // everywhere.
 test "the places to blame agree with listing every way to knit the sizes" (sketches: Sizes) {
   var garments = List<Garment>()
   for size, (first, second) in sketches {
-    var stages = model.stages_of([first, second])
+    var stages = sketch.stages_of([first, second])
     for at, edit stage in stages { stage.name = "P{at}" }
     garments.push(Garment { size: "{size}", stages })
   }

@@ -1,6 +1,6 @@
+import ./generators/sweater
 import ./model
 import ./pattern { Meeting, Sleeves, Stage }
-import ./sweater
 
 const body = Stage { name: "", width: 100, tolerance: 2, gauge: 1 }
 const yoke = Stage { ..body, width: 164, tolerance: 0 }

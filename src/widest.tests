@@ -1,3 +1,4 @@
+import ./generators/sketch
 import ./model
 import ./pattern { Motif, Wedges }
 
@@ -26,8 +27,8 @@ test "a yoke starts no wider than its rows can shrink from" {
   expect unbounded([ribbing, Stage { ..ribbing, width: 20, tolerance: 0, link }]) == [180, 100]
 }
 
-test "agrees with trying every count" (sketches: model.Sketches) {
-  stages = model.stages_of(sketches)
+test "agrees with trying every count" (sketches: sketch.Sketches) {
+  stages = sketch.stages_of(sketches)
   solutions = model.every_solution(stages)
   found = unbounded(stages)
   expect (found is none) == solutions.is_empty()

@@ -1,8 +1,9 @@
-// Generates patterns with sleeves that are small enough for the model to list every way to knit
-// them. The sizes overlap and the parts nearly meet, so that they often only just fit.
+// Use this for anything with sleeves, as a Pattern or as its file. Sweaters are small enough for
+// the model to list every way to knit them. The sizes overlap and the parts nearly meet, so that
+// they often only just fit.
 import random { Rng }
-import ./model
-import ./pattern {
+import ../model
+import ../pattern {
   Change, Count, Garment, Meeting, Motif, Pattern, Sleeves, Stage, Thousandths, Wedges,
 }
 

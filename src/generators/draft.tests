@@ -1,11 +1,12 @@
-// Generates pattern files such as a designer might write, along with what each one means by
-// README.md. They have fractions, and values that differ from size to size and section to section.
+// Use this for a pattern file such as a designer might write, without sleeves, along with what it
+// means by README.md. Drafts have fractions, and values that differ from size to size and section
+// to section. They're too large for the model to list every way to knit them.
 //
 // They're drawn from a seed, because a section has to be close to the one before it for a size to
 // be possible, and values that are generated one by one seldom are.
 import random { Rng }
-import ./model
-import ./pattern { Change, Count, Garment, Motif, Pattern, Stage, Thousandths, Wedges }
+import ../model
+import ../pattern { Change, Count, Garment, Motif, Pattern, Stage, Thousandths, Wedges }
 
 pub data Draft { text: Text, design: Pattern }
 
