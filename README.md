@@ -1,36 +1,74 @@
 # stitches
 
-A command that solves a knitting pattern's stitch counts for every size, so that ribbing, motifs and
-shaping rows all come out even. It prints the counts, and then the rows to knit for each size.
+This command works out a knitting pattern's stitch counts for every size, so that ribbing, motifs and
+shaping all come out even. You give it your stitches per inch, your measurements and the stitch patterns
+that have to fit. It prints the counts and the rows to knit, or says why a size can't be knitted.
 
-    stet build
-    tmp/main examples/fern.knit
+## An example
 
-Give `-` in place of a file to read standard input. The exit code is 0 if every size was solved, 1 if
-any is impossible, 2 if the pattern can't be read, and 3 if the output couldn't be written.
+The file examples/cowl.knit describes a cowl in two sizes. Its edge is ribbed in fours, and its lace
+needs a multiple of 11 stitches and 3 more.
 
-## A pattern
+    title Fern Cowl
+    sizes Short Long
+    gauge 5.5      # stitches per inch
+    tolerance 0.5  # inches either way
+    adjust 4       # the most stitches to add or remove between two sections
 
-    sizes S M L
-    gauge 5.5
-    tolerance 0.75
-    adjust 3
-
-    section Ribbing
-      width 35 40 44
+    section Edge
+      width 22 44
       repeat 4
-      rows 12
+      rows 6
 
     section Lace
-      width 35 40 45.5
+      width 22.5 44.5
       repeat 11 + 3
-      rows 80 84 88
+      rows 30 24
 
-    section Yoke
-      width 35 40 45
-      wedges 8
-      shrink to 19 20 21
-      rows 36 40 44
+Build the program and run it, from this folder:
+
+    stet build
+    tmp/main examples/cowl.knit
+
+It prints a table of the counts, and then the directions for each size:
+
+    Fern Cowl
+
+    Stitches  Short           Long
+    Edge      120 (21.82 in)  244 (44.36 in)
+    Lace      124 (22.55 in)  245 (44.55 in)
+
+    Size Short
+      Cast on 120 sts.
+      Edge
+        Rows 1-6: work the 4-st repeat 30 times. (120 sts)
+      Lace
+        Row 7: k14, kfb, (k29, kfb) 3 times, k15. (124 sts)
+        Rows 8-37: work the 11-st repeat 11 times, then 3 sts more. (124 sts)
+      Bind off 124 sts.
+
+    Size Long
+      Cast on 244 sts.
+      Edge
+        Rows 1-6: work the 4-st repeat 61 times. (244 sts)
+      Lace
+        Row 7: k121, kfb, k122. (245 sts)
+        Rows 8-31: work the 11-st repeat 22 times, then 3 sts more. (245 sts)
+      Bind off 245 sts.
+
+    k = knit, k2tog = knit two together, kfb = knit into the front and the back of one stitch
+
+The edge and the lace need different counts, so row 7 adds the few stitches between them. Such a row is
+called an *adjustment*. It comes on top of the section's own rows, and only if the count changes. Its
+increases or decreases are spread evenly, and it can at most halve or double the stitches.
+
+Where several sets of counts would do, the program takes the one that's closest to the measurements. The
+rows are written for the right side, as in the round. On a wrong-side row of flat knitting, purl instead.
+
+## Writing a pattern
+
+A pattern is a list of *sections*, which are knitted in order. Each has a width, a number of rows and
+perhaps a *motif*, which is a group of stitches that repeats across the row.
 
 | Line | Meaning |
 |-|-|
@@ -43,69 +81,62 @@ any is impossible, 2 if the pattern can't be read, and 3 if the output couldn't 
 | `width 35 40 44` | The section's width in inches, which is its circumference if it's knitted in the round. |
 | `rows 12` | How many rows the section has. |
 | `repeat 11 + 3` | A multiple of 11 stitches, and 3 more. Without it, the section is plain. |
-| `wedges 8` | Shapes the section in 8 equal wedges, from its `width` to the width on the next line. |
-| `shrink to 19 20 21` | Where the wedges end. For a yoke that's knitted from the neck down, write `grow to`. Whatever the tolerance, no size may shrink to a larger width or grow to a smaller one, but the two may be equal. |
-| `paired 1` | Takes an even number of wedges two at a time, with the shaping 1 plain stitch in from each edge of a pair. It's one number for all the sizes, 0 or more. |
-| `sleeve Cuff` | Starts a section of both sleeves, called "Sleeve Cuff". It goes wherever `section` could, and takes the same lines. |
-| `join 8` | Joins the sleeves at the start of this section, with 8 stitches held at each underarm. From the neck down, write `split 8`. |
-
-A pattern with sleeves has exactly one `join` or `split`, in a `section` that isn't the first. Sleeve
-sections are knitted in order, so start with the cuff for a join, and with the upper arm for a split.
 
 `gauge`, `tolerance` and `adjust` may go at the top, and a section may give its own. Widths, `rows`,
-`tolerance`, `adjust`, `join` and `split` take one value for all the sizes, or one for each. A `#` at
-the start of a line, or by itself after a line's words, begins a comment.
+`tolerance` and `adjust` take one value for all the sizes, or one for each. A `#` at the start of a
+line, or by itself after a line's words, begins a comment.
 
-A section's or sleeve's `gauge`, `tolerance` or `adjust` belongs to the heading above it. If the
-section's `width` is indented further than that heading, these lines have to be too, or they're refused.
-Each space or tab counts as one. If the `width` isn't indented further, there's no such check, and a
-`gauge` that's written just above the next heading goes to the section before, with no warning.
+A section's `gauge`, `tolerance` or `adjust` belongs to the heading above it. If the section's `width`
+is indented further than that heading, these lines have to be too, or they're refused. Each space or tab
+counts as one. If the `width` isn't indented further, there's no such check, and a `gauge` that's written
+just above the next heading goes to the section before, with no warning.
 
 A line ends at a line feed, a carriage return or the two together, or at U+000B, U+000C, U+0085, U+2028
 or U+2029. Each counts once in line numbers.
 
-## What it prints
+### Shaping in wedges
 
-For that pattern, in part:
+To make a section narrower or wider as it goes, divide its stitches into equal groups, called *wedges*,
+like the slices of a pie. A *shaping row* removes or adds one stitch in each wedge, so the section needs
+enough rows to reach its final width. Any section with wedges is called a *yoke* here, even if it's the
+crown of a hat:
 
-    Stitches    S               M               L
-    Ribbing     192 (34.91 in)  220 (40 in)     impossible
-    Lace        190 (34.55 in)  223 (40.55 in)  impossible
-    Yoke        192 (34.91 in)  224 (40.73 in)  impossible
-    Yoke (end)  104 (18.91 in)  112 (20.36 in)  impossible
+    sizes Child
+    gauge 4
+    tolerance 0.5
 
-    Size S
-      Cast on 192 sts.
-      Ribbing
-        Rows 1-12: work the 4-st repeat 48 times. (192 sts)
-      Lace
-        Row 13: k47, k2tog, k94, k2tog, k47. (190 sts)
-        Rows 14-93: work the 11-st repeat 17 times, then 3 sts more. (190 sts)
-      Yoke
-        Row 94: k47, kfb, k94, kfb, k47. (192 sts)
-        Row 95: k192. (192 sts)
-        Row 96: (k22, k2tog) 8 times. (184 sts)
-        Rows 97-98: k184. (184 sts)
-        ...
+    section Crown
+      width 18
+      wedges 8
+      shrink to 12
+      rows 5
 
-    Size L is impossible.
-      Lace has no count that comes out even within 0.75 in of 45.5 in.
-      The nearest are 245 sts (44.54 in) and 256 sts (46.55 in).
+A yoke has two lines in the table, for its start and its end:
 
-If a size could be knitted, but only narrower than a smaller one, the smaller is kept, and each place
-that's to blame gets a line. With a neck of 29 for 19 in size XS of examples/fern.knit:
+    Stitches     Child
+    Crown        72 (18 in)
+    Crown (end)  48 (12 in)
 
-    Size S is impossible.
-      It could only be knitted narrower than size XS.
-      Yoke (end) can have at most 112 sts (20.36 in), but size XS needs at least 160 sts (29.09 in).
+    Size Child
+      Cast on 72 sts.
+      Crown
+        Row 1: (k7, k2tog) 8 times. (64 sts)
+        Row 2: k64. (64 sts)
+        Row 3: (k6, k2tog) 8 times. (56 sts)
+        Row 4: k56. (56 sts)
+        Row 5: (k5, k2tog) 8 times. (48 sts)
+      Bind off 48 sts.
 
-Where several sets of counts would do, it takes the one that's closest to the measurements. The rows
-are written for the right side, as in the round. On a wrong-side row of flat knitting, purl instead.
+For a section that widens, such as a yoke that's knitted from the neck down, write `grow to` in place of
+`shrink to`. Whatever the tolerance, no size may shrink to a larger width or grow to a smaller one, but
+the two may be equal. The file examples/fern.knit has a sweater's body and yoke in five sizes.
 
-## Paired shaping
+### Paired shaping
 
-With `paired`, the second wedge of each two mirrors the first. So a sleeve with `wedges 2` is shaped on
-either side of the underarm. The counts stay the same, and so do the rows that the shaping falls on.
+A `paired` line takes an even number of wedges two at a time, so that the second of each pair mirrors
+the first. So a sleeve with `wedges 2` is shaped on either side of the underarm. With `paired 1`, the
+shaping is 1 plain stitch in from each edge of a pair. That's one number for all the sizes, and it may
+be 0. The counts stay the same, and so do the rows that the shaping falls on.
 
 | Without it | With `paired 1` |
 |-|-|
@@ -115,12 +146,23 @@ either side of the underarm. The counts stay the same, and so do the rows that t
 | `(k2tog) 8 times` | `(k2tog, ssk) 4 times` |
 
 A row that's too narrow for the plain stitches that were asked for, like that last one, has as many as
-fit. If any row has an `ssk`, the last line of the output explains it.
+fit. An `ssk` is a decrease that leans the other way from a `k2tog`. The last line of the output
+explains it just when some row has one.
 
-## Sleeves
+### Sleeves
 
-The section that joins or splits starts with an extra row, and is adjusted from what that leaves. With
-161 stitches in the body, 60 in a sleeve and 8 at each underarm, that's one of these:
+A heading such as `sleeve Cuff` starts a section of both sleeves, which is then called "Sleeve Cuff". It
+goes wherever `section` could, and takes the same lines.
+
+A sweater that's knitted from the hem up *joins* its sleeves to the body, and one that's knitted from the
+neck down *splits* them off. Write `join 8` or `split 8` in the section where that happens. The number is
+how many stitches each underarm has, with one value for all the sizes or one for each. A pattern with
+sleeves has exactly one such line, in a `section` that isn't the first. Sleeve sections are knitted in
+order, so start with the cuff for a join, and with the upper arm for a split.
+
+That section starts with one more row than you asked for, called the *extra row*, which does the joining
+or the splitting. Any adjustment starts from the stitches that it leaves. With 161 stitches in the body,
+60 in a sleeve and 8 at each underarm, the extra row is one of these:
 
     k72, hold 8, k52 from a sleeve, k73, hold 8, k52 from a sleeve. (249 sts)
     k72, hold 52, cast on 8, k73, hold 52, cast on 8. (161 sts)
@@ -132,17 +174,43 @@ underarm, with any odd stitch before it, so the block ends or begins with one of
     Hold 8 sts for the underarm (4 before the round's start and 4 after), and set 52 sts aside.
     Take 52 sts off hold, and pick up 8 sts at the underarm (4 before the round's start and 4 after).
 
-If a size can't be knitted by itself, three parts are taken alone: the sections before the extra row,
-those after it, and the sleeve. The first that can't be knitted is explained. If all can, it says one
-of these:
+## When a size is impossible
+
+If no counts meet a size's conditions, the program says why, and still solves the other sizes. If you
+change the cowl's lace from 44.5 inches to 45.5, it says:
+
+    Size Long is impossible.
+      Lace has no count that comes out even within 0.5 in of 45.5 in.
+      The nearest are 245 sts (44.54 in) and 256 sts (46.55 in).
+
+If each section has counts of its own, but no adjustment or shaping leads from one to the next, it says
+"These counts can't be joined", and lists what each of them needs.
+
+A larger size may not be narrower than a smaller one. If it could only be knitted that way, the smaller
+is kept, and the larger is *held back*. Each line of the table where it can't be wide enough is a *place
+to blame*. If you change the smallest neck in examples/fern.knit from 19 inches to 29, it says:
+
+    Size S is impossible.
+      It could only be knitted narrower than size XS.
+      Yoke (end) can have at most 112 sts (20.36 in), but size XS needs at least 160 sts (29.09 in).
+
+If a size with sleeves can't be knitted by itself, three parts are taken alone: the sections before the
+extra row, those after it, and the sleeve. The first that can't be knitted is explained. If all can, it
+says one of these:
 
     There are too few stitches for the join.
     At the nearest, the join leaves 248 sts, but Yoke needs 264 sts.
 
-A wider sleeve can make up for a narrower body, so a size that's held back by a smaller one may have no
-place to list. It then says:
+A wider sleeve can make up for a narrower body, so a size that's held back may have no place to blame.
+It then says:
 
     No one place is to blame: the join can't make them all wide enough at once.
+
+## Running it
+
+Give `-` in place of a file to read the pattern from standard input. The exit code is 0 if every size was
+solved, 1 if any is impossible, 2 if the pattern or the command line can't be read, and 3 if the output
+couldn't be written. Code 3 only covers a pattern's output: `--help` to a full disk exits with 101.
 
 Twelve sizes of twelve sections, at 8 stitches per inch with 2 inches of tolerance, usually take well
 under a second. The time grows with the square of the stitches in tolerance. It can also grow steeply,
@@ -151,9 +219,16 @@ and their `adjust` jumps at just that size.
 
 ## What's proved, and what's tested
 
-These are proved for every pattern. The proofs are about the widths, the counts and the rows that the
-program works out. Reading the file correctly, and putting the answer into words, are only tested. Here a
-"section" may be a sleeve's, and a "yoke" is any section with wedges.
+*Proved* means that the compiler has checked a rule for every possible pattern, and *tested* means that
+it has been tried on many. It's proved that the counts in the table hold whole motifs, stay within your
+tolerances and are never smaller in a larger size. It's proved that each row uses just the stitches that
+the row before it left, besides the sleeves' at a join. It's also proved that a size is only called
+impossible when this program's way of knitting has no counts for it, along with the smaller sizes.
+
+The proofs are about the widths, the counts and the rows that the program works out. Reading your file
+correctly, and putting the answer into words, are only tested.
+
+The rest of this section gives the details. In it, a "section" may be a sleeve's. These are proved:
 
 **Patterns that are accepted**
 
@@ -238,3 +313,27 @@ These are only tested:
   twelve sizes that have sleeves.
 - Which counts a tie goes to, which is compared with trying every count on small patterns.
 - The command line and the exit codes.
+
+## Changing the program
+
+A pattern goes through these files in src/, each of which starts by saying what it's for.
+
+| Job | Files |
+|-|-|
+| Say what a pattern is, and what its rules are | pattern.stet |
+| Read the file | parser.stet |
+| Choose the counts | grading.stet for all the sizes, and ways.stet for one. They use narrowest.stet, widest.stet and closest.stet, on the chains of chains.stet. |
+| Work out the rows | rows.stet and spread.stet |
+| Find why a size is impossible | obstacle.stet and gap.stet |
+| Put it all into words | report.stet, instructions.stet, explanation.stet and wording.stet |
+
+A module's tests are beside it, and those in src/command/ run the whole command. The scripts in test/
+try the largest inputs. Run `stet prove --thorough` and `stet test --thorough --scripts` to check it all.
+A test that needs generated patterns takes them from src/generators/:
+
+| Generator | Use it for |
+|-|-|
+| sketch | A few stages for a solver, small enough to try every count. |
+| sweater | Anything with sleeves, small enough to try every count. |
+| draft | A file such as a designer might write, without sleeves, and what it means. |
+| whole_inches | A file in whole numbers, whose sections may be far apart, and which shrinks when a test fails. |

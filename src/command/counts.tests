@@ -2,6 +2,24 @@
 import server/scenarios { run_command }
 import ../main { abbreviations, expect_run, with_tool }
 
+const readme: [u8] = embed "../../README.md"
+const cowl: [u8] = embed "../../examples/cowl.knit"
+
+// Whether README.md has the whole text as an indented block.
+fn is_in_readme(text: Str) -> Bool {
+  block = text.lines().map(line => if line.is_empty() { "" } else { "    {line}" }).join("\n")
+  readme.contains("\n\n{block}\n\n")
+}
+
+test "README.md's first example runs as shown" with scenarios {
+  with_tool(() => {
+    scenarios.write_file("cowl.knit", cowl)
+    result = run_command("cowl.knit")
+    expect result.exit_code == 0
+    expect is_in_readme(cowl.utf8_lossy()) and is_in_readme(result.stdout)
+  })
+}
+
 test "prints the counts of the example" with scenarios {
   with_tool(() => {
     result = run_command("fern.knit")
