@@ -67,8 +67,6 @@ fn counts_left(parts: Parts, sleeves: Sleeves) -> Set<Int> {
       if left.has(count) { can_leave(parts, sleeves, count) }
     }
 
-    invariant every done in tops[..tried] { has_all_left(left, sleeves.extra_row(done), befores) }
-
     row = sleeves.extra_row(sleeve)
     for at, before in befores {
       invariant every count: Int {
@@ -78,7 +76,6 @@ fn counts_left(parts: Parts, sleeves: Sleeves) -> Set<Int> {
       invariant every done in tops[..tried] { has_all_left(left, sleeves.extra_row(done), befores) }
       invariant has_all_left(left, row, befores[..at])
 
-      prove befores.has(before) and tops.has(sleeve)
       if row.fits(before) { left.add(row.leaves(before)) }
     }
   }

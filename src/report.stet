@@ -156,6 +156,7 @@ pub fn write(design: Pattern, graded: Graded) -> Text {
 
   var last_solved: Size? = none, has_ssk = false
   for size, garment in design.garments {
+    // An impossible size is always measured against the last one before it that has counts.
     invariant last_solved == graded.chosen[..size].find_last_where(counts => counts is not none)
 
     if graded.chosen[size] is some(counts) {

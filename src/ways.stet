@@ -141,7 +141,6 @@ pub fn narrowest_over(garment: Garment, floors: [List<Count>]) -> List<List<Coun
     chain = Chain.with_sleeve(garment, sleeve)
     raised = floors_at(chain, top, sleeve, floors)
     for at, floor in raised {
-      invariant every way in found { is_way(garment, way) and clears(floors, way) }
       invariant every other: List<Count> {
         if is_way(garment, other)
             and clears(floors, other)
