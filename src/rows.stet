@@ -356,6 +356,17 @@ fn chain_for(garment: Garment, counts: [Count]) -> Chain {
   proved require pattern.is_way(garment, counts)
   claim result.stages == garment.stages and solves(result, counts) and has_whole_sections(result)
 
+  // The rows are planned by the links and the limits that the designer wrote.
+  claim every at, stage in garment.stages {
+    if at == garment.sleeves?.row_at {
+      result.link(at) is :extra_row(_, most) and stage.link == :adjust(most)
+    } else if at == garment.sleeves?.sleeve_start {
+      result.link(at) is :new_piece
+    } else {
+      result.link(at) == :own(stage.link)
+    }
+  }
+
   sleeves = garment.sleeves else return Chain.of(garment.stages)
   Chain.with_sleeve(garment, counts[sleeves.top(garment.stages)])
 }
